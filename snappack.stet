@@ -1,0 +1,1 @@
+// Encodes a game world as differences from the snapshot that a player last acknowledged.
