@@ -1,0 +1,63 @@
+// The kinds of object in a game, and the fields of each. Both ends have to use the same schema.
+
+import splitmix
+import ./fields { Field }
+
+// What a field holds: a number of so many bits, or the id of another object (0 for none).
+pub type FieldType = unsigned_bits(Int) | signed_bits(Int) | reference
+
+// A kind of object. Its number is its position in the schema.
+pub data Kind { fields: [FieldType] }
+
+pub data BadWidth { kind: Int, field: Int }
+
+pub BadWidth is Shown {
+  fn text(self) -> Text {
+    "field {@field} of kind {@kind} needs 1 to 63 bits, or up to 64 if it's signed"
+  }
+}
+
+// Every snapshot has its own copy, so the kinds' fields are kept end to end in one list. Those of
+// kind k are from `starts[k]` to `starts[k + 1]`.
+pub type Schema { fields: List<Field>, starts: List<Size> }
+
+export fn Schema.new(kinds: [Kind]) -> Schema fails BadWidth {
+  var fields = List<Field>(), starts: List<Size> = [0]
+  for kind, declared in kinds {
+    for field, field_type in declared.fields {
+      fields.push(to_field(field_type) else fail BadWidth { kind, field })
+    }
+
+    starts.push(fields.size)
+  }
+
+  Schema { fields, starts }
+}
+
+fn to_field(field_type: FieldType) -> Field? {
+  match field_type {
+    :unsigned_bits(width) if 1 <= width <= 63 => Field { role: :unsigned, width }
+    :signed_bits(width) if 1 <= width <= 64 => Field { role: :signed, width }
+    :unsigned_bits(_) | :signed_bits(_) => none
+    :reference => Field { role: :reference, width: 63 }
+  }
+}
+
+pub fn Schema.kind_count(self) -> Size { @starts.size - 1 }
+
+pub fn Schema.fields_of(self, kind: Int) -> [Field] { @fields[@starts[kind]..@starts[kind + 1]] }
+
+// A hash that tells schemas apart. Packets depend on it, so it's part of the format.
+pub fn Schema.fingerprint(self) -> u64 {
+  var hash = u64(0)
+  for start in @starts { hash = add_to_hash(hash, start) }
+  for field in @fields {
+    hash = add_to_hash(add_to_hash(hash, Int(field.role)), field.width)
+  }
+
+  hash
+}
+
+pub fn add_to_hash(hash: u64, number: Int) -> u64 {
+  splitmix.mix((hash +% splitmix.increment) ^ u64.wrap(number))
+}
