@@ -1,0 +1,44 @@
+// A small game that the tests share.
+
+import ./schemas { FieldType, Kind, Schema }
+import ./snapshots { Object, Snapshot }
+
+// An object that owns its values.
+pub data Thing { id: Int, kind: Int, values: List<Int> }
+
+pub const kinds: List<List<FieldType>> = [
+  [:signed_bits(16), :unsigned_bits(1)],
+  [:unsigned_bits(8), :reference, :reference],
+  [],
+  [:signed_bits(64), :unsigned_bits(63), :signed_bits(1), :unsigned_bits(5)],
+]
+
+pub fn rock(id: Int, x: Int = 0, is_lit: Int = 0) -> Thing {
+  Thing { id, kind: 0, values: [x, is_lit] }
+}
+
+pub fn ship(id: Int, target: Int = 0, escort: Int = 0, heading: Int = 0) -> Thing {
+  Thing { id, kind: 1, values: [heading, target, escort] }
+}
+
+pub fn marker(id: Int) -> Thing { Thing { id, kind: 2, values: [] } }
+
+// Takes 18 bytes to create, where a rock or a ship at rest takes 2 or 3.
+pub fn planet(id: Int) -> Thing {
+  Thing { id, kind: 3, values: [Int.min_value(), 1 << 62, -1, 0] }
+}
+
+pub fn game_schema() -> Schema { Schema.new(kinds.map(fields => Kind { fields })) }
+
+pub fn Thing.object(self) -> Object { Object { id: @id, kind: @kind, values: @values } }
+
+pub fn world(tick: Int, things: [Thing]) -> Snapshot {
+  Snapshot.new(game_schema(), tick, things.map(thing => thing.object()))
+}
+
+pub fn things_in(snapshot: Snapshot) -> List<Thing> {
+  List.filled_by(snapshot.count(), position => {
+    object = snapshot.object(position)
+    Thing { id: object.id, kind: object.kind, values: object.values }
+  })
+}

@@ -1,0 +1,129 @@
+// The state of a world at one tick. Only this module can make one, so every snapshot has distinct
+// ids, values that fit their fields, and no dangling reference.
+
+import ./fields { Field, no_object }
+import ./schemas { Schema, add_to_hash }
+
+// An id is any positive number, and there's a value for each field of the object's kind.
+pub data Object { id: Int, kind: Int, values: [Int] }
+
+pub data FieldOfObject { id: Int, field: Int }
+
+// Why a list of objects isn't a snapshot. A number is the id of the object at fault.
+pub type BadWorld =
+  | negative_tick
+  | id_not_positive(Int)
+  | duplicate_id(Int)
+  | unknown_kind(Int)
+  | wrong_value_count(Int)
+  | out_of_range(FieldOfObject)
+  | dangling_reference(FieldOfObject)
+
+pub BadWorld is Shown {
+  fn text(self) -> Text {
+    match self {
+      :negative_tick => "the tick is negative"
+      :id_not_positive(id) => "the id {id} isn't positive"
+      :duplicate_id(id) => "two objects have the id {id}"
+      :unknown_kind(id) => "the kind of object {id} isn't in the schema"
+      :wrong_value_count(id) => "object {id} doesn't have one value for each of its fields"
+      :out_of_range(at) => "the value in field {at.field} of object {at.id} doesn't fit"
+      :dangling_reference(at) => "field {at.field} of object {at.id} refers to a missing object"
+    }
+  }
+}
+
+type Entry { id: Int, kind: Int, first_value: Size }
+
+// The entries are in order of id, and their values are end to end in one list.
+pub type Snapshot {
+  pub readonly schema: Schema,
+  tick_number: Int,
+  entries: List<Entry> = [],
+  values: List<Int> = [],
+  // The sum of the schema's hash and each object's, so that a change can update it on its own.
+  pub readonly fingerprint: u64,
+} where tick_number >= 0
+
+// The world with no objects at tick 0, which is the baseline of a player who has just joined.
+export fn Snapshot.empty(schema: Schema) -> Snapshot {
+  Snapshot { schema, tick_number: 0, fingerprint: schema.fingerprint() }
+}
+
+// Checks and copies a world. The objects may be in any order.
+export fn Snapshot.new(schema: Schema, tick: Int, objects: [Object]) -> Snapshot fails BadWorld {
+  if tick < 0 { fail :negative_tick }
+
+  var snapshot = Snapshot { schema, tick_number: tick, fingerprint: schema.fingerprint() }
+  var ordered = copy objects
+  ordered.sort_by_int(object => object.id)
+  for i, object in ordered {
+    if i > 0 and ordered[i - 1].id == object.id { fail :duplicate_id(object.id) }
+    snapshot.add(object)
+  }
+
+  snapshot.check_references()
+  snapshot
+}
+
+export fn Snapshot.tick(self) -> Int { @tick_number }
+
+export fn Snapshot.count(self) -> Size { @entries.size }
+
+// Returns the object at a position. They're in order of id.
+export fn Snapshot.object(self, position: Int) -> Object {
+  require 0 <= position < @count()
+
+  entry = @entries[position]
+  values = @values[entry.first_value..@first_value(position + 1)]
+  Object { id: entry.id, kind: entry.kind, values }
+}
+
+export fn Snapshot.find(self, id: Int) -> Object? {
+  position = @position_for(id)
+  if position < @count() and @entries[position].id == id { @object(position) } else { none }
+}
+
+pub fn Snapshot.has(self, id: Int) -> Bool { @find(id) is not none }
+
+// Returns the position that an id has, or would have if it were added.
+fn Snapshot.position_for(self, id: Int) -> Size { @entries.partition_point(entry => entry.id < id) }
+
+fn Snapshot.first_value(self, position: Int) -> Size {
+  if position < @count() { @entries[position].first_value } else { @values.size }
+}
+
+// Adds an object whose id is higher than any so far.
+fn Snapshot.add(edit self, object: Object) fails BadWorld {
+  id = object.id
+  if id <= 0 { fail :id_not_positive(id) }
+  if not 0 <= object.kind < @schema.kind_count() { fail :unknown_kind(id) }
+
+  fields = @schema.fields_of(object.kind)
+  if object.values.size != fields.size { fail :wrong_value_count(id) }
+  for field, value in object.values {
+    if not fields[field].holds(value) { fail :out_of_range(FieldOfObject { id, field }) }
+  }
+
+  @entries.push(Entry { id, kind: object.kind, first_value: @values.size })
+  @values.extend(object.values)
+  @fingerprint = @fingerprint +% object.hash()
+}
+
+fn Snapshot.check_references(self) fails BadWorld {
+  for position in 0..@count() {
+    object = @object(position)
+    for i, field in @schema.fields_of(object.kind) {
+      target = object.values[i]
+      if field.role == :reference and target != no_object and not @has(target) {
+        fail :dangling_reference(FieldOfObject { id: object.id, field: i })
+      }
+    }
+  }
+}
+
+fn Object.hash(self) -> u64 {
+  var hash = add_to_hash(add_to_hash(0, @id), @kind)
+  for value in @values { hash = add_to_hash(hash, value) }
+  hash
+}
