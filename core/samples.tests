@@ -42,3 +42,27 @@ pub fn things_in(snapshot: Snapshot) -> List<Thing> {
     Thing { id: object.id, kind: object.kind, values: object.values }
   })
 }
+
+// A generated world is a list of sketches. With so few ids, two worlds share many of their objects.
+pub type SmallId = Int where 1 <= it <= 12
+pub type SketchKind = Int where 0 <= it <= 5
+pub data Sketch { id: SmallId, kind: SketchKind, numbers: [Int; 4] }
+
+// Makes a valid world from any sketches. Half of them are ships, since those have references.
+pub fn things_from(sketches: [Sketch]) -> List<Thing> {
+  var distinct = sketches.sorted_by(sketch => sketch.id)
+  distinct.dedup_by(sketch => sketch.id)
+  targets = [0] + distinct.map(sketch => Int(sketch.id))
+  distinct.map(sketch => {
+    [a, b, c, d] = sketch.numbers
+    match sketch.kind {
+      0 => rock(sketch.id, i16.wrap(a), b & 1)
+      2 => marker(sketch.id)
+      3 => Thing { id: sketch.id, kind: 3, values: [a, b & Int.max_value(), -(c & 1), d & 31] }
+      else => {
+        (target, escort) = (targets[a.floor_mod(targets.size)], targets[b.floor_mod(targets.size)])
+        ship(sketch.id, target, escort, c & 255)
+      }
+    }
+  })
+}

@@ -1,6 +1,8 @@
 // The state of a world at one tick. Only this module can make one, so every snapshot has distinct
 // ids, values that fit their fields, and no dangling reference.
 
+part changes
+
 import ./fields { Field, no_object }
 import ./schemas { Schema, add_to_hash }
 
@@ -57,11 +59,7 @@ export fn Snapshot.new(schema: Schema, tick: Int, objects: [Object]) -> Snapshot
   var snapshot = Snapshot { schema, tick_number: tick, fingerprint: schema.fingerprint() }
   var ordered = copy objects
   ordered.sort_by_int(object => object.id)
-  for i, object in ordered {
-    if i > 0 and ordered[i - 1].id == object.id { fail :duplicate_id(object.id) }
-    snapshot.add(object)
-  }
-
+  for object in ordered { snapshot.add(object) }
   snapshot.check_references()
   snapshot
 }
@@ -93,10 +91,11 @@ fn Snapshot.first_value(self, position: Int) -> Size {
   if position < @count() { @entries[position].first_value } else { @values.size }
 }
 
-// Adds an object whose id is higher than any so far.
+// Checks an object and adds it. Objects have to come in order of id.
 fn Snapshot.add(edit self, object: Object) fails BadWorld {
   id = object.id
   if id <= 0 { fail :id_not_positive(id) }
+  if @entries.last() is some(last) and last.id == id { fail :duplicate_id(id) }
   if not 0 <= object.kind < @schema.kind_count() { fail :unknown_kind(id) }
 
   fields = @schema.fields_of(object.kind)

@@ -1,0 +1,80 @@
+// Finds the differences between two snapshots, and applies some of them.
+
+part of snapshots
+
+// An object is replaced when its id is used again for one of another kind.
+pub type Action = create | update | replace | remove
+
+// All that has happened to one object.
+pub data Change {
+  action: Action,
+  // Where the object is in the baseline, or would be.
+  position: Size,
+  // Its new state, or its last one if it's removed.
+  object: Object,
+}
+
+// Returns what it takes to turn this snapshot into another, in order of id.
+pub fn Snapshot.changes_to(self, current: Snapshot) -> List<Change> {
+  var changes = List<Change>(), position = 0
+  for i in 0..current.count() {
+    object = current.object(i)
+    while position < @count() and @entries[position].id < object.id {
+      changes.push(Change { action: :remove, position, object: @object(position) })
+      position += 1
+    }
+
+    if position == @count() or @entries[position].id > object.id {
+      changes.push(Change { action: :create, position, object })
+      continue
+    }
+
+    before = @object(position)
+    if before.kind != object.kind {
+      changes.push(Change { action: :replace, position, object })
+    } else if before.values != object.values {
+      changes.push(Change { action: :update, position, object })
+    }
+
+    position += 1
+  }
+
+  for gone in position..@count() {
+    changes.push(Change { action: :remove, position: gone, object: @object(gone) })
+  }
+
+  changes
+}
+
+// Returns a copy with the changes made. It fails if they don't leave a valid world.
+pub fn Snapshot.after(self, tick: Int, changes: [Change]) -> Snapshot fails BadWorld {
+  require tick >= 0
+  require every i in 1..changes.size { changes[i - 1].object.id < changes[i].object.id }
+
+  var next = Snapshot { schema: @schema, tick_number: tick, fingerprint: @fingerprint }
+  var copied = 0
+  for change in changes {
+    next.copy_objects(self, copied, change.position)
+    copied = change.position
+    if change.action != :create {
+      next.fingerprint = next.fingerprint -% @object(change.position).hash()
+      copied += 1
+    }
+
+    if change.action != :remove { next.add(change.object) }
+  }
+
+  next.copy_objects(self, copied, @count())
+  next.check_references()
+  next
+}
+
+// Adds a run of objects that have been checked, and that the fingerprint includes already.
+fn Snapshot.copy_objects(edit self, source: Snapshot, start: Int, end: Int) {
+  shift = @values.size - source.first_value(start)
+  for entry in source.entries[start..end] {
+    @entries.push(Entry { ..entry, first_value: entry.first_value + shift })
+  }
+
+  @values.extend(source.values[source.first_value(start)..source.first_value(end)])
+}
