@@ -5,3 +5,21 @@ Bits fill each byte from its lowest, and a number's lowest bit comes first.
 - **positive(w)** is a number from 1 to 2^w − 1. It's the position of its highest 1, in as many bits as w − 1 takes, and then the bits below that 1.
 - **natural** is a number from 0. It's the positive(64) that's one more.
 - **values** has a bit for each field of the object's kind, which is 1 if the field has changed. Each 1 is followed at once by the difference, as a positive of the field's width. The difference wraps at that width, and −1, 1, −2, 2… are written as 1, 2, 3, 4… A new object's values are differences from 0. A reference is 63 bits wide.
+
+## A packet
+| Part | Code |
+|-|-|
+| The baseline's tick | natural |
+| The packet's tick, less the baseline's, less 1 | natural |
+| How many edits there are | natural |
+| The split, s, if there are any edits | 6 bits |
+| Each edit, in order of position | position, action |
+| How many creations there are | natural |
+| Each creation | its id as a natural, kind, values |
+| Padding to a whole byte | zeros |
+| The checksum | 32 bits |
+
+- An edit's **position** is its object's place among those of the baseline, in order of id, from 0. It's in Elias–Fano code: as many 0s as `position >> s` has grown since the edit before, then a 1, and then the low s bits. So the positions' total size depends only on their count and the last of them, and the encoder knows the exact size of a packet while it chooses changes in any order.
+- An **action** is 1 and values for an update; 0, 0 for a removal; or 0, 1, kind and values for an object of another kind that takes over the id.
+- A **kind** takes as many bits as the schema's highest kind does.
+- The **checksum** is the CRC-32C of the baseline's fingerprint, as 8 bytes, followed by the rest of the packet. The fingerprint is the sum of a hash of the schema (core/schemas.stet) and one of each object (core/snapshots.stet).

@@ -1,3 +1,3 @@
 // Encodes a game world as differences from the snapshot that a player last acknowledged.
 
-import ./core/snapshots
+import ./core/packets

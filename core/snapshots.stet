@@ -85,7 +85,9 @@ export fn Snapshot.find(self, id: Int) -> Object? {
 pub fn Snapshot.has(self, id: Int) -> Bool { @find(id) is not none }
 
 // Returns the position that an id has, or would have if it were added.
-fn Snapshot.position_for(self, id: Int) -> Size { @entries.partition_point(entry => entry.id < id) }
+pub fn Snapshot.position_for(self, id: Int) -> Size {
+  @entries.partition_point(entry => entry.id < id)
+}
 
 fn Snapshot.first_value(self, position: Int) -> Size {
   if position < @count() { @entries[position].first_value } else { @values.size }

@@ -1,0 +1,103 @@
+import ./samples { Sketch, marker, planet, rock, ship, things_from, world }
+
+fn packet_between(baseline: Snapshot, current: Snapshot) -> List<u8> {
+  write(baseline, current.tick(), baseline.changes_to(current))
+}
+
+// Adds a true checksum to any bytes, as an attacker could.
+fn sealed(baseline: Snapshot, body: [u8]) -> List<u8> {
+  concat([body, checksum(baseline, body).le_bytes()])
+}
+
+// Makes a packet from 0s and 1s in the order that they're read. Spaces are ignored.
+fn spelled(baseline: Snapshot, text: Str) -> List<u8> {
+  digits = text.bytes.filter(c => c != ' ')
+  var body = List.filled(digits.size.ceil_div(8), u8(0))
+  for i, digit in digits { body[i / 8] |= (digit - '0') << (i % 8) }
+  sealed(baseline, body)
+}
+
+fn sample_baseline() -> Snapshot { world(1, [rock(1, x: 10), rock(2), rock(3), rock(4)]) }
+
+fn sample_packet() -> List<u8> {
+  packet_between(sample_baseline(), world(2, [rock(1), ship(3, target: 9), rock(4), planet(9)]))
+}
+
+test "the format, worked by hand" {
+  current = world(3, [rock(1, x: 12), rock(2), marker(4), rock(6, is_lit: 1)])
+  parts = [
+    "100000 0  100000 0",   // From tick 1, with one tick skipped.
+    "010000 00  000000",    // Three edits, with a split of 0.
+    "1  1  1 0100 00  0",   // Position 0 is updated, and its first field grows by 2.
+    "001  00",              // Position 2 is removed.
+    "01  01  01",           // Position 3 is replaced by an object of kind 2.
+    "100000 0",             // One creation.
+    "010000 11  00  0  1",  // Its id is 6 and its kind is 0, and its flag is set.
+  ]
+
+  expect packet_between(sample_baseline(), current) == spelled(sample_baseline(), parts.join(""))
+}
+
+test "any changes read back" (before: List<Sketch>, now: List<Sketch>, tick: u32, skipped: u32) {
+  baseline = world(tick, things_from(before))
+  current = world(Int(tick) + skipped + 1, things_from(now))
+  packet = packet_between(baseline, current)
+  expect header(packet) == Header { tick: current.tick(), baseline_tick: tick }
+  expect decode(baseline, packet).snapshot == current
+}
+
+test "the largest tick and id read back" {
+  largest = Int.max_value()
+  baseline = world(each(0, largest - 1), [])
+  current = world(largest, [ship(largest, target: largest)])
+  expect decode(baseline, packet_between(baseline, current)).snapshot == current
+}
+
+test "a packet only decodes against its own baseline" {
+  expect decode(sample_baseline(), sample_packet()).changed == [1, 2, 3, 9]
+  expect decode(world(0, []), sample_packet()) fails :wrong_baseline(1)
+
+  slightly_off = world(1, [rock(1, x: 10), rock(2), rock(3), rock(4, x: 1)])
+  expect decode(slightly_off, sample_packet()) fails :bad_checksum
+}
+
+test "a packet that's cut short or has a flipped bit is refused" {
+  (baseline, packet) = (sample_baseline(), sample_packet())
+  for size in 0..packet.size { expect decode(baseline, packet[..size]) fails _ }
+  for bit in 0..8 * packet.size {
+    var damaged = copy packet
+    damaged[bit / 8] ^= u8(1) << (bit % 8)
+    expect decode(baseline, damaged) fails _
+  }
+}
+
+test "an impossible packet is refused, even with a true checksum" {
+  (zero, one, two) = ("000000", "100000 0", "100000 1")
+  baseline = world(0, [ship(1, target: 2), marker(2)])
+  expect decode(baseline, spelled(baseline, "{zero}{zero} {one} 000000 1 00 {zero}")).changed == [1]
+
+  changes: Text = each(
+    "{one} 000000 001 00 {zero}",                  // A position past the end.
+    "{one} 111111 01 {"1".repeat(63)} 00 {zero}",  // A position that would overflow.
+    "{two} 000000 1 00 1 00 {zero}",               // The same removal twice.
+    "{one} 000000 01 00 {zero}",                   // The removal of an object that's referred to.
+    "{zero} {one} {two} 01",                       // The creation of an object that exists.
+    "{zero} {one} {zero} 01",                      // The creation of id 0.
+    "{zero} 011111 {"0".repeat(62)}",              // Far more creations than there are.
+    "{zero} {zero} 00000000",                      // A byte too many.
+    "{zero} {one} 010000 00 01 1",                 // Padding that isn't zero.
+  )
+
+  expect decode(baseline, spelled(baseline, "{zero}{zero} {changes}")) fails :malformed
+}
+
+test "a forged packet is refused or gives a valid world" (before: List<Sketch>, now: List<Sketch>) {
+  baseline = world(1, things_from(before))
+  packet = packet_between(baseline, world(2, things_from(now)))
+  for bit in 0..8 * body_of(packet).size {
+    var body = copy body_of(packet)
+    body[bit / 8] ^= u8(1) << (bit % 8)
+    decoded = decode(baseline, sealed(baseline, body)) catch _ { continue }
+    expect decoded.snapshot == world(decoded.snapshot.tick(), samples.things_in(decoded.snapshot))
+  }
+}
