@@ -1,6 +1,6 @@
 // The layout of a packet, which FORMAT.md describes, and how to write one.
 
-part packet_reading
+part packet_reading, packet_sizes
 
 import crc
 import cursor/low_bits { Reader, Writer }

@@ -101,3 +101,37 @@ test "a forged packet is refused or gives a valid world" (before: List<Sketch>, 
     expect decoded.snapshot == world(decoded.snapshot.tick(), samples.things_in(decoded.snapshot))
   }
 }
+
+fn predicted_size(baseline: Snapshot, tick: Int, changes: [Change]) -> Int {
+  var tally = Tally {}
+  for change in changes { tally = tally.plus(Tally.of(baseline, change)) }
+  size_in_bytes(frame_bits(baseline.tick(), tick), tally)
+}
+
+// Each doubling of the tick adds a bit, so an error of one bit shows at one of eight in a row.
+test "a packet's size is predicted to the bit" (before: List<Sketch>, now: List<Sketch>) {
+  baseline = world(0, things_from(before))
+  current = world(1, things_from(now))
+  changes = baseline.changes_to(current)
+  for shift in 0..8 {
+    expect write(baseline, 1 << shift, changes).size
+      == predicted_size(baseline, 1 << shift, changes)
+  }
+}
+
+test "edits that are scattered over a large world read back, at the predicted size" (
+  picks: List<u16>,
+) {
+  moved = Set.of(picks.map(pick => Int(pick) % 1000))
+  baseline = world(0, List.filled_by(1000, i => rock(i + 1)))
+  current = world(1, List.filled_by(1000, i => rock(i + 1, x: Int(moved.has(i)))))
+  packet = packet_between(baseline, current)
+  expect packet.size == predicted_size(baseline, 1, baseline.changes_to(current))
+  expect decode(baseline, packet).snapshot == current
+}
+
+test "no other split would make the positions smaller" (count: u16, last: u32) {
+  edits = Int(count) + 1
+  sizes = List.filled_by(40, split => edits * (split + 1) + (Int(last) >> split))
+  expect sizes[best_split(edits, last)] == sizes.min()
+}

@@ -1,0 +1,60 @@
+// Works out the exact size of a packet without writing it.
+
+part of packets
+
+// All that a packet's size depends on, for some set of changes.
+pub data Tally {
+  // The bits that each change takes whatever else is sent.
+  own_bits: Int = 0,
+  edits: Size = 0,
+  creations: Size = 0,
+  last_position: Size = 0,
+}
+
+pub fn Tally.of(baseline: Snapshot, change: Change) -> Tally {
+  object = change.object
+  own_bits = match change.action {
+    :create => codes.natural_size(object.id) + new_object_bits(baseline.schema, object)
+    :update => {
+      before = baseline.object(change.position)
+      1 + codes.values_size(baseline.schema.fields_of(object.kind), before.values, object.values)
+    }
+    :replace => 2 + new_object_bits(baseline.schema, object)
+    :remove => 2
+  }
+
+  if change.action == :create { return Tally { own_bits, creations: 1 } }
+  Tally { own_bits, edits: 1, last_position: change.position }
+}
+
+fn new_object_bits(schema: Schema, object: Object) -> Int {
+  kind_bits(schema) + codes.values_size(schema.fields_of(object.kind), none, object.values)
+}
+
+pub fn Tally.plus(self, other: Tally) -> Tally {
+  Tally {
+    own_bits: @own_bits + other.own_bits,
+    edits: @edits + other.edits,
+    creations: @creations + other.creations,
+    last_position: max(@last_position, other.last_position),
+  }
+}
+
+// The size of the changes, with their counts.
+pub fn Tally.bits(self) -> Int {
+  @own_bits + @position_bits() + codes.natural_size(@edits) + codes.natural_size(@creations)
+}
+
+fn Tally.position_bits(self) -> Int {
+  if @edits == 0 { return 0 }
+  split = best_split(@edits, @last_position)
+  split_bits + @edits * (split + 1) + (@last_position >> split)
+}
+
+// The size of the ticks and the checksum.
+pub fn frame_bits(baseline_tick: Int, tick: Int) -> Int {
+  skipped = tick - baseline_tick - 1
+  codes.natural_size(baseline_tick) + codes.natural_size(skipped) + 8 * checksum_bytes
+}
+
+pub fn size_in_bytes(frame: Int, changes: Tally) -> Int { (frame + changes.bits() + 7) / 8 }
