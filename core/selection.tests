@@ -1,0 +1,44 @@
+// Selects among changes that are given as (bytes, urgency), with room for 100 bytes of them.
+fn choose(changes: [(Int, Int)], edges: [(Int, Int)] = []) -> Text {
+  candidates = changes.map(((bytes, urgency)) => {
+    Candidate { tally: Tally { own_bits: 8 * bytes }, urgency }
+  })
+
+  needs = Graph.from_edges(changes.size, edges) else panic("an edge names no change")
+  room = Room { frame_bits: 16 - Tally {}.bits(), budget: 102 }
+  select(candidates, needs, room).map(reason => reason?.name else "sent").join(" ")
+}
+
+test "the most urgent changes go first, and the earlier wins a tie" {
+  expect choose([(50, 1), (50, 3), (50, 2)]) == "no_room sent sent"
+  expect choose([(50, 1), (50, 1), (50, 1)]) == "sent sent no_room"
+  expect choose([]) == ""
+}
+
+test "a small change takes the room that a larger one can't use" {
+  expect choose([(70, 3), (31, 2), (30, 1)]) == "sent no_room sent"
+}
+
+test "what an urgent change needs is just as urgent" {
+  expect choose([(30, 9), (30, 5), (30, 1), (30, 1)], [(0, 2), (2, 3)]) == "sent no_room sent sent"
+}
+
+test "a chain that's longer than a packet goes from its far end" {
+  expect choose([(1, 9), (60, 1), (60, 1)], [(0, 1), (1, 2)]) == "no_room no_room sent"
+}
+
+test "a cycle goes whole or not at all, as urgently as any of its members" {
+  cycle = [(0, 1), (1, 0)]
+  expect choose([(30, 1), (30, 4), (50, 5)], cycle) == "no_room no_room sent"
+  expect choose([(30, 6), (30, 1), (50, 5)], cycle) == "sent sent no_room"
+}
+
+test "what can never fit is reported, and so is what needs it" {
+  expect choose([(101, 9), (100, 1)]) == "too_large sent"
+  expect choose([(60, 1), (60, 1), (1, 1), (1, 1)], [(0, 1), (1, 0), (2, 0), (3, 2)])
+    == "too_large too_large blocked blocked"
+}
+
+test "what can never fit lends no urgency" {
+  expect choose([(101, 9), (60, 1), (60, 2)], [(0, 1)]) == "too_large no_room sent"
+}
