@@ -1,3 +1,123 @@
 // Encodes a game world as differences from the snapshot that a player last acknowledged.
+//
+// This file has the server's side. `header` and `decode` are in core/packet_reading.stet.
 
-import ./core/packets
+import ./core/dependencies
+import ./core/packets { Tally }
+import ./core/selection { Candidate, Reason, Room }
+import ./core/snapshots { Change, Snapshot }
+
+// How much an object matters to one player.
+pub data Priority { id: Int, level: u16 }
+
+// An object whose creation, update or removal was left out of a packet.
+pub data Deferred {
+  id: Int,
+  // How many packets in a row have left it out, along the chain of baselines. It stops at the
+  // largest u32.
+  packets_missed: u32,
+  reason: Reason,
+}
+
+pub data Encoded {
+  packet: List<u8>,
+  // The objects in which `state` differs from the world, in order of id.
+  deferred: List<Deferred>,
+  // What the player will hold once the packet has arrived.
+  state: Snapshot,
+}
+
+pub type CannotEncode =
+  | different_schemas
+  | tick_not_later
+  | waiting_out_of_order
+  // Even a packet with no changes takes this many bytes.
+  | budget_too_small(Int)
+
+CannotEncode is Shown {
+  fn text(self) -> Text {
+    match self {
+      :different_schemas => "the baseline and the world have different schemas"
+      :tick_not_later => "the world's tick isn't later than the baseline's"
+      :waiting_out_of_order => "the baseline's deferred objects aren't in order of id"
+      :budget_too_small(needed) => "the budget is under the {needed} bytes of an empty packet"
+    }
+  }
+}
+
+// Packs the most urgent changes that fit in `budget` bytes.
+//
+// Keep the `state` and `deferred` that it returns, and pass them as `baseline` and `waiting` once
+// the player has acknowledged their tick. That way a packet that's lost resets no delay.
+//
+// The priorities may be in any order, and if an id has several, the highest counts. An object that
+// isn't listed has level 0, but a removal that isn't listed has the highest level in the list.
+export fn encode(
+  baseline: Snapshot,
+  waiting: [Deferred],
+  current: Snapshot,
+  priorities: [Priority],
+  budget: Int,
+) -> Encoded fails CannotEncode {
+  if baseline.schema != current.schema { fail :different_schemas }
+  if current.tick() <= baseline.tick() { fail :tick_not_later }
+  for i in 1..waiting.size {
+    if waiting[i - 1].id >= waiting[i].id { fail :waiting_out_of_order }
+  }
+
+  room = Room { frame_bits: packets.frame_bits(baseline.tick(), current.tick()), budget }
+  empty_size = packets.size_in_bytes(room.frame_bits, Tally {})
+  if budget < empty_size { fail :budget_too_small(empty_size) }
+
+  changes = baseline.changes_to(current)
+  levels = levels_of(changes, priorities)
+  missed = packets_missed_by(changes, waiting)
+  candidates = List.filled_by(changes.size, i => {
+    Candidate {
+      tally: Tally.of(baseline, changes[i]),
+      urgency: selection.urgency(levels[i], missed[i]),
+    }
+  })
+
+  var sent = List<Change>(), deferred = List<Deferred>()
+  for i, left_out in selection.select(candidates, dependencies.needs(baseline, changes), room) {
+    if left_out is some(reason) {
+      packets_missed = missed[i].saturating_add(1)
+      deferred.push(Deferred { id: changes[i].object.id, packets_missed, reason })
+    } else {
+      sent.push(changes[i])
+    }
+  }
+
+  packet = packets.write(baseline, current.tick(), sent)
+  if packet.size > budget { panic("a packet is larger than its tally") }
+  state = baseline.after(current.tick(), sent) catch _ { panic("a needed change was left out") }
+  Encoded { packet, deferred, state }
+}
+
+// Returns the priority of each change.
+fn levels_of(changes: [Change], priorities: [Priority]) -> List<u16> {
+  var listed = Map<Int, u16>(), highest = u16(0)
+  for priority in priorities {
+    edit level = listed.get_or_insert(priority.id, 0)
+    level = max(level, priority.level)
+    highest = max(highest, priority.level)
+  }
+
+  changes.map(change => {
+    listed.get(change.object.id) else if change.action == :remove { highest } else { 0 }
+  })
+}
+
+// Returns how many packets have left out each change. Both lists are in order of id.
+fn packets_missed_by(changes: [Change], waiting: [Deferred]) -> List<u32> {
+  var next = 0
+  changes.map(change => {
+    while next < waiting.size and waiting[next].id < change.object.id { next += 1 }
+    if next < waiting.size and waiting[next].id == change.object.id {
+      waiting[next].packets_missed
+    } else {
+      0
+    }
+  })
+}

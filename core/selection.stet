@@ -23,11 +23,11 @@ pub fn Room.holds(self, tally: Tally) -> Bool {
 }
 
 // Both factors are at least 1, so any object that waits long enough overtakes any that doesn't.
-pub fn urgency(priority: u16, packets_missed: Size) -> Int {
-  (Int(priority) + 1) * (packets_missed + 1)
+pub fn urgency(priority: u16, packets_missed: u32) -> Int {
+  (Int(priority) + 1) * (Int(packets_missed) + 1)
 }
 
-pub proof fn priority_and_delay_both_count(priority: u16, higher: u16, missed: Size, longer: Size) {
+pub proof fn priority_and_delay_both_count(priority: u16, higher: u16, missed: u32, longer: u32) {
   claim if higher > priority { urgency(higher, missed) > urgency(priority, missed) }
   claim if longer > missed { urgency(priority, longer) > urgency(priority, missed) }
   claim if missed > higher { urgency(priority, missed) > urgency(higher, 0) }
