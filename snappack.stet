@@ -3,9 +3,10 @@
 // This file has the server's side. `header` and `decode` are in core/packet_reading.stet.
 
 import ./core/dependencies
-import ./core/packets { Tally }
+import ./core/packets { BadPacket, Tally }
+import ./core/schemas { BadWidth }
 import ./core/selection { Candidate, Reason, Room }
-import ./core/snapshots { Change, Snapshot }
+import ./core/snapshots { BadWorld, Change, Snapshot }
 
 // How much an object matters to one player.
 pub data Priority { id: Int, level: u16 }
@@ -121,3 +122,9 @@ fn packets_missed_by(changes: [Change], waiting: [Deferred]) -> List<u32> {
     }
   })
 }
+
+// The message for each failure, since C can't show one by itself.
+export fn describe_bad_width(failure: BadWidth) -> Text { "{failure}" }
+export fn describe_bad_world(failure: BadWorld) -> Text { "{failure}" }
+export fn describe_cannot_encode(failure: CannotEncode) -> Text { "{failure}" }
+export fn describe_bad_packet(failure: BadPacket) -> Text { "{failure}" }

@@ -1,0 +1,120 @@
+// Tests the built library through its C++ interface.
+#include <cstdio>
+#include <cstdlib>
+#include <thread>
+
+#include "snappack.hpp"
+
+using namespace snappack;
+
+#define CHECK(...) check((__VA_ARGS__), #__VA_ARGS__, __LINE__)
+
+static void check(bool holds, const char* condition, int line) {
+  if (holds) return;
+  std::fprintf(stderr, "tests.cpp:%d: failed: %s\n", line, condition);
+  std::abort();
+}
+
+// Returns the failure that a call throws.
+template <class Expected>
+static Expected failure_of(auto call) {
+  try {
+    call();
+  } catch (const Expected& failure) {
+    return failure;
+  }
+  std::fputs("tests.cpp: a call that should have thrown didn't\n", stderr);
+  std::abort();
+}
+
+enum Kind { rock, ship };
+static const Schema schema{{signed_bits(64)}, {unsigned_bits(8), reference()}};
+
+static void a_world_arrives() {
+  std::vector<Object> objects{{3, rock, {INT64_MIN}}, {INT64_MAX, ship, {255, 3}}};
+  Snapshot empty(schema);
+  auto [packet, state] = encode({empty}, Snapshot(schema, 5, objects), {}, 1200);
+  CHECK(state.deferred.empty() && state.snapshot.objects() == objects);
+  CHECK(header(packet).tick == 5 && header(packet).baseline_tick == 0);
+
+  auto [held, changed] = decode(empty, packet);
+  CHECK(held.tick() == 5 && held.objects() == objects);
+  CHECK(changed == std::vector<Id>{3, INT64_MAX});
+  CHECK(held.find(3)->values[0] == INT64_MIN && !held.find(4));
+}
+
+static void what_does_not_fit_is_deferred() {
+  Snapshot world(schema, 1, {{1, rock, {INT64_MAX}}, {2, rock, {INT64_MAX}}});
+  auto [packet, state] = encode({Snapshot(schema)}, world, {{.id = 2, .level = 1}}, 20);
+  CHECK(packet.size() <= 20 && state.snapshot.find(2) && state.deferred.size() == 1);
+  auto [id, packets_missed, reason] = state.deferred[0];
+  CHECK(id == 1 && packets_missed == 1 && reason == snappack_Reason_no_room);
+}
+
+static void failures_have_causes_and_messages() {
+  CHECK(failure_of<BadWidth>([] { Schema{{reference(), signed_bits(65)}}; }).cause.field == 1);
+
+  auto dangling = failure_of<BadWorld>([] { Snapshot(schema, 1, {{7, ship, {0, 8}}}); });
+  CHECK(std::string(dangling.what()) == "field 1 of object 7 refers to a missing object");
+
+  Snapshot empty(schema), world(schema, 1, {{1, rock, {1}}});
+  auto cramped = failure_of<CannotEncode>([&] { encode({empty}, world, {}, -1); }).cause;
+  CHECK(cramped.kind == snappack_CannotEncode_budget_too_small && cramped.budget_too_small == 7);
+
+  auto packet = encode({empty}, world, {}, 100).packet;
+  auto refusal = [](auto call) { return failure_of<BadPacket>(call).cause.kind; };
+  Snapshot other_game(Schema{{signed_bits(63)}, {}});
+  CHECK(refusal([&] { decode(other_game, packet); }) == snappack_BadPacket_bad_checksum);
+  CHECK(refusal([&] { decode(world, packet); }) == snappack_BadPacket_wrong_baseline);
+  CHECK(refusal([&] { decode(empty, {}); }) == snappack_BadPacket_malformed);
+  CHECK(refusal([&] { header({}); }) == snappack_BadPacket_malformed);
+  failure_of<std::out_of_range>([&] { world.at(1); });
+}
+
+// Each ship refers to the next, which gives the longest chain of needs.
+static std::vector<Object> ships_in_line(Id count) {
+  std::vector<Object> objects;
+  for (Id id = 1; id <= count; ++id) {
+    objects.push_back({id, ship, {id % 256, id < count ? id + 1 : no_object}});
+  }
+  return objects;
+}
+
+static void threads_share_snapshots() {
+  const Snapshot empty(schema), world(schema, 1, ships_in_line(1000));
+  const auto expected = encode({empty}, world, {}, 1200);
+  std::vector<std::jthread> threads;
+  for (int i = 0; i < 4; ++i) {
+    threads.emplace_back([&] {
+      for (int round = 0; round < 200; ++round) {
+        CHECK(encode({empty}, world, {}, 1200).packet == expected.packet);
+        auto held = decode(empty, expected.packet).snapshot;
+        CHECK(held.objects() == expected.state.snapshot.objects());
+      }
+    });
+  }
+}
+
+static void a_large_world_arrives_and_leaves() {
+  const size_t budget = 100'000;
+  PlayerState acknowledged{Snapshot(schema)};
+  Snapshot held(schema);
+  for (const auto& objects : {ships_in_line(200'000), {}}) {
+    do {
+      auto next = encode(acknowledged, Snapshot(schema, held.tick() + 1, objects), {}, budget);
+      held = decode(held, next.packet).snapshot;
+      acknowledged = next.state;
+      CHECK(next.packet.size() <= budget && held.tick() < 20);
+    } while (!acknowledged.deferred.empty());
+    CHECK(held.objects() == objects);
+  }
+}
+
+int main() {
+  a_world_arrives();
+  what_does_not_fit_is_deferred();
+  failures_have_causes_and_messages();
+  threads_share_snapshots();
+  a_large_world_arrives_and_leaves();
+  std::puts("The C++ tests passed.");
+}
