@@ -11,3 +11,6 @@ compile() {
 
 compile tests
 dist/tests
+
+compile demo
+dist/demo
