@@ -5,7 +5,7 @@ set -e
 stet build --lib c snappack.stet -o dist/c
 
 compile() {
-  c++ -std=c++20 -O1 -Wall -Wextra -Idist/c "hosts/cpp/$1.cpp" dist/c/libsnappack.a \
+  c++ -std=c++20 -O2 -Wall -Wextra -Idist/c "hosts/cpp/$1.cpp" dist/c/libsnappack.a \
     -pthread -o "dist/$1"
 }
 
@@ -14,3 +14,5 @@ dist/tests
 
 compile demo
 dist/demo
+
+compile bench
