@@ -96,17 +96,21 @@ export fn encode(
   Encoded { packet, deferred, state }
 }
 
-// Returns the priority of each change.
+// Returns the priority of each change. The changes are in order of id.
 fn levels_of(changes: [Change], priorities: [Priority]) -> List<u16> {
-  var listed = Map<Int, u16>(), highest = u16(0)
-  for priority in priorities {
-    edit level = listed.get_or_insert(priority.id, 0)
-    level = max(level, priority.level)
-    highest = max(highest, priority.level)
-  }
+  highest = priorities.max_by(priority => priority.level)?.level else 0
+  var listed = copy priorities
+  listed.sort_by_int(priority => priority.id)
 
+  var next = 0
   changes.map(change => {
-    listed.get(change.object.id) else if change.action == :remove { highest } else { 0 }
+    var level: u16? = none
+    while next < listed.size and listed[next].id <= change.object.id {
+      if listed[next].id == change.object.id { level = max(level else 0, listed[next].level) }
+      next += 1
+    }
+
+    level else if change.action == :remove { highest } else { 0 }
   })
 }
 

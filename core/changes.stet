@@ -52,6 +52,9 @@ pub fn Snapshot.after(self, tick: Int, changes: [Change]) -> Snapshot fails BadW
   require every i in 1..changes.size { changes[i - 1].object.id < changes[i].object.id }
 
   var next = Snapshot { schema: @schema, tick_number: tick, fingerprint: @fingerprint }
+  next.entries.reserve(@count() + changes.size)
+  next.values.reserve(@values.size + changes.sum(change => change.object.values.size))
+
   var copied = 0
   for change in changes {
     next.copy_objects(self, copied, change.position)
@@ -65,8 +68,25 @@ pub fn Snapshot.after(self, tick: Int, changes: [Change]) -> Snapshot fails BadW
   }
 
   next.copy_objects(self, copied, @count())
-  next.check_references()
+  next.check_references_after(changes)
   next
+}
+
+// The other objects' references were good in the baseline, so only a removal can have broken one.
+fn Snapshot.check_references_after(self, changes: [Change]) fails BadWorld {
+  var removed = Set<Int>()
+  for change in changes {
+    if change.action == :remove {
+      removed.add(change.object.id)
+    } else {
+      change.object.check_references(@schema, target => @has(target))
+    }
+  }
+
+  if removed.is_empty() { return }
+  for position in 0..@count() {
+    @object(position).check_references(@schema, target => not removed.has(target))
+  }
 }
 
 // Adds a run of objects that have been checked, and that the fingerprint includes already.

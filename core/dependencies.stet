@@ -1,9 +1,7 @@
 // Finds the changes that can't be sent without others, because of references between objects.
 
 import graph { Graph }
-import ./fields { no_object }
-import ./schemas { Schema }
-import ./snapshots { Change, Object, Snapshot }
+import ./snapshots { Change, Snapshot }
 
 // Returns a graph with a node for each change, and an edge to each change that has to arrive no
 // later than it does. The changes have to be all of those between two snapshots, in order of id.
@@ -19,14 +17,14 @@ pub fn needs(baseline: Snapshot, changes: [Change]) -> Graph {
   for node, change in changes {
     // An object can't refer to another before that has arrived.
     if change.action != :remove {
-      each_reference(baseline.schema, change.object, (_, target) => {
+      change.object.each_reference(baseline.schema, (_, target) => {
         if arrivals.get(target) is some(arrival) { edges.push((node, arrival)) }
       })
     }
 
     // An object can't leave before the others have let go of it.
     if change.action != :create {
-      each_reference(baseline.schema, baseline.object(change.position), (field, target) => {
+      baseline.object(change.position).each_reference(baseline.schema, (field, target) => {
         is_kept = change.action == :update and change.object.values[field] == target
         if not is_kept and departures.get(target) is some(departure) {
           edges.push((departure, node))
@@ -36,11 +34,4 @@ pub fn needs(baseline: Snapshot, changes: [Change]) -> Graph {
   }
 
   Graph.from_edges(changes.size, edges) else panic("there are over 2^30 changes or references")
-}
-
-// Calls `visit` with the number of each field that refers to an object, and that object's id.
-fn each_reference(schema: Schema, object: Object, visit: fn(Int, Int)) {
-  for i, field in schema.fields_of(object.kind) {
-    if field.role == :reference and object.values[i] != no_object { visit(i, object.values[i]) }
-  }
 }

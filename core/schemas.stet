@@ -17,21 +17,28 @@ pub BadWidth is Shown {
   }
 }
 
-// Every snapshot has its own copy, so the kinds' fields are kept end to end in one list. Those of
-// kind k are from `starts[k]` to `starts[k + 1]`.
-pub type Schema { fields: List<Field>, starts: List<Size> }
+// Every snapshot has its own copy, so the kinds share two flat lists. Kind k has the fields from
+// `starts[k]` to `starts[k + 1]`, and `reference_starts` divides `references` in the same way.
+pub type Schema {
+  fields: List<Field> = [],
+  starts: List<Size> = [0],
+  references: List<Size> = [],
+  reference_starts: List<Size> = [0],
+}
 
 export fn Schema.new(kinds: [Kind]) -> Schema fails BadWidth {
-  var fields = List<Field>(), starts: List<Size> = [0]
+  var schema = Schema {}
   for kind, declared in kinds {
     for field, field_type in declared.fields {
-      fields.push(to_field(field_type) else fail BadWidth { kind, field })
+      schema.fields.push(to_field(field_type) else fail BadWidth { kind, field })
+      if field_type is :reference { schema.references.push(field) }
     }
 
-    starts.push(fields.size)
+    schema.starts.push(schema.fields.size)
+    schema.reference_starts.push(schema.references.size)
   }
 
-  Schema { fields, starts }
+  schema
 }
 
 fn to_field(field_type: FieldType) -> Field? {
@@ -46,6 +53,11 @@ fn to_field(field_type: FieldType) -> Field? {
 pub fn Schema.kind_count(self) -> Size { @starts.size - 1 }
 
 pub fn Schema.fields_of(self, kind: Int) -> [Field] { @fields[@starts[kind]..@starts[kind + 1]] }
+
+// Returns the numbers of a kind's fields that are references.
+pub inline fn Schema.references_of(self, kind: Int) -> [Size] {
+  @references[@reference_starts[kind]..@reference_starts[kind + 1]]
+}
 
 // A hash that tells schemas apart. Packets depend on it, so it's part of the format.
 pub fn Schema.fingerprint(self) -> u64 {

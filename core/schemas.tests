@@ -6,6 +6,7 @@ test "each kind has its own fields, and may have none" {
   schema = schema_of([[:signed_bits(64), :reference], [], [:unsigned_bits(1)]])
   expect schema.kind_count() == 3
   expect schema.fields_of(0).map(field => field.role) == [:signed, :reference]
+  expect schema.references_of(0) == [1] and schema.references_of(2).is_empty()
   expect schema.fields_of(1).is_empty()
   expect schema.fields_of(2) == [Field { role: :unsigned, width: 1 }]
 }

@@ -60,7 +60,10 @@ export fn Snapshot.new(schema: Schema, tick: Int, objects: [Object]) -> Snapshot
   var ordered = copy objects
   ordered.sort_by_int(object => object.id)
   for object in ordered { snapshot.add(object) }
-  snapshot.check_references()
+  for object in ordered {
+    object.check_references(schema, target => snapshot.has(target))
+  }
+
   snapshot
 }
 
@@ -111,16 +114,19 @@ fn Snapshot.add(edit self, object: Object) fails BadWorld {
   @fingerprint = @fingerprint +% object.hash()
 }
 
-fn Snapshot.check_references(self) fails BadWorld {
-  for position in 0..@count() {
-    object = @object(position)
-    for i, field in @schema.fields_of(object.kind) {
-      target = object.values[i]
-      if field.role == :reference and target != no_object and not @has(target) {
-        fail :dangling_reference(FieldOfObject { id: object.id, field: i })
-      }
-    }
+// Calls `visit` with the number of each field that refers to an object, and that object's id.
+pub inline fn Object.each_reference<E>(self, schema: Schema, visit: fn(Int, Int) fails E) fails E {
+  for field in schema.references_of(@kind) {
+    if @values[field] != no_object { visit(field, @values[field]) }
   }
+}
+
+inline fn Object.check_references(self, schema: Schema, exists: fn(Int) -> Bool) fails BadWorld {
+  @each_reference(schema, (field, target) => {
+    if not exists(target) {
+      fail BadWorld.dangling_reference(FieldOfObject { id: @id, field })
+    }
+  })
 }
 
 fn Object.hash(self) -> u64 {
