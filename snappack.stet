@@ -60,6 +60,16 @@ export fn encode(
   priorities: [Priority],
   budget: Int,
 ) -> Encoded fails CannotEncode {
+  // This rests on the check of the packet's size below, and keeps an edit from skipping that.
+  claim if succeeds { result.packet.size <= budget }
+  claim if succeeds { result.state.tick() == current.tick() }
+
+  // However much has changed, a call that's well formed isn't refused.
+  spec is_well_formed = baseline.schema == current.schema
+    and current.tick() > baseline.tick()
+    and every i in 1..waiting.size { waiting[i - 1].id < waiting[i].id }
+  claim if is_well_formed and budget >= 23 { succeeds }
+
   if baseline.schema != current.schema { fail :different_schemas }
   if current.tick() <= baseline.tick() { fail :tick_not_later }
   for i in 1..waiting.size {

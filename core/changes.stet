@@ -53,14 +53,20 @@ pub fn Snapshot.after(self, tick: Int, changes: [Change]) -> Snapshot fails BadW
 
   var next = Snapshot { schema: @schema, tick_number: tick, fingerprint: @fingerprint }
   next.entries.reserve(@count() + changes.size)
-  next.values.reserve(@values.size + changes.sum(change => change.object.values.size))
+  var most_values: Int = @values.size
+  for change in changes {
+    most_values = most_values.saturating_add(change.object.values.size)
+  }
+
+  next.values.reserve(most_values)
 
   var copied = 0
   for change in changes {
-    next.copy_objects(self, copied, change.position)
-    copied = change.position
-    if change.action != :create {
-      next.fingerprint = next.fingerprint -% @object(change.position).hash()
+    start = copied
+    while copied < @count() and @entries[copied].id < change.object.id { copied += 1 }
+    next.copy_objects(self, start, copied)
+    if copied < @count() and @entries[copied].id == change.object.id {
+      next.fingerprint = next.fingerprint -% @object(copied).hash()
       copied += 1
     }
 
@@ -91,6 +97,9 @@ fn Snapshot.check_references_after(self, changes: [Change]) fails BadWorld {
 
 // Adds a run of objects that have been checked, and that the fingerprint includes already.
 fn Snapshot.copy_objects(edit self, source: Snapshot, start: Int, end: Int) {
+  proved require identical(@schema, source.schema)
+  require 0 <= start <= end <= source.count()
+
   shift = @values.size - source.first_value(start)
   for entry in source.entries[start..end] {
     @entries.push(Entry { ..entry, first_value: entry.first_value + shift })

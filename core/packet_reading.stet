@@ -29,12 +29,18 @@ pub BadPacket is Shown {
 // Says which baseline a packet needs. Only `decode` checks for damage, so don't acknowledge the
 // tick until that has succeeded.
 export fn header(packet: [u8]) -> Header fails BadPacket {
+  claim never panics
+
   var reader = low_bits.reader(body_of(packet))
   read_header(edit reader) catch _ { fail :malformed }
 }
 
 // Applies a packet to the baseline that it names, and leaves that baseline as it is.
 export fn decode(baseline: Snapshot, packet: [u8]) -> Decoded fails BadPacket {
+  // A panic would end the host's process.
+  claim never panics
+  claim if succeeds { result.snapshot.tick() > baseline.tick() }
+
   body = body_of(packet)
   var reader = low_bits.reader(body)
   ticks = read_header(edit reader) catch _ { fail :malformed }

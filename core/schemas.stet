@@ -25,6 +25,16 @@ pub type Schema {
   references: List<Size> = [],
   reference_starts: List<Size> = [0],
 }
+  claim @starts.size >= 1 and @reference_starts.size == @starts.size
+  claim every kind in 0..@starts.size - 1 {
+    @starts[kind] <= @starts[kind + 1] <= @fields.size
+      and @reference_starts[kind] <= @reference_starts[kind + 1] <= @references.size
+  }
+  claim every kind in 0..@starts.size - 1 {
+    every i in @reference_starts[kind]..@reference_starts[kind + 1] {
+      @references[i] < @starts[kind + 1] - @starts[kind]
+    }
+  }
 
 export fn Schema.new(kinds: [Kind]) -> Schema fails BadWidth {
   var schema = Schema {}
@@ -51,6 +61,10 @@ fn to_field(field_type: FieldType) -> Field? {
 }
 
 pub fn Schema.kind_count(self) -> Size { @starts.size - 1 }
+
+pub spec fn Schema.has_kind(self, kind: Int, field_count: Int) -> Bool {
+  0 <= kind < @starts.size - 1 and field_count == @starts[kind + 1] - @starts[kind]
+}
 
 pub fn Schema.fields_of(self, kind: Int) -> [Field] { @fields[@starts[kind]..@starts[kind + 1]] }
 

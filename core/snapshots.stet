@@ -46,6 +46,12 @@ pub type Snapshot {
   // The sum of the schema's hash and each object's, so that a change can update it on its own.
   pub readonly fingerprint: u64,
 } where tick_number >= 0
+  // Each object has a value for each field of its kind.
+  claim every i in 0..@entries.size {
+    end = if i + 1 < @entries.size { @entries[i + 1].first_value } else { @values.size }
+    @entries[i].first_value <= end <= @values.size
+      and @schema.has_kind(@entries[i].kind, end - @entries[i].first_value)
+  }
 
 // The world with no objects at tick 0, which is the baseline of a player who has just joined.
 export fn Snapshot.empty(schema: Schema) -> Snapshot {
@@ -74,6 +80,7 @@ export fn Snapshot.count(self) -> Size { @entries.size }
 // Returns the object at a position. They're in order of id.
 export fn Snapshot.object(self, position: Int) -> Object {
   require 0 <= position < @count()
+  claim @schema.has_kind(result.kind, result.values.size)
 
   entry = @entries[position]
   values = @values[entry.first_value..@first_value(position + 1)]
