@@ -22,4 +22,9 @@ Bits fill each byte from its lowest, and a number's lowest bit comes first.
 - An edit's **position** is its object's place among those of the baseline, in order of id, from 0. It's in Elias–Fano code: as many 0s as `position >> s` has grown since the edit before, then a 1, and then the low s bits. So the positions' total size depends only on their count and the last of them, and the encoder knows the exact size of a packet while it chooses changes in any order.
 - An **action** is 1 and values for an update; 0, 0 for a removal; or 0, 1, kind and values for an object of another kind that takes over the id.
 - A **kind** takes as many bits as the schema's highest kind does.
-- The **checksum** is the CRC-32C of the baseline's fingerprint, as 8 bytes, followed by the rest of the packet. The fingerprint is the sum of a hash of the schema (core/schemas.stet) and one of each object (core/snapshots.stet).
+- The **checksum** is the CRC-32C of the baseline's fingerprint, as 8 bytes, followed by the rest of the packet.
+
+## A snapshot's fingerprint
+It's the sum of the schema's hash and each object's, in 64 bits that wrap. A hash starts at 0, and each number n takes it from h to `mix((h + 0x9e3779b97f4a7c15) ^ n)`, where `mix` is SplitMix64's.
+- An object's numbers are its id, its kind and its values.
+- A schema's are 0, the running total of fields after each kind, and then each field's role and width. The roles are 0 for unsigned, 1 for signed and 2 for a reference.

@@ -135,3 +135,27 @@ test "no other split would make the positions smaller" (count: u16, last: u32) {
   sizes = List.filled_by(40, split => edits * (split + 1) + (Int(last) >> split))
   expect sizes[best_split(edits, last)] == sizes.min()
 }
+
+// The checksum here was worked out from FORMAT.md by another program.
+test "the checksum is the one that the format gives" {
+  baseline = world(0, [rock(7, x: -3, is_lit: 1)])
+  expect write(baseline, 1, []) == [0, 0, 0, 0xf6, 0xc1, 0x88, 0x72]
+}
+
+test "a tick that's cut short or too large is refused" {
+  baseline = world(0, [])
+  expect header(spelled(baseline, "000000")) fails :malformed
+  expect header(spelled(baseline, "111111 {"0".repeat(63)} 000000")) fails :malformed
+}
+
+fn empty_world_of_markers(kind_count: Size) -> Snapshot {
+  Snapshot.empty(Schema.new(List.filled(kind_count, schemas.Kind { fields: [] })))
+}
+
+test "a kind takes only the bits that the schema needs, and has to be in it" {
+  creation = "000000 000000 000000 100000 0 100000 0"
+  (one, three) = (empty_world_of_markers(1), empty_world_of_markers(3))
+  expect decode(one, spelled(one, creation)).changed == [1]
+  expect decode(three, spelled(three, "{creation} 01")).snapshot.object(0).kind == 2
+  expect decode(three, spelled(three, "{creation} 11")) fails :malformed
+}
