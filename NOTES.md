@@ -12,3 +12,11 @@
 4. No packet is larger than its budget.
 5. Important and long-delayed objects go first, and nothing that could be sent waits forever.
 6. A damaged packet, or one for another baseline, is refused, and no packet crashes the receiver.
+
+## Other rules
+- Ticks don't wrap, and a world's tick has to be later than its baseline's. Tick 0 is the empty baseline's, so the first world to send is at tick 1.
+- A budget that's too small for a packet with no changes is refused, and the failure gives the size that's needed. A world that hasn't changed still gives a packet, so that the baseline can advance.
+- An id that comes back with another kind is a new object, which replaces the old one in one change. Objects that refer to the new one wait for it, and it waits for those that are letting go of the old one. An id that comes back with the same kind is an update.
+- If an id has several priorities, the highest counts. Listing an id that isn't in the world is no error.
+- Delays are counted along acknowledged baselines, so a lost packet neither adds to one nor resets it.
+- A change that's `too_large` or `blocked` lends no urgency to the changes that it needs.
