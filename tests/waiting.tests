@@ -1,0 +1,118 @@
+// Plays worlds whose references keep changing, and tests that nothing starves or piles up.
+
+import /core/samples { Thing }
+import /core/schemas { Kind, Schema }
+import /core/snapshots { Snapshot }
+import /snappack { Encoded, Priority, encode }
+
+const door = 2
+
+const kinds: List<Kind> = [
+  Kind { fields: [:signed_bits(20), :signed_bits(20), :signed_bits(20), :reference] },
+  Kind { fields: List.filled(6, :signed_bits(32)) },
+]
+
+// The world at one tick. It always has a door, which is large and has the lowest level.
+data Scene {
+  tick: Int,
+  things: List<Thing> = [Thing { id: door, kind: 1, values: List.filled(6, 1_000_000_000) }],
+  priorities: List<Priority> = [],
+}
+
+fn Scene.add_listed(edit self, id: Int, take values: List<Int>, level: u16 = 3) {
+  @things.push(Thing { id, kind: 0, values })
+  @priorities.push(Priority { id, level })
+}
+
+// Adds pieces that each refer to the one before, and an owner that refers to the last.
+fn Scene.add_chain(edit self, owner: Int, first: Int, length: Int, level: u16 = 3) {
+  for id in first..first + length {
+    previous = if id == first { 0 } else { id - 1 }
+    @things.push(Thing { id, kind: 0, values: [100_000, 100_000, 100_000, previous] })
+  }
+
+  @add_listed(owner, [@tick, 0, 0, first + length - 1], level)
+}
+
+// A player who acknowledges each packet a round trip after it was sent.
+data Link { round_trip: Int = 1, budget: Int = 1200, in_flight: List<Encoded> = [] }
+
+fn Scene.world(self) -> Snapshot {
+  Snapshot.new(Schema.new(kinds), @tick, @things.map(thing => thing.object()))
+}
+
+// Returns the state that the scene's packet leads to.
+fn Link.send(edit self, scene: Scene) -> Snapshot {
+  world = scene.world()
+  acked = if @in_flight.size == @round_trip {
+    @in_flight.remove(0)
+  } else {
+    Encoded { packet: [], deferred: [], state: Snapshot.empty(world.schema) }
+  }
+
+  encoded = encode(acked.state, acked.deferred, world, scene.priorities, @budget)
+  @in_flight.push(encoded)
+  encoded.state
+}
+
+test "turrets whose shots last one tick all stay fresh, whatever their ids" {
+  first_owner = each(10_000_000, 10)
+  var link = Link { round_trip: 6 }
+  for tick in 1..=900 {
+    var scene = Scene { tick }
+    for n in 0..200 { scene.add_chain(first_owner + n, 1000 + 200 * tick + n, 1) }
+    held = link.send(scene)
+    expect held.count() <= 1000
+    if tick < 600 { continue }
+
+    expect held.has(door)
+    for n in 0..200 {
+      expect held.find(first_owner + n) is some(owner) and owner.values[0] >= tick - 300
+    }
+  }
+}
+
+test "a long path that keeps being replaced holds up nothing else" {
+  var link = Link {}
+  for tick in 1..=300 {
+    var scene = Scene { tick }
+    scene.add_chain(1, 1000 + 100 * tick, 100)
+    held = link.send(scene)
+    expect held.count() <= 500
+    expect tick < 30 or held.has(door)
+  }
+}
+
+test "a long path arrives once it stops being replaced" {
+  var link = Link {}
+  for tick in 1..=100 {
+    var scene = Scene { tick }
+    scene.add_chain(1, 1000 + 100 * min(tick, 50), 100)
+    held = link.send(scene)
+    expect tick < 70 or held == scene.world()
+  }
+}
+
+test "a trail on a slow link doesn't hold up the door" {
+  var link = Link { round_trip: 18, budget: 200 }
+  for tick in 1..=1200 {
+    var scene = Scene { tick }
+    scene.add_chain(1, 1000 + tick, 60)
+    held = link.send(scene)
+    expect tick < 900 or held.has(door)
+  }
+}
+
+test "a long path arrives through a crowd that keeps moving" {
+  var link = Link {}
+  for tick in 1..=200 {
+    var scene = Scene { tick }
+    scene.add_chain(1, 1000, 1000)
+    for id in 5000..5500 {
+      scene.add_listed(id, [100 * tick, 100 * tick, 100 * tick, 0])
+    }
+
+    held = link.send(scene)
+    expect tick < 150 or held.count() == 1502
+  }
+}
