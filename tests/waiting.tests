@@ -116,3 +116,48 @@ test "a long path arrives through a crowd that keeps moving" {
     expect tick < 150 or held.count() == 1502
   }
 }
+
+type Few = Int where 1 <= it <= 4
+type ChainLength = Int where 1 <= it <= 12
+type Shift = Int where 0 <= it <= 12
+type LowLevel = u16 where it <= 3
+type SmallBudget = Int where 80 <= it <= 120
+
+// Some owners with a chain each. On every tick, a chain's ids move up by `shift`.
+data Squad { count: Few, length: ChainLength, shift: Shift, level: LowLevel, has_low_ids: Bool }
+
+// A small budget always holds an owner and three pieces.
+fn Squad.must_arrive(self) -> Bool { @length <= 3 or @shift == 0 }
+
+// How many round trips an object may wait. Twelve owners that each fill a packet, at four times its
+// weight, account for half of them.
+const patience = 96
+
+test "whatever the others do, all that can arrive stays fresh, and the dead don't pile up" (
+  squads: [Squad; 3],
+  budget: SmallBudget,
+  is_slow: Bool,
+) {
+  var link = Link { round_trip: if is_slow { 2 } else { 1 }, budget }
+  longest_wait = patience * link.round_trip
+  for tick in 1..=2 * longest_wait {
+    var scene = Scene { tick }, owed = List<Int>()
+    for squad in squads {
+      for _ in 0..squad.count {
+        n = scene.priorities.size
+        owner = n + if squad.has_low_ids { 10 } else { 10_000_000 }
+        scene.add_chain(owner, 1000 + 5000 * n + squad.shift * tick, squad.length, squad.level)
+        if squad.must_arrive() { owed.push(owner) }
+      }
+    }
+
+    held = link.send(scene)
+    expect held.count() <= 3 * scene.things.size
+    if tick < longest_wait { continue }
+
+    expect held.has(door)
+    for id in owed {
+      expect held.find(id) is some(owner) and owner.values[0] >= tick - longest_wait
+    }
+  }
+}
