@@ -87,6 +87,7 @@ export fn encode(
     Candidate {
       tally: Tally.of(baseline, changes[i]),
       urgency: selection.urgency(levels[i], missed[i]),
+      packets_missed: missed[i],
     }
   })
 

@@ -3,11 +3,12 @@
 import graph { Components, Graph }
 import ./packets { Tally }
 
-pub data Candidate { tally: Tally, urgency: Int }
+pub data Candidate { tally: Tally, urgency: Int, packets_missed: u32 }
 
 // Why a change was left out of a packet.
 pub type Reason =
-  // There was no room left for it, or for a change that it needs. It will go in a later packet.
+  // There was no room left for it, with all that it needs. It will go in a later packet, unless it
+  // needs more than a packet's worth and those needs keep being replaced.
   | no_room
   // It wouldn't fit even in an empty packet, together with any changes that are in a cycle of
   // references with it. Only a larger budget helps.
@@ -34,10 +35,24 @@ pub proof fn priority_and_delay_both_count(priority: u16, higher: u16, missed: u
 }
 
 // Changes that all need each other, and so travel together. Most groups have just one.
-data Group { tally: Tally = Tally {}, urgency: Int = 0, left_out: Reason? = none }
+data Group {
+  tally: Tally = Tally {},
+  // The longest delay of its members.
+  packets_missed: u32 = 0,
+  rank: Rank = Rank {},
+  is_packed: Bool = false,
+  left_out: Reason? = none,
+}
 
-// Returns why each candidate is left out, or none if it's sent. Groups are tried once each, most
-// urgent first, and one that doesn't fit leaves its room to smaller ones.
+// A group's place in the order. It comes from one change, which is a member or else needs the
+// group.
+data Rank { urgency: Int = 0, packets_missed: u32 = 0, is_lent: Bool = false }
+
+// A lender sorts before its needs, so that they don't go without it when all could go together.
+fn Rank.sort_key(self) -> Int { -2 * @urgency + Int(@is_lent) }
+
+// Returns why each candidate is left out, or none if it's sent. Groups are tried most urgent first,
+// each with all that it needs, and one that doesn't fit leaves its room to smaller ones.
 pub fn select(candidates: [Candidate], needs: Graph, room: Room) -> List<Reason?> {
   require needs.node_count == candidates.size
 
@@ -48,7 +63,10 @@ pub fn select(candidates: [Candidate], needs: Graph, room: Room) -> List<Reason?
   for node, candidate in candidates {
     edit group = groups[cycles.labels[node]]
     group.tally = group.tally.plus(candidate.tally)
-    group.urgency = max(group.urgency, candidate.urgency)
+    group.packets_missed = max(group.packets_missed, candidate.packets_missed)
+    if candidate.urgency > group.rank.urgency {
+      group.rank = Rank { urgency: candidate.urgency, packets_missed: candidate.packets_missed }
+    }
   }
 
   leave_out_impossible(edit groups, group_needs, room)
@@ -71,40 +89,82 @@ fn leave_out_impossible(edit groups: [Group], needs: Graph, room: Room) {
   for i in 0..groups.size {
     if not room.holds(groups[i].tally) {
       groups[i].left_out = :too_large
-    } else if needs_one_left_out(groups, needs, i) {
+    } else if needs.successors(i).any(needed => groups[needed].left_out is not none) {
       groups[i].left_out = :blocked
     }
   }
 }
 
-// Makes each group as urgent as any that needs it. One that can't be sent lends nothing, since its
-// urgency grows forever, and its needs would then crowd out everything else.
+// Makes each group as urgent as any that needs it, which hurries needs that take several packets.
+//
+// A change that never goes grows more urgent forever, and its needs mustn't crowd out everything
+// else. So one that's impossible lends nothing, and a loan only reaches needs that have waited half
+// as long as the lender. Needs that stay the same come to that, and those that are replaced don't.
 fn lend_urgency(edit groups: [Group], needs: Graph) {
   for i in reverse 0..groups.size {
     if groups[i].left_out is not none { continue }
+    loan = Rank { ..groups[i].rank, is_lent: true }
     for needed in needs.successors(i) {
-      groups[needed].urgency = max(groups[needed].urgency, groups[i].urgency)
+      edit group = groups[needed]
+      has_lasted = 2 * Int(group.packets_missed) >= loan.packets_missed
+      if has_lasted and loan.urgency > group.rank.urgency { group.rank = loan }
     }
   }
 }
 
 fn fill(edit groups: [Group], needs: Graph, room: Room) {
-  // The sort is stable, so a group comes after those that it needs even when they tie.
   var order = List.filled_by(groups.size, i => i)
-  order.sort_by_int(i => -groups[i].urgency)
+  order.sort_by_int(i => groups[i].rank.sort_key())
 
-  var sent = Tally {}
-  for i in order {
-    if groups[i].left_out is not none { continue }
-    with_group = sent.plus(groups[i].tally)
-    if room.holds(with_group) and not needs_one_left_out(groups, needs, i) {
-      sent = with_group
+  var packer = Packer { room }
+  for i in order { packer.offer(edit groups, needs, i) }
+}
+
+// A packet that's being filled. The lists belong to one offer, and are here to reuse their memory.
+data Packer {
+  room: Room,
+  packed: Tally = Tally {},
+  // Each of these groups needs the next.
+  path: List<Visit> = [],
+  added: List<Int> = [],
+}
+
+// The tally is of the group, and of what has been added for its needs so far.
+data Visit { group: Int, tally: Tally, needs_seen: Size = 0 }
+
+// Packs a group together with all that it needs, or else packs nothing and leaves it out.
+fn Packer.offer(edit self, edit groups: [Group], needs: Graph, offered: Int) {
+  if groups[offered].is_packed or groups[offered].left_out is not none { return }
+
+  // Most offers are to a packet that's already full.
+  if not @room.holds(@packed.plus(groups[offered].tally)) {
+    groups[offered].left_out = :no_room
+    return
+  }
+
+  @added.clear()
+  @add(edit groups, offered)
+  while @path.pop() is some(visit) {
+    total = @packed.plus(visit.tally)
+    if groups[visit.group].left_out is not none or not @room.holds(total) {
+      // The whole path needs this group. Leaving it all out now saves searching a chain again from
+      // each of its links.
+      groups[visit.group].left_out = :no_room
+      while @path.pop() is some(earlier) { groups[earlier.group].left_out = :no_room }
+      for group in @added { groups[group].is_packed = false }
+    } else if needs.successors(visit.group).get(visit.needs_seen) is some(needed) {
+      @path.push(Visit { ..visit, needs_seen: visit.needs_seen + 1 })
+      if not groups[needed].is_packed { @add(edit groups, needed) }
+    } else if edit @path.last() is some(earlier) {
+      earlier.tally = earlier.tally.plus(visit.tally)
     } else {
-      groups[i].left_out = :no_room
+      @packed = total
     }
   }
 }
 
-fn needs_one_left_out(groups: [Group], needs: Graph, group: Size) -> Bool {
-  needs.successors(group).any(needed => groups[needed].left_out is not none)
+fn Packer.add(edit self, edit groups: [Group], group: Int) {
+  groups[group].is_packed = true
+  @added.push(group)
+  @path.push(Visit { group, tally: groups[group].tally })
 }

@@ -1,8 +1,10 @@
 // Selects among changes that are given as (bytes, urgency), with room for 100 bytes of them.
-fn choose(changes: [(Int, Int)], edges: [(Int, Int)] = []) -> Text {
-  candidates = changes.map(((bytes, urgency)) => {
-    Candidate { tally: Tally { own_bits: 8 * bytes }, urgency }
+fn choose(changes: [(Int, Int)], edges: [(Int, Int)] = [], missed: [u32] = []) -> Text {
+  var candidates = changes.map(((bytes, urgency)) => {
+    Candidate { tally: Tally { own_bits: 8 * bytes }, urgency, packets_missed: 0 }
   })
+
+  for i, count in missed { candidates[i].packets_missed = count }
 
   needs = Graph.from_edges(changes.size, edges) else panic("an edge names no change")
   room = Room { frame_bits: 16 - Tally {}.bits(), budget: 102 }
@@ -41,4 +43,28 @@ test "what can never fit is reported, and so is what needs it" {
 
 test "what can never fit lends no urgency" {
   expect choose([(101, 9), (60, 1), (60, 2)], [(0, 1)]) == "too_large no_room sent"
+}
+
+test "a change goes with its needs, before the needs of others" {
+  expect choose([(50, 1), (50, 1), (10, 9), (10, 9)], [(2, 0), (3, 1)])
+    == "sent no_room sent no_room"
+}
+
+test "a need that's reached in two ways is counted once" {
+  diamond = [(0, 1), (0, 2), (1, 3), (2, 3)]
+  expect choose([(10, 9), (10, 1), (10, 1), (70, 1), (1, 5)], diamond, missed: [8])
+    == "sent sent sent sent no_room"
+}
+
+test "a change lends its urgency only as far as its needs have waited half as long" {
+  (changes, chain) = ([(1, 99), (60, 1), (60, 1), (60, 9)], [(0, 1), (1, 2)])
+  expect choose(changes, chain, missed: [8, 4, 4]) == "no_room no_room sent no_room"
+  expect choose(changes, chain, missed: [8, 4, 3]) == "no_room no_room no_room sent"
+  expect choose(changes, chain, missed: [8, 3, 4]) == "no_room no_room no_room sent"
+}
+
+test "a change that doesn't fit leaves its needs free to go with another" {
+  edges = [(0, 1), (0, 2), (3, 2)]
+  expect choose([(1, 9), (60, 1), (60, 1), (40, 5)], edges, missed: [8])
+    == "no_room no_room sent sent"
 }

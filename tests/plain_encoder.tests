@@ -127,9 +127,27 @@ test "the encoder writes what the plain version does, and defers only what it mu
   needed = List.filled_by(13, id => if changed.has(id) { worlds.closure(id) } else { [] })
   cycle = List.filled_by(13, id => needed[id].filter(other => needed[other].has(id)))
   possible = changed.filter(id => needed[id].all(other => worlds.fits(cycle[other], budget)))
-  urgency = List.filled_by(13, id => {
-    lenders = possible.filter(other => needed[other].has(id))
-    lenders.map(other => (Int(levels[other]) + 1) * (Int(missed[other]) + 1)).max() else 0
+  urgency = List.filled_by(13, id => (Int(levels[id]) + 1) * (Int(missed[id]) + 1))
+  lenders = List.filled_by(13, id => possible.filter(other => needed[other].has(id)))
+
+  // A change may have gone along with one that needs it, or on a loan if it has waited for that.
+  most_urgency = List.filled_by(13, id => {
+    helpers = lenders[id].filter(lender => {
+      sent.has(lender) or cycle[id].any(member => 2 * Int(missed[member]) >= missed[lender])
+    })
+
+    helpers.map(lender => urgency[lender]).max() else 0
+  })
+
+  // It's sure of the best loan if every change on the way to it has waited half as long.
+  least_urgency = List.filled_by(13, id => {
+    best = lenders[id].map(lender => urgency[lender]).max() else 0
+    is_reached = lenders[id].filter(lender => urgency[lender] == best).all(lender => {
+      between = needed[lender].filter(other => needed[other].has(id))
+      between.all(other => 2 * Int(missed[other]) >= missed[lender])
+    })
+
+    if is_reached { best } else { urgency[id] }
   })
 
   expect sent.all(id => needed[id].all(other => sent.has(other)))
@@ -139,10 +157,8 @@ test "the encoder writes what the plain version does, and defers only what it mu
     expect (left.reason == :too_large) == not worlds.fits(cycle[id], budget)
     expect (left.reason == :no_room) == possible.has(id)
 
-    // If all that it needs was sent, then changes that are at least as urgent took its room.
-    if needed[id].all(other => sent.has(other) or cycle[id].has(other)) {
-      ahead = sent.filter(other => urgency[other] >= urgency[id])
-      expect not worlds.fits(ahead + cycle[id], budget)
-    }
+    // With all that it needs, it doesn't fit beside the changes that are at least as urgent.
+    ahead = sent.filter(other => most_urgency[other] >= least_urgency[id])
+    expect not worlds.fits(ahead + needed[id], budget)
   }
 }
