@@ -117,6 +117,16 @@ test "a long path arrives through a crowd that keeps moving" {
   }
 }
 
+test "the door arrives though the world grows faster than packets can carry it" {
+  var link = Link { budget: 40 }
+  for tick in 1..=300 {
+    var scene = Scene { tick }
+    for id in 1000..1000 + 4 * tick { scene.add_listed(id, [100_000, 100_000, 100_000, 0]) }
+    held = link.send(scene)
+    expect tick < 300 or held.has(door)
+  }
+}
+
 type Few = Int where 1 <= it <= 4
 type ChainLength = Int where 1 <= it <= 12
 type Shift = Int where 0 <= it <= 12
