@@ -50,6 +50,11 @@ test "a change goes with its needs, before the needs of others" {
     == "sent no_room sent no_room"
 }
 
+test "a need that goes on a loan brings its own needs, however new they are" {
+  changes = [(30, 99), (40, 1), (40, 1), (60, 9)]
+  expect choose(changes, [(0, 1), (1, 2)], missed: [8, 4]) == "no_room sent sent no_room"
+}
+
 test "a need that's reached in two ways is counted once" {
   diamond = [(0, 1), (0, 2), (1, 3), (2, 3)]
   expect choose([(10, 9), (10, 1), (10, 1), (70, 1), (1, 5)], diamond, missed: [8])

@@ -130,13 +130,15 @@ test "the encoder writes what the plain version does, and defers only what it mu
   urgency = List.filled_by(13, id => (Int(levels[id]) + 1) * (Int(missed[id]) + 1))
   lenders = List.filled_by(13, id => possible.filter(other => needed[other].has(id)))
 
-  // A change may have gone along with one that needs it, or on a loan if it has waited for that.
-  most_urgency = List.filled_by(13, id => {
-    helpers = lenders[id].filter(lender => {
-      sent.has(lender) or cycle[id].any(member => 2 * Int(missed[member]) >= missed[lender])
-    })
+  best_loan = List.filled_by(13, id => {
+    delay = cycle[id].map(member => Int(missed[member])).max() else 0
+    willing = lenders[id].filter(lender => 2 * delay >= missed[lender])
+    willing.map(lender => urgency[lender]).max() else 0
+  })
 
-    helpers.map(lender => urgency[lender]).max() else 0
+  // A change may have gone in its own turn, or along with one that needs it.
+  most_urgency = List.filled_by(13, id => {
+    lenders[id].filter(other => sent.has(other)).map(other => best_loan[other]).max() else 0
   })
 
   // It's sure of the best loan if every change on the way to it has waited half as long.
