@@ -171,3 +171,25 @@ test "whatever the others do, all that can arrive stays fresh, and the dead don'
     }
   }
 }
+
+test "the longest wait ends, whatever the others' number and level, and however ticks are spaced" (
+  growth: Few,
+  level: u16,
+  round_trip: Few,
+  start: u16,
+  spacing: Few,
+) {
+  var link = Link { round_trip, budget: 44 }
+
+  // The objects that are as old as the door go two to a packet. After that, it has waited longest.
+  steps_to_lead = round_trip * (2 + (growth * round_trip).ceil_div(2))
+  for step in 1..=steps_to_lead + 150 / spacing {
+    var scene = Scene { tick: Int(start) + spacing * step }
+    for id in 1000..1000 + growth * step {
+      scene.add_listed(id, [100_000, 100_000, 100_000, 0], level)
+    }
+
+    held = link.send(scene)
+    expect spacing * (step - steps_to_lead) < 128 or held.has(door)
+  }
+}
