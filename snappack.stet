@@ -91,8 +91,10 @@ export fn encode(
     }
   })
 
+  needs = dependencies.needs(baseline, changes)
+  lead = selection.lead_between(baseline.tick(), current.tick())
   var sent = List<Change>(), deferred = List<Deferred>()
-  for i, left_out in selection.select(candidates, dependencies.needs(baseline, changes), room) {
+  for i, left_out in selection.select(candidates, needs, room, lead) {
     if left_out is some(reason) {
       packets_missed = missed[i].saturating_add(1)
       deferred.push(Deferred { id: changes[i].object.id, packets_missed, reason })

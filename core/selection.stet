@@ -34,6 +34,19 @@ pub proof fn priority_and_delay_both_count(priority: u16, higher: u16, missed: u
   claim if missed > higher { urgency(priority, missed) > urgency(higher, 0) }
 }
 
+// Which change a packet takes first, of those that fit with all that they need.
+pub type Lead = most_urgent | longest_waiting
+
+const ticks_per_period = 128
+
+// Urgency alone can starve a change in a world that keeps growing, since a queue at a higher level
+// ages along with it. So the longest wait leads once in each period. Every chain of baselines has
+// to cross into the next period, whichever packets are lost.
+pub fn lead_between(baseline_tick: Int, tick: Int) -> Lead {
+  is_same_period = baseline_tick / ticks_per_period == tick / ticks_per_period
+  if is_same_period { :most_urgent } else { :longest_waiting }
+}
+
 // Changes that all need each other, and so travel together. Most groups have just one.
 data Group {
   tally: Tally = Tally {},
@@ -53,7 +66,7 @@ fn Rank.sort_key(self) -> Int { -2 * @urgency + Int(@is_lent) }
 
 // Returns why each candidate is left out, or none if it's sent. Groups are tried most urgent first,
 // each with all that it needs, and one that doesn't fit leaves its room to smaller ones.
-pub fn select(candidates: [Candidate], needs: Graph, room: Room) -> List<Reason?> {
+pub fn select(candidates: [Candidate], needs: Graph, room: Room, lead: Lead) -> List<Reason?> {
   require needs.node_count == candidates.size
 
   // A group's number is higher than those of the groups that it needs.
@@ -71,7 +84,7 @@ pub fn select(candidates: [Candidate], needs: Graph, room: Room) -> List<Reason?
 
   leave_out_impossible(edit groups, group_needs, room)
   lend_urgency(edit groups, group_needs)
-  fill(edit groups, group_needs, room)
+  fill(edit groups, group_needs, room, lead)
   cycles.labels.map(label => groups[label].left_out)
 }
 
@@ -112,11 +125,20 @@ fn lend_urgency(edit groups: [Group], needs: Graph) {
   }
 }
 
-fn fill(edit groups: [Group], needs: Graph, room: Room) {
+fn fill(edit groups: [Group], needs: Graph, room: Room, lead: Lead) {
   var order = List.filled_by(groups.size, i => i)
   order.sort_by_int(i => groups[i].rank.sort_key())
 
   var packer = Packer { room }
+  if lead == :longest_waiting {
+    var by_delay = copy order
+    by_delay.sort_by_int(i => -Int(groups[i].packets_missed))
+    for i in by_delay {
+      packer.offer(edit groups, needs, i)
+      if groups[i].is_packed { break }
+    }
+  }
+
   for i in order { packer.offer(edit groups, needs, i) }
 }
 

@@ -1,5 +1,10 @@
 // Selects among changes that are given as (bytes, urgency), with room for 100 bytes of them.
-fn choose(changes: [(Int, Int)], edges: [(Int, Int)] = [], missed: [u32] = []) -> Text {
+fn choose(
+  changes: [(Int, Int)],
+  edges: [(Int, Int)] = [],
+  missed: [u32] = [],
+  lead: Lead = :most_urgent,
+) -> Text {
   var candidates = changes.map(((bytes, urgency)) => {
     Candidate { tally: Tally { own_bits: 8 * bytes }, urgency, packets_missed: 0 }
   })
@@ -8,7 +13,7 @@ fn choose(changes: [(Int, Int)], edges: [(Int, Int)] = [], missed: [u32] = []) -
 
   needs = Graph.from_edges(changes.size, edges) else panic("an edge names no change")
   room = Room { frame_bits: 16 - Tally {}.bits(), budget: 102 }
-  select(candidates, needs, room).map(reason => reason?.name else "sent").join(" ")
+  select(candidates, needs, room, lead).map(reason => reason?.name else "sent").join(" ")
 }
 
 test "the most urgent changes go first, and the earlier wins a tie" {
@@ -72,4 +77,16 @@ test "a change that doesn't fit leaves its needs free to go with another" {
   edges = [(0, 1), (0, 2), (3, 2)]
   expect choose([(1, 9), (60, 1), (60, 1), (40, 5)], edges, missed: [8])
     == "no_room no_room sent sent"
+}
+
+test "when the longest wait leads, just one change that fits jumps the queue" {
+  changes = [(60, 1), (60, 1), (50, 2), (50, 3), (50, 9)]
+  expect choose(changes, [(0, 1)], [9, 0, 8, 7], :longest_waiting)
+    == "no_room no_room sent no_room sent"
+  expect choose([(60, 1), (60, 2)], [], [5, 5], :longest_waiting) == "no_room sent"
+}
+
+test "the longest wait leads only in a packet that enters a new period" {
+  expect lead_between(each(0, 127), each(128, 129, 1000)) == :longest_waiting
+  expect lead_between(128, each(129, 255)) == :most_urgent
 }
