@@ -20,3 +20,4 @@
 - Delays are counted along acknowledged baselines, so a lost packet neither adds to one nor resets it.
 - A cycle of changes is as urgent as its most urgent member, and can be lent urgency if any member has waited long enough.
 - A change that's `too_large` or `blocked` lends no urgency to the changes that it needs.
+- At equal urgency, a change whose urgency is its own goes before one whose urgency is lent. A need that holds several equal urgencies passes that urgency on as far as any of them reaches.

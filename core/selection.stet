@@ -64,6 +64,17 @@ data Rank { urgency: Int = 0, packets_missed: u32 = 0, is_lent: Bool = false }
 // A lender sorts before its needs, so that they don't go without it when all could go together.
 fn Rank.sort_key(self) -> Int { -2 * @urgency + Int(@is_lent) }
 
+// Takes the other rank if it's more urgent. If they tie, the group holds both, so it has the
+// earlier turn of the two, and lends as far as either would.
+fn Rank.raise(edit self, other: Rank) {
+  if other.urgency > @urgency {
+    self = other
+  } else if other.urgency == @urgency {
+    @packets_missed = min(@packets_missed, other.packets_missed)
+    @is_lent = @is_lent and other.is_lent
+  }
+}
+
 // Returns why each candidate is left out, or none if it's sent. Groups are tried most urgent first,
 // each with all that it needs, and one that doesn't fit leaves its room to smaller ones.
 pub fn select(candidates: [Candidate], needs: Graph, room: Room, lead: Lead) -> List<Reason?> {
@@ -77,9 +88,7 @@ pub fn select(candidates: [Candidate], needs: Graph, room: Room, lead: Lead) -> 
     edit group = groups[cycles.labels[node]]
     group.tally = group.tally.plus(candidate.tally)
     group.packets_missed = max(group.packets_missed, candidate.packets_missed)
-    if candidate.urgency > group.rank.urgency {
-      group.rank = Rank { urgency: candidate.urgency, packets_missed: candidate.packets_missed }
-    }
+    group.rank.raise(Rank { urgency: candidate.urgency, packets_missed: candidate.packets_missed })
   }
 
   leave_out_impossible(edit groups, group_needs, room)
@@ -120,7 +129,7 @@ fn lend_urgency(edit groups: [Group], needs: Graph) {
     for needed in needs.successors(i) {
       edit group = groups[needed]
       has_lasted = 2 * Int(group.packets_missed) >= loan.packets_missed
-      if has_lasted and loan.urgency > group.rank.urgency { group.rank = loan }
+      if has_lasted { group.rank.raise(loan) }
     }
   }
 }

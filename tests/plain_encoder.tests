@@ -1,7 +1,8 @@
 // Compares the encoder with a slow one that's written from README.md and FORMAT.md, and that shares
 // no code with it.
 
-import /core/samples { Sketch, Thing, kinds, things_from, world }
+import /core/samples { Sketch, Thing, kinds, ship, things_from, world }
+import /core/selection { Reason }
 import /snappack { Deferred, Priority, encode }
 
 // ---- The format, as a text of 0s and 1s ----
@@ -88,79 +89,151 @@ fn Worlds.needs(self, id: Int, other: Int) -> Bool {
   })
 }
 
-// A change, and all that it needs at any distance.
-fn Worlds.closure(self, id: Int) -> List<Int> {
-  var found: List<Int> = [id]
-  while all_ids.first_where(other => not found.has(other) and found.any(it => @needs(it, other)))
-      is some(more) {
-    found.push(more)
+fn Worlds.changed(self) -> List<Int> {
+  differing = @before.filter(it => not @now.has(it)) + @now.filter(it => not @before.has(it))
+  Set.of(differing.map(thing => thing.id)).keys().sorted()
+}
+
+// What the plain encoder knows of one change. The lists hold ids.
+data Plan {
+  missed: Int,
+  urgency: Int,
+  direct_needs: List<Int>,
+  // Itself, and all that it needs at any distance.
+  needs: List<Int> = [],
+  // Those of its needs that need it too.
+  cycle: List<Int> = [],
+  // Why it waits, if it does.
+  reason: Reason = :no_room,
+  // The changes whose urgency it has. There are several if they tie.
+  lenders: List<Int> = [],
+}
+
+type Plans = Map<Int, Plan>
+
+fn Worlds.level(self, id: Int, priorities: [Priority]) -> Int {
+  highest = priorities.map(it => it.level).max() else 0
+  listed = priorities.filter(it => it.id == id).map(it => it.level).max()
+  listed else if @becomes(id) is none { highest } else { 0 }
+}
+
+fn Worlds.plans(self, request: Request) -> Plans {
+  ids = @changed()
+  var plans = Map.of(ids, id => {
+    missed = Int(request.waiting.first_where(it => it.id == id)?.packets_missed else 0)
+    urgency = (@level(id, request.priorities) + 1) * (missed + 1)
+    (id, Plan { missed, urgency, direct_needs: ids.filter(other => @needs(id, other)) })
+  })
+
+  for id in ids { plans[id].needs = closure(plans, id) }
+  for id in ids {
+    plans[id].cycle = plans[id].needs.filter(it => plans[it].needs.has(id))
+  }
+
+  too_large = ids.filter(id => not @fits(plans[id].cycle, request.budget))
+  for id in ids {
+    if plans[id].needs.any(it => too_large.has(it)) { plans[id].reason = :blocked }
+    if too_large.has(id) { plans[id].reason = :too_large }
+  }
+
+  // A change has more needs than any that it needs outside its cycle, so it comes before them.
+  for id in ids.sorted_by(it => -plans[it].needs.size) { plans[id].lenders = lenders(plans, id) }
+  plans
+}
+
+fn closure(plans: Plans, id: Int) -> List<Int> {
+  var found: List<Int> = [id], done = 0
+  while found.get(done) is some(next) {
+    for need in plans[next].direct_needs { found.push_unique(need) }
+    done += 1
   }
 
   found
 }
 
-const all_ids = List.filled_by(12, i => i + 1)
+fn delay(plans: Plans, id: Int) -> Int { plans[id].cycle.map(it => plans[it].missed).max() else 0 }
+
+fn lenders(plans: Plans, id: Int) -> List<Int> {
+  cycle = plans[id].cycle
+  possible = plans.values().filter(plan => plan.reason == :no_room)
+  needy = possible.filter(plan => plan.direct_needs.any(it => cycle.has(it)))
+  offered = needy.flat_map(it => it.lenders)
+  held = cycle + offered.filter(it => 2 * delay(plans, id) >= plans[it].missed)
+  held.filter(it => held.all(other => plans[it].urgency >= plans[other].urgency))
+}
+
+// Lower turns come first.
+fn turn(plans: Plans, id: Int) -> (Int, Bool) {
+  plan = plans[id]
+  is_lent = not plan.lenders.any(it => plan.cycle.has(it))
+  (-plans[plan.lenders[0]].urgency, is_lent)
+}
+
+fn Worlds.fill(self, plans: Plans, order: [Int], budget: Int) -> List<Int> {
+  var packed = Set<Int>()
+  for id in order {
+    if @fits(packed.keys() + plans[id].needs, budget) { packed.extend(plans[id].needs) }
+  }
+
+  packed.keys().sorted()
+}
+
+// ---- The comparison ----
+
+data Request { priorities: List<Priority>, waiting: List<Deferred>, budget: Int }
 
 fn bits_of(bytes: [u8]) -> Text { bytes.map(byte => bits(byte, 8)).join("") }
 
-// Changes that share an urgency may go in either order, so this judges each of the encoder's
-// choices, and doesn't make a single choice of its own.
-test "the encoder writes what the plain version does, and defers only what it must" (
+fn Worlds.compare_encoders(self, request: Request) {
+  (baseline, current) = (world(0, @before), world(1, @now))
+  encoded = encode(baseline, request.waiting, current, request.priorities, request.budget)
+  plans = @plans(request)
+  sent = plans.keys().filter(id => not encoded.deferred.any(it => it.id == id))
+
+  // Changes that share a turn may go in any order. If some order gives the encoder's choice, then
+  // so does the one that has its choices first.
+  order = plans.keys().sorted_by(id => (turn(plans, id), not sent.has(id)))
+  expect sent == @fill(plans, order, request.budget)
+
+  left_out = plans.keys().filter(id => not sent.has(id))
+  expect encoded.deferred == left_out.map(id => {
+    Deferred { id, packets_missed: u32(plans[id].missed + 1), reason: plans[id].reason }
+  })
+
+  expected = @packet(sent)
+  body = encoded.packet[..encoded.packet.size - 4]
+  expect bits_of(body) == expected.pad_end(expected.size.round_up(8), '0')
+}
+
+// The ids from 1 up have these levels and delays.
+fn request_for(levels: [u8], missed: [u8], budget: Int) -> Request {
+  priorities = List.filled_by(levels.size, i => Priority { id: i + 1, level: levels[i] })
+  waiting = List.filled_by(missed.size, i => {
+    Deferred { id: i + 1, packets_missed: missed[i], reason: :no_room }
+  })
+
+  Request { priorities, waiting, budget }
+}
+
+test "the encoder chooses and writes what the plain version does" (
   before: List<Sketch>,
   now: List<Sketch>,
-  levels: [u8; 13],
-  missed: [u8; 13],
+  levels: [u8; 12],
+  missed: [u8; 12],
   spare_bytes: u8,
 ) {
   worlds = Worlds { before: things_from(before), now: things_from(now) }
-  budget = 7 + Int(spare_bytes) % 40
-  priorities = all_ids.map(id => Priority { id, level: levels[id] })
-  waiting = all_ids.map(id => Deferred { id, packets_missed: missed[id], reason: :no_room })
-  encoded = encode(world(0, worlds.before), waiting, world(1, worlds.now), priorities, budget)
+  worlds.compare_encoders(request_for(levels, missed, 7 + Int(spare_bytes) % 40))
+}
 
-  changed = all_ids.filter(id => worlds.was(id) != worlds.becomes(id))
-  sent = changed.filter(id => not encoded.deferred.any(each => each.id == id))
-  expected = worlds.packet(sent)
-  body = encoded.packet[..encoded.packet.size - 4]
-  expect bits_of(body) == expected.pad_end(expected.size.round_up(8), '0')
+// Ships 1 and 2 both have an urgency of 60, but only the fresher one's loan can reach ship 4.
+test "a need passes on each of two loans that tie" {
+  now = [ship(1, target: 3), ship(2, target: 3), ship(3, target: 4), ship(4), ship(5)]
+  budget = each(7..20)
+  request = each(
+    request_for([59, 5, 0, 0, 9], [0, 9, 9, 0, 0], budget),
+    request_for([5, 59, 0, 0, 9], [9, 0, 9, 0, 0], budget),
+  )
 
-  needed = List.filled_by(13, id => if changed.has(id) { worlds.closure(id) } else { [] })
-  cycle = List.filled_by(13, id => needed[id].filter(other => needed[other].has(id)))
-  possible = changed.filter(id => needed[id].all(other => worlds.fits(cycle[other], budget)))
-  urgency = List.filled_by(13, id => (Int(levels[id]) + 1) * (Int(missed[id]) + 1))
-  lenders = List.filled_by(13, id => possible.filter(other => needed[other].has(id)))
-
-  best_loan = List.filled_by(13, id => {
-    delay = cycle[id].map(member => Int(missed[member])).max() else 0
-    willing = lenders[id].filter(lender => 2 * delay >= missed[lender])
-    willing.map(lender => urgency[lender]).max() else 0
-  })
-
-  // A change may have gone in its own turn, or along with one that needs it.
-  most_urgency = List.filled_by(13, id => {
-    lenders[id].filter(other => sent.has(other)).map(other => best_loan[other]).max() else 0
-  })
-
-  // It's sure of the best loan if every change on the way to it has waited half as long.
-  least_urgency = List.filled_by(13, id => {
-    best = lenders[id].map(lender => urgency[lender]).max() else 0
-    is_reached = lenders[id].filter(lender => urgency[lender] == best).all(lender => {
-      between = needed[lender].filter(other => needed[other].has(id))
-      between.all(other => 2 * Int(missed[other]) >= missed[lender])
-    })
-
-    if is_reached { best } else { urgency[id] }
-  })
-
-  expect sent.all(id => needed[id].all(other => sent.has(other)))
-  for left in encoded.deferred {
-    id = left.id
-    expect left.packets_missed == Int(missed[id]) + 1
-    expect (left.reason == :too_large) == not worlds.fits(cycle[id], budget)
-    expect (left.reason == :no_room) == possible.has(id)
-
-    // With all that it needs, it doesn't fit beside the changes that are at least as urgent.
-    ahead = sent.filter(other => most_urgency[other] >= least_urgency[id])
-    expect not worlds.fits(ahead + needed[id], budget)
-  }
+  Worlds { before: [], now }.compare_encoders(request)
 }
