@@ -1,9 +1,23 @@
 // Compares the encoder with a slow one that's written from README.md and FORMAT.md, and that shares
 // no code with it.
 
-import /core/samples { Sketch, Thing, kinds, ship, things_from, world }
+import random { Rng }
+import /core/packets { decode }
+import /core/samples { Sketch, Thing, kinds, ship, things_from, things_in }
 import /core/selection { Reason }
 import /snappack { Deferred, Priority, encode }
+import ./games { Game, draw_game, draw_number, one_of }
+
+data Worlds {
+  game: Game = Game { kinds },
+  before: List<Thing>,
+  now: List<Thing>,
+  baseline_tick: Int = 0,
+  tick: Int = 1,
+}
+
+fn Worlds.was(self, id: Int) -> Thing? { @before.first_where(thing => thing.id == id) }
+fn Worlds.becomes(self, id: Int) -> Thing? { @now.first_where(thing => thing.id == id) }
 
 // ---- The format, as a text of 0s and 1s ----
 
@@ -21,9 +35,9 @@ fn positive(number: i128, width: Int) -> Text {
 
 fn natural(number: Int) -> Text { positive(number + 1, 64) }
 
-fn values(before: Thing?, after: Thing) -> Text {
+fn Worlds.values(self, before: Thing?, after: Thing) -> Text {
   var text = ""
-  for i, field in kinds[after.kind] {
+  for i, field in @game.kinds[after.kind] {
     width = match field {
       :unsigned_bits(n) | :signed_bits(n) => n
       :reference => 63
@@ -39,17 +53,17 @@ fn values(before: Thing?, after: Thing) -> Text {
   text
 }
 
-data Worlds { before: List<Thing>, now: List<Thing> }
+fn Worlds.new_object(self, thing: Thing) -> Text {
+  bits(thing.kind, length(@game.kinds.size - 1)) + @values(none, thing)
+}
 
-fn Worlds.was(self, id: Int) -> Thing? { @before.first_where(thing => thing.id == id) }
-fn Worlds.becomes(self, id: Int) -> Thing? { @now.first_where(thing => thing.id == id) }
-
-// The packet from tick 0 to tick 1 that has these objects' changes, without its checksum.
+// The packet that has these objects' changes, without its checksum.
 fn Worlds.packet(self, ids: [Int]) -> Text {
-  edits = List.filled_by(5, split => @edits(ids, split)).sorted_by(text => text.size)[0]
+  ticks = natural(@baseline_tick) + natural(@tick - @baseline_tick - 1)
+  splits = List.filled_by(length(@before.size) + 1, split => @edits(ids, split))
   created = @now.filter(thing => ids.has(thing.id) and @was(thing.id) is none)
-  creations = created.map(thing => natural(thing.id) + bits(thing.kind, 2) + values(none, thing))
-  natural(0) + natural(0) + edits + natural(created.size) + creations.join("")
+  creations = created.map(thing => natural(thing.id) + @new_object(thing))
+  ticks + splits.sorted_by(text => text.size)[0] + natural(created.size) + creations.join("")
 }
 
 fn Worlds.edits(self, ids: [Int], split: Int) -> Text {
@@ -58,8 +72,8 @@ fn Worlds.edits(self, ids: [Int], split: Int) -> Text {
     if not ids.has(was.id) { continue }
     text += "0".repeat((position >> split) - high) + "1" + bits(position, split)
     text += match @becomes(was.id) {
-      some(thing) if thing.kind == was.kind => "1" + values(was, thing)
-      some(thing) => "01" + bits(thing.kind, 2) + values(none, thing)
+      some(thing) if thing.kind == was.kind => "1" + @values(was, thing)
+      some(thing) => "01" + @new_object(thing)
       none => "00"
     }
 
@@ -69,24 +83,26 @@ fn Worlds.edits(self, ids: [Int], split: Int) -> Text {
   if count == 0 { natural(0) } else { natural(count) + bits(split, 6) + text }
 }
 
-fn Worlds.fits(self, ids: [Int], budget: Int) -> Bool {
-  @packet(ids).size.ceil_div(8) + 4 <= budget
-}
+fn Worlds.packet_size(self, ids: [Int]) -> Int { @packet(ids).size.ceil_div(8) + 4 }
+
+fn Worlds.fits(self, ids: [Int], budget: Int) -> Bool { @packet_size(ids) <= budget }
 
 // ---- The choice of changes ----
 
-fn reference(thing: Thing?, field: Int) -> Int {
-  if thing is some(ship) and ship.kind == 1 { ship.values[field] } else { 0 }
+// The numbers of an object's fields that refer to `target`.
+fn Worlds.references(self, thing: Thing?, target: Int) -> List<Int> {
+  Thing { kind, values, .. } = thing else return []
+  fields = List.filled_by(values.size, i => i)
+  fields.filter(i => @game.kinds[kind][i] == :reference and values[i] == target)
 }
 
 fn Worlds.comes_or_goes(self, id: Int) -> Bool { @was(id)?.kind != @becomes(id)?.kind }
 
 fn Worlds.needs(self, id: Int, other: Int) -> Bool {
-  [1, 2].any(field => {
-    refers = reference(@becomes(id), field) == other
-    is_released = reference(@was(other), field) == id and reference(@becomes(other), field) != id
-    (refers and @comes_or_goes(other)) or (is_released and @comes_or_goes(id))
-  })
+  refers = not @references(@becomes(id), other).is_empty()
+  kept = if @comes_or_goes(other) { List<Int>() } else { @references(@becomes(other), id) }
+  is_released = @references(@was(other), id).any(field => not kept.has(field))
+  (refers and @comes_or_goes(other)) or (is_released and @comes_or_goes(id))
 }
 
 fn Worlds.changed(self) -> List<Int> {
@@ -169,6 +185,14 @@ fn turn(plans: Plans, id: Int) -> (Int, Bool) {
   (-plans[plan.lenders[0]].urgency, is_lent)
 }
 
+// The changes that may jump the queue. There are several if they tie.
+fn Worlds.leaders(self, plans: Plans, budget: Int) -> List<Int> {
+  if @baseline_tick / 128 == @tick / 128 { return [] }
+  fitting = plans.keys().filter(id => @fits(plans[id].needs, budget))
+  oldest = fitting.filter(id => fitting.all(other => delay(plans, id) >= delay(plans, other)))
+  oldest.filter(id => oldest.all(other => turn(plans, id) <= turn(plans, other)))
+}
+
 fn Worlds.fill(self, plans: Plans, order: [Int], budget: Int) -> List<Int> {
   var packed = Set<Int>()
   for id in order {
@@ -185,7 +209,7 @@ data Request { priorities: List<Priority>, waiting: List<Deferred>, budget: Int 
 fn bits_of(bytes: [u8]) -> Text { bytes.map(byte => bits(byte, 8)).join("") }
 
 fn Worlds.compare_encoders(self, request: Request) {
-  (baseline, current) = (world(0, @before), world(1, @now))
+  (baseline, current) = (@game.world(@baseline_tick, @before), @game.world(@tick, @now))
   encoded = encode(baseline, request.waiting, current, request.priorities, request.budget)
   plans = @plans(request)
   sent = plans.keys().filter(id => not encoded.deferred.any(it => it.id == id))
@@ -193,7 +217,9 @@ fn Worlds.compare_encoders(self, request: Request) {
   // Changes that share a turn may go in any order. If some order gives the encoder's choice, then
   // so does the one that has its choices first.
   order = plans.keys().sorted_by(id => (turn(plans, id), not sent.has(id)))
-  expect sent == @fill(plans, order, request.budget)
+  leaders = @leaders(plans, request.budget)
+  orders = if leaders.is_empty() { [order] } else { leaders.map(id => [id] + order) }
+  expect orders.any(ids => @fill(plans, ids, request.budget) == sent)
 
   left_out = plans.keys().filter(id => not sent.has(id))
   expect encoded.deferred == left_out.map(id => {
@@ -203,6 +229,10 @@ fn Worlds.compare_encoders(self, request: Request) {
   expected = @packet(sent)
   body = encoded.packet[..encoded.packet.size - 4]
   expect bits_of(body) == expected.pad_end(expected.size.round_up(8), '0')
+
+  held = @before.filter(it => not sent.has(it.id)) + @now.filter(it => sent.has(it.id))
+  expect things_in(encoded.state) == held.sorted_by(thing => thing.id)
+  expect decode(baseline, encoded.packet).snapshot == encoded.state
 }
 
 // The ids from 1 up have these levels and delays.
@@ -236,4 +266,31 @@ test "a need passes on each of two loans that tie" {
   )
 
   Worlds { before: [], now }.compare_encoders(request)
+}
+
+// Narrow levels and delays make ties common. An id may have no priority, or several.
+fn Worlds.draw_request(self, edit rng: Rng) -> Request {
+  ids = @changed()
+  (level_width, delay_width) = (one_of(edit rng, [2, 5, 16]), one_of(edit rng, [2, 4, 31]))
+  var listed = (ids + ids + [7]).filter(_ => rng.chance(0.5))
+  rng.shuffle(edit listed)
+  priorities = listed.map(id => Priority { id, level: u16(draw_number(edit rng, level_width)) })
+  waiting = ids.filter(_ => rng.chance(0.8)).map(id => {
+    Deferred { id, packets_missed: u32(draw_number(edit rng, delay_width)), reason: :no_room }
+  })
+
+  (least, most) = (@packet_size([]), @packet_size(ids))
+  Request { priorities, waiting, budget: least + rng.below(most - least + 1) }
+}
+
+test "they agree for any schema, ids and ticks, and on which change jumps the queue" (seed: Int) {
+  for round in 0..10 {
+    var rng = random.stream(seed, round)
+    game = draw_game(edit rng)
+    (before, now) = game.draw_worlds(edit rng)
+    baseline_tick = draw_number(edit rng, 62)
+    tick = baseline_tick + 1 + draw_number(edit rng, 12)
+    worlds = Worlds { game, before, now, baseline_tick, tick }
+    worlds.compare_encoders(worlds.draw_request(edit rng))
+  }
 }
