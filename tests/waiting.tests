@@ -3,7 +3,8 @@
 import /core/samples { Thing }
 import /core/schemas { Kind, Schema }
 import /core/snapshots { Snapshot }
-import /snappack { Encoded, Priority, encode }
+import /snappack { Priority }
+import ./links { Faults, Link }
 
 const door = 2
 
@@ -34,25 +35,8 @@ fn Scene.add_chain(edit self, owner: Int, first: Int, length: Int, level: u16 = 
   @add_listed(owner, [@tick, 0, 0, first + length - 1], level)
 }
 
-// A player who acknowledges each packet a round trip after it was sent.
-data Link { round_trip: Int = 1, budget: Int = 1200, in_flight: List<Encoded> = [] }
-
 fn Scene.world(self) -> Snapshot {
   Snapshot.new(Schema.new(kinds), @tick, @things.map(thing => thing.object()))
-}
-
-// Returns the state that the scene's packet leads to.
-fn Link.send(edit self, scene: Scene) -> Snapshot {
-  world = scene.world()
-  acked = if @in_flight.size == @round_trip {
-    @in_flight.remove(0)
-  } else {
-    Encoded { packet: [], deferred: [], state: Snapshot.empty(world.schema) }
-  }
-
-  encoded = encode(acked.state, acked.deferred, world, scene.priorities, @budget)
-  @in_flight.push(encoded)
-  encoded.state
 }
 
 test "turrets whose shots last one tick all stay fresh, whatever their ids" {
@@ -61,7 +45,7 @@ test "turrets whose shots last one tick all stay fresh, whatever their ids" {
   for tick in 1..=900 {
     var scene = Scene { tick }
     for n in 0..200 { scene.add_chain(first_owner + n, 1000 + 200 * tick + n, 1) }
-    held = link.send(scene)
+    held = link.send(scene.world(), scene.priorities)
     expect held.count() <= 1000
     if tick < 600 { continue }
 
@@ -77,7 +61,7 @@ test "a long path that keeps being replaced holds up nothing else" {
   for tick in 1..=300 {
     var scene = Scene { tick }
     scene.add_chain(1, 1000 + 100 * tick, 100)
-    held = link.send(scene)
+    held = link.send(scene.world(), scene.priorities)
     expect held.count() <= 500
     expect tick < 30 or held.has(door)
   }
@@ -88,7 +72,7 @@ test "a long path arrives once it stops being replaced" {
   for tick in 1..=100 {
     var scene = Scene { tick }
     scene.add_chain(1, 1000 + 100 * min(tick, 50), 100)
-    held = link.send(scene)
+    held = link.send(scene.world(), scene.priorities)
     expect tick < 70 or held == scene.world()
   }
 }
@@ -98,7 +82,7 @@ test "a trail on a slow link doesn't hold up the door" {
   for tick in 1..=1200 {
     var scene = Scene { tick }
     scene.add_chain(1, 1000 + tick, 60)
-    held = link.send(scene)
+    held = link.send(scene.world(), scene.priorities)
     expect tick < 900 or held.has(door)
   }
 }
@@ -112,7 +96,7 @@ test "a long path arrives through a crowd that keeps moving" {
       scene.add_listed(id, [100 * tick, 100 * tick, 100 * tick, 0])
     }
 
-    held = link.send(scene)
+    held = link.send(scene.world(), scene.priorities)
     expect tick < 150 or held.count() == 1502
   }
 }
@@ -122,7 +106,7 @@ test "the door arrives though the world grows faster than packets can carry it" 
   for tick in 1..=300 {
     var scene = Scene { tick }
     for id in 1000..1000 + 4 * tick { scene.add_listed(id, [100_000, 100_000, 100_000, 0]) }
-    held = link.send(scene)
+    held = link.send(scene.world(), scene.priorities)
     expect tick < 300 or held.has(door)
   }
 }
@@ -147,21 +131,23 @@ test "whatever the others do, all that can arrive stays fresh, and the dead don'
   squads: [Squad; 3],
   budget: SmallBudget,
   is_slow: Bool,
+  drawn_faults: Faults,
 ) {
-  var link = Link { round_trip: if is_slow { 2 } else { 1 }, budget }
-  longest_wait = patience * link.round_trip
+  faults = each(Faults {}, drawn_faults)
+  var link = Link { round_trip: if is_slow { 2 } else { 1 }, budget, faults }
+  longest_wait = patience * link.longest_lag()
   for tick in 1..=2 * longest_wait {
     var scene = Scene { tick }, owed = List<Int>()
     for squad in squads {
       for _ in 0..squad.count {
         n = scene.priorities.size
         owner = n + if squad.has_low_ids { 10 } else { 10_000_000 }
-        scene.add_chain(owner, 1000 + 5000 * n + squad.shift * tick, squad.length, squad.level)
+        scene.add_chain(owner, 1000 + 20_000 * n + squad.shift * tick, squad.length, squad.level)
         if squad.must_arrive() { owed.push(owner) }
       }
     }
 
-    held = link.send(scene)
+    held = link.send(scene.world(), scene.priorities)
     expect held.count() <= 3 * scene.things.size
     if tick < longest_wait { continue }
 
@@ -178,18 +164,20 @@ test "the longest wait ends, whatever the others' number and level, and however 
   round_trip: Few,
   start: u16,
   spacing: Few,
+  drawn_faults: Faults,
 ) {
-  var link = Link { round_trip, budget: 44 }
+  var link = Link { round_trip, budget: 44, faults: each(Faults {}, drawn_faults) }
+  lag = link.longest_lag()
 
   // The objects that are as old as the door go two to a packet. After that, it has waited longest.
-  steps_to_lead = round_trip * (2 + (growth * round_trip).ceil_div(2))
+  steps_to_lead = lag * (2 + (growth * lag).ceil_div(2))
   for step in 1..=steps_to_lead + 150 / spacing {
     var scene = Scene { tick: Int(start) + spacing * step }
     for id in 1000..1000 + growth * step {
       scene.add_listed(id, [100_000, 100_000, 100_000, 0], level)
     }
 
-    held = link.send(scene)
+    held = link.send(scene.world(), scene.priorities)
     expect spacing * (step - steps_to_lead) < 128 or held.has(door)
   }
 }
