@@ -22,9 +22,16 @@ pub inline fn Field.holds(self, value: Int) -> Bool {
   @wrap(value) == value
 }
 
+// Whether there's a value for each field, and each is in its field's range.
+pub spec fn all_fit(fields: [Field], values: [Int]) -> Bool {
+  values.size == fields.size and every i in 0..fields.size { fields[i].holds(values[i]) }
+}
+
 // Returns the code for a change of value. The differences 0, -1, 1, -2, 2… have the codes
 // 0, 1, 2, 3, 4… They wrap at the field's width, so an angle that passes zero has a small code too.
 pub inline fn Field.to_code(self, before: Int, after: Int) -> u64 {
+  claim result.bit_width() <= @width
+
   difference = sign_extend(after -% before, @width)
   (u64.wrap(difference) <<% 1) ^ u64.wrap(difference >> 63)
 }

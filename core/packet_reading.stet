@@ -31,7 +31,7 @@ pub BadPacket is Shown {
 export fn header(packet: [u8]) -> Header fails BadPacket {
   claim never panics
 
-  var reader = low_bits.reader(body_of(packet))
+  var reader = bit_streams.start_reading(body_of(packet))
   read_header(edit reader) catch _ { fail :malformed }
 }
 
@@ -42,7 +42,7 @@ export fn decode(baseline: Snapshot, packet: [u8]) -> Decoded fails BadPacket {
   claim if succeeds { result.snapshot.tick() > baseline.tick() }
 
   body = body_of(packet)
-  var reader = low_bits.reader(body)
+  var reader = bit_streams.start_reading(body)
   ticks = read_header(edit reader) catch _ { fail :malformed }
   if ticks.baseline_tick != baseline.tick() { fail :wrong_baseline(ticks.baseline_tick) }
   if packet.load_le32(body.size) != checksum(baseline, body) { fail :bad_checksum }
@@ -76,7 +76,7 @@ fn Received.change(self) -> Change {
 fn read_changes(edit reader: Reader, baseline: Snapshot) -> List<Received> fails BadCode {
   var received = read_edits(edit reader, baseline)
   received.append(read_creations(edit reader, baseline))
-  if reader.align() != 0 or reader.remaining() > 0 { fail BadCode {} }
+  bit_streams.finish_reading(edit reader)
 
   received.sort_by_int(each => each.id)
   for i in 1..received.size {
@@ -90,12 +90,12 @@ fn read_edits(edit reader: Reader, baseline: Snapshot) -> List<Received> fails B
   count = codes.read_natural(edit reader)
   if count == 0 { return [] }
 
-  split = codes.read_bits(edit reader, split_bits)
+  split = read_bits(edit reader, split_bits)
   var edits = List<Received>(), high = 0
   for _ in 0..count {
-    high += reader.unary() catch _ { fail BadCode {} }
+    high += bit_streams.read_unary(edit reader)
     if high > baseline.count() >> split { fail BadCode {} }
-    position = (high << split) + codes.read_bits(edit reader, split)
+    position = (high << split) + read_bits(edit reader, split)
     if position >= baseline.count() { fail BadCode {} }
     edits.push(read_edit(edit reader, baseline, position))
   }
@@ -105,13 +105,13 @@ fn read_edits(edit reader: Reader, baseline: Snapshot) -> List<Received> fails B
 
 fn read_edit(edit reader: Reader, baseline: Snapshot, position: Size) -> Received fails BadCode {
   before = baseline.object(position)
-  is_update = codes.read_bits(edit reader, 1) == 1
+  is_update = read_flag(edit reader)
   if is_update {
     values = codes.read_values(edit reader, baseline.schema.fields_of(before.kind), before.values)
     return Received { action: :update, position, id: before.id, kind: before.kind, values }
   }
 
-  is_replaced = codes.read_bits(edit reader, 1) == 1
+  is_replaced = read_flag(edit reader)
   if is_replaced {
     (kind, values) = read_new_object(edit reader, baseline.schema)
     return Received { action: :replace, position, id: before.id, kind, values }
@@ -135,7 +135,7 @@ fn read_creations(edit reader: Reader, baseline: Snapshot) -> List<Received> fai
 }
 
 fn read_new_object(edit reader: Reader, schema: Schema) -> (Int, List<Int>) fails BadCode {
-  kind = codes.read_bits(edit reader, kind_bits(schema))
+  kind = read_bits(edit reader, kind_bits(schema))
   if kind >= schema.kind_count() { fail BadCode {} }
   (kind, codes.read_values(edit reader, schema.fields_of(kind), none))
 }

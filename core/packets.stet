@@ -4,7 +4,8 @@ part packet_reading, packet_sizes
 
 import crc
 import cursor/low_bits { Reader, Writer }
-import ./codes { BadCode }
+import ./bit_streams { BadCode, read_bits, read_flag, write_bits, write_flag }
+import ./codes
 import ./schemas { Schema }
 import ./snapshots { Action, Change, Object, Snapshot }
 
@@ -17,13 +18,13 @@ const split_bits = 6
 pub fn write(baseline: Snapshot, tick: Int, changes: [Change]) -> List<u8> {
   require tick > baseline.tick()
 
-  var writer = Writer.new()
+  var writer = bit_streams.start_writing()
   codes.write_natural(edit writer, baseline.tick())
   codes.write_natural(edit writer, tick - baseline.tick() - 1)
   write_edits(edit writer, baseline, changes.filter(change => change.action != :create))
   write_creations(edit writer, baseline.schema, changes.filter(change => change.action == :create))
 
-  var packet = writer.finish()
+  var packet = bit_streams.finish_writing(writer)
   packet.put_le32(checksum(baseline, packet))
   packet
 }
@@ -33,19 +34,19 @@ fn write_edits(edit writer: Writer, baseline: Snapshot, edits: [Change]) {
   codes.write_natural(edit writer, edits.size)
   last = edits.last() else return
   split = best_split(edits.size, last.position)
-  writer.put(split, split_bits)
+  write_bits(edit writer, u64(split), split_bits)
 
   var high = 0
   for change in edits {
-    writer.unary(u32((change.position >> split) - high))
+    bit_streams.write_unary(edit writer, (change.position >> split) - high)
     high = change.position >> split
-    codes.write_bits(edit writer, u64(change.position), split)
+    write_bits(edit writer, u64(change.position), split)
     write_edit(edit writer, baseline, change)
   }
 }
 
 fn write_edit(edit writer: Writer, baseline: Snapshot, change: Change) {
-  writer.put(Int(change.action == :update), 1)
+  write_flag(edit writer, change.action == :update)
   if change.action == :update {
     fields = baseline.schema.fields_of(change.object.kind)
     before = baseline.object(change.position)
@@ -53,7 +54,7 @@ fn write_edit(edit writer: Writer, baseline: Snapshot, change: Change) {
     return
   }
 
-  writer.put(Int(change.action == :replace), 1)
+  write_flag(edit writer, change.action == :replace)
   if change.action == :replace {
     write_new_object(edit writer, baseline.schema, change.object)
   }
@@ -68,7 +69,7 @@ fn write_creations(edit writer: Writer, schema: Schema, creations: [Change]) {
 }
 
 fn write_new_object(edit writer: Writer, schema: Schema, object: Object) {
-  codes.write_bits(edit writer, u64(object.kind), kind_bits(schema))
+  write_bits(edit writer, u64(object.kind), kind_bits(schema))
   codes.write_values(edit writer, schema.fields_of(object.kind), none, object.values)
 }
 
