@@ -14,22 +14,92 @@ pub data Change {
   object: Object,
 }
 
+// What the change leaves under its id.
+pub spec fn Change.outcome(self) -> Object? {
+  if @action == :remove { none } else { @object }
+}
+
+pub spec fn in_id_order(changes: [Change]) -> Bool {
+  every j in 0..changes.size {
+    every i in 0..j { changes[i].object.id < changes[j].object.id }
+  }
+}
+
+// Whether a change has the right position and action for this baseline.
+pub spec fn Snapshot.admits(self, change: Change) -> Bool {
+  opaque
+
+  claim if result { change.object.fits(@schema) and change.position <= @count() }
+  claim if result and change.action != :create {
+    change.position < @count() and @objects()[change.position].id == change.object.id
+  }
+
+  (objects, at, object) = (@objects(), change.position, change.object)
+  if not object.fits(@schema) or at > objects.size { return false }
+  if change.action == :create {
+    return (at == 0 or objects[at - 1].id < object.id)
+      and (at == objects.size or objects[at].id > object.id)
+  }
+
+  at < objects.size
+    and objects[at].id == object.id
+    and (objects[at].kind != object.kind) == (change.action == :replace)
+    and (change.action != :remove or objects[at] == object)
+}
+
+// Whether a change is a real difference between this baseline and `current`.
+pub spec fn Snapshot.differs_by(self, change: Change, current: Snapshot) -> Bool {
+  id = change.object.id
+  @admits(change) and change.outcome() == current.get(id) and @get(id) != current.get(id)
+}
+
+// Whether these are all the differences between this baseline and `current`, and no others.
+pub spec fn Snapshot.differs_just_by(self, changes: [Change], current: Snapshot) -> Bool {
+  in_id_order(changes)
+    and (every change in changes { @differs_by(change, current) })
+    and every id: Int { @get(id) == current.get(id) or has_change(changes, id) }
+}
+
+pub spec fn has_change(changes: [Change], id: Int) -> Bool {
+  any change in changes { change.object.id == id }
+}
+
 // Returns what it takes to turn this snapshot into another, in order of id.
 pub fn Snapshot.changes_to(self, current: Snapshot) -> List<Change> {
-  var changes = List<Change>(), position = 0
-  for i in 0..current.count() {
-    object = current.object(i)
-    while position < @count() and @entries[position].id < object.id {
-      changes.push(Change { action: :remove, position, object: @object(position) })
-      position += 1
+  proved require @schema == current.schema
+  claim @differs_just_by(result, current)
+
+  proof lookup_finds_each(@objects())
+  proof lookup_finds_each(current.objects())
+
+  var changes = List<Change>(), position = 0, next = 0
+  spec var last_id = 0
+  while position < @count() or next < current.count() {
+    invariant splits_at(@objects(), position, last_id)
+      and splits_at(current.objects(), next, last_id)
+    invariant in_id_order(changes) and every change in changes { change.object.id <= last_id }
+    invariant every change in changes { @differs_by(change, current) }
+    invariant every id: Int {
+      id > last_id or @get(id) == current.get(id) or has_change(changes, id)
     }
 
-    if position == @count() or @entries[position].id > object.id {
+    if next == current.count()
+        or (position < @count() and @list.id_at(position) < current.list.id_at(next)) {
+      changes.push(Change { action: :remove, position, object: @list.at(position) })
+      spec last_id = @objects()[position].id
+      position += 1
+      continue
+    }
+
+    object = current.list.at(next)
+    spec last_id = object.id
+    next += 1
+    if position == @count() or @list.id_at(position) > object.id {
       changes.push(Change { action: :create, position, object })
       continue
     }
 
-    before = @object(position)
+    before = @list.at(position)
     if before.kind != object.kind {
       changes.push(Change { action: :replace, position, object })
     } else if before.values != object.values {
@@ -39,71 +109,160 @@ pub fn Snapshot.changes_to(self, current: Snapshot) -> List<Change> {
     position += 1
   }
 
-  for gone in position..@count() {
-    changes.push(Change { action: :remove, position: gone, object: @object(gone) })
+  changes
+}
+
+// Whether the objects before `position` are just those with ids up to `id`.
+spec fn splits_at(objects: [Object], position: Int, id: Int) -> Bool {
+  0 <= position <= objects.size
+    and every i, object in objects { (i < position) == (object.id <= id) }
+}
+
+// What an id names once the changes have been made.
+pub spec fn Snapshot.get_after(self, changes: [Change], id: Int) -> Object? {
+  claim has_change(changes, id) or result == @get(id)
+  claim if has_change(changes, id) {
+    any change in changes { change.object.id == id and result == change.outcome() }
   }
 
-  changes
+  last = changes.last() else return @get(id)
+  if last.object.id == id { last.outcome() } else { @get_after(changes[..changes.size - 1], id) }
+}
+
+pub spec fn Snapshot.nothing_dangles_after(self, changes: [Change]) -> Bool {
+  every id: Int {
+    every target: Int {
+      if @get_after(changes, id) is some(object) and object.refers_to(@schema, target) {
+        @get_after(changes, target) is not none
+      }
+    }
+  }
 }
 
 // Returns a copy with the changes made. It fails if they don't leave a valid world.
 pub fn Snapshot.after(self, tick: Int, changes: [Change]) -> Snapshot fails BadWorld {
   require tick >= 0
-  require every i in 1..changes.size { changes[i - 1].object.id < changes[i].object.id }
+  proved require in_id_order(changes)
+  claim if succeeds { result.tick() == tick and result.schema == @schema }
+  claim if succeeds {
+    every id: Int { result.get(id) == @get_after(changes, id) }
+  }
 
-  var next = Snapshot { schema: @schema, tick_number: tick, fingerprint: @fingerprint }
-  next.entries.reserve(@count() + changes.size)
-  var most_values: Int = @values.size
+  claim if (every change in changes { change.object.fits(@schema) })
+      and @nothing_dangles_after(changes) {
+    succeeds
+  }
+
+  for change in changes { check_fit(change.object, @schema) }
+
+  (list, fingerprint) = @merged_with(changes)
+  proof lookup_finds_each(list.items())
+  @check_references_after(changes, list)
+  Snapshot { schema: @schema, tick_number: tick, list, fingerprint }
+}
+
+spec fn Snapshot.leads_to(self, changes: [Change], objects: [Object]) -> Bool {
+  in_order(objects)
+    and (every object in objects { object.fits(@schema) })
+    and every id: Int { lookup(objects, id) == @get_after(changes, id) }
+}
+
+// Returns the objects that the changes leave, and their fingerprint.
+fn Snapshot.merged_with(self, changes: [Change]) -> (ObjectList, u64) {
+  proved require in_id_order(changes) and every change in changes { change.object.fits(@schema) }
+  claim @leads_to(changes, result.0.items())
+
+  var most_values: Int = @list.value_count()
   for change in changes {
     most_values = most_values.saturating_add(change.object.values.size)
   }
 
-  next.values.reserve(most_values)
+  var list = ObjectList.with_capacity(@count() + changes.size, most_values)
+  var fingerprint = @fingerprint, copied = 0
+  for i, change in changes {
+    invariant splits_at(@objects(), copied, if i == 0 { 0 } else { changes[i - 1].object.id })
+    invariant every object in list.items() { i > 0 and object.id <= changes[i - 1].object.id }
+    invariant @leads_to(changes[..i], list.items() + @objects()[copied..])
 
-  var copied = 0
-  for change in changes {
+    spec before = list.items() + @objects()[copied..]
     start = copied
-    while copied < @count() and @entries[copied].id < change.object.id { copied += 1 }
-    next.copy_objects(self, start, copied)
-    if copied < @count() and @entries[copied].id == change.object.id {
-      next.fingerprint = next.fingerprint -% @object(copied).hash()
+    while copied < @count() and @list.id_at(copied) < change.object.id {
+      invariant start <= copied <= @count()
+        and every j in 0..copied { @objects()[j].id < change.object.id }
+
       copied += 1
     }
 
-    if change.action != :remove { next.add(change.object) }
-  }
+    list.extend(@list, start, copied)
 
-  next.copy_objects(self, copied, @count())
-  next.check_references_after(changes)
-  next
-}
+    spec (lower, middle) = (list.items(), copied)
+    if copied < @count() and @list.id_at(copied) == change.object.id {
+      fingerprint -%= @list.at(copied).hash()
+      copied += 1
+    }
 
-// The other objects' references were good in the baseline, so only a removal can have broken one.
-fn Snapshot.check_references_after(self, changes: [Change]) fails BadWorld {
-  var removed = Set<Int>()
-  for change in changes {
-    if change.action == :remove {
-      removed.add(change.object.id)
-    } else {
-      change.object.check_references(@schema, target => @has(target))
+    prove before == lower + @objects()[middle..copied] + @objects()[copied..]
+    proof one_more_change(self, changes, i, lower, @objects()[middle..copied], @objects()[copied..])
+    if change.action != :remove {
+      list.push(change.object)
+      fingerprint +%= change.object.hash()
     }
   }
 
-  if removed.is_empty() { return }
-  for position in 0..@count() {
-    @object(position).check_references(@schema, target => not removed.has(target))
+  list.extend(@list, copied, @count())
+  (list, fingerprint)
+}
+
+// The other objects' references were good in the baseline, so only a removal can have broken one.
+fn Snapshot.check_references_after(self, changes: [Change], list: ObjectList) fails BadWorld {
+  proved require in_id_order(changes) and @leads_to(changes, list.items())
+  claim succeeds == every object in list.items() { has_targets_of(list.items(), object, @schema) }
+
+  proof each_change_is_made(self, changes)
+  var removed = Set<Int>()
+  for i, change in changes {
+    invariant every id: Int {
+      if removed.has(id) { lookup(list.items(), id) is none }
+    }
+
+    invariant every done in changes[..i] { is_checked(done, removed, list.items(), @schema) }
+
+    prove lookup(list.items(), change.object.id) == change.outcome()
+    if change.action == :remove {
+      removed.add(change.object.id)
+    } else {
+      check_references(list, change.object, @schema)
+    }
+  }
+
+  if not removed.is_empty() {
+    for position in 0..list.count() {
+      invariant every object in list.items()[..position] { avoids(object, removed, @schema) }
+
+      check_avoids(list.at(position), removed, @schema)
+    }
+  }
+
+  prove every object in list.items() { has_targets_of(list.items(), object, @schema) } by {
+    checks_cover_object(self, changes, list.items(), removed, object)
   }
 }
 
-// Adds a run of objects that have been checked, and that the fingerprint includes already.
-fn Snapshot.copy_objects(edit self, source: Snapshot, start: Int, end: Int) {
-  proved require identical(@schema, source.schema)
-  require 0 <= start <= end <= source.count()
-
-  shift = @values.size - source.first_value(start)
-  for entry in source.entries[start..end] {
-    @entries.push(Entry { ..entry, first_value: entry.first_value + shift })
+spec fn avoids(object: Object, removed: Set<Int>, schema: Schema) -> Bool {
+  every target: Int {
+    if object.refers_to(schema, target) { not removed.has(target) }
   }
+}
 
-  @values.extend(source.values[source.first_value(start)..source.first_value(end)])
+inline fn check_avoids(object: Object, removed: Set<Int>, schema: Schema) fails BadWorld {
+  proved require object.fits(schema)
+  claim succeeds == avoids(object, removed, schema)
+
+  proof references_are_listed(object, schema)
+  for field in schema.references_of(object.kind) {
+    target = object.values[field]
+    if target != no_object and removed.has(target) {
+      fail :dangling_reference(FieldOfObject { id: object.id, field })
+    }
+  }
 }

@@ -17,19 +17,23 @@ pub fn needs(baseline: Snapshot, changes: [Change]) -> Graph {
   for node, change in changes {
     // An object can't refer to another before that has arrived.
     if change.action != :remove {
-      change.object.each_reference(baseline.schema, (_, target) => {
-        if arrivals.get(target) is some(arrival) { edges.push((node, arrival)) }
-      })
+      for field in baseline.schema.references_of(change.object.kind) {
+        if arrivals.get(change.object.values[field]) is some(arrival) {
+          edges.push((node, arrival))
+        }
+      }
     }
 
     // An object can't leave before the others have let go of it.
     if change.action != :create {
-      baseline.object(change.position).each_reference(baseline.schema, (field, target) => {
+      before = baseline.object(change.position)
+      for field in baseline.schema.references_of(before.kind) {
+        target = before.values[field]
         is_kept = change.action == :update and change.object.values[field] == target
         if not is_kept and departures.get(target) is some(departure) {
           edges.push((departure, node))
         }
-      })
+      }
     }
   }
 

@@ -6,8 +6,9 @@ import crc
 import cursor/low_bits { Reader, Writer }
 import ./bit_streams { BadCode, read_bits, read_flag, write_bits, write_flag }
 import ./codes
+import ./objects { Object }
 import ./schemas { Schema }
-import ./snapshots { Action, Change, Object, Snapshot }
+import ./snapshots { Action, Change, Snapshot }
 
 const checksum_bytes = 4
 

@@ -1,7 +1,8 @@
 // A small game that the tests share.
 
+import ./objects { Object }
 import ./schemas { FieldType, Kind, Schema }
-import ./snapshots { Object, Snapshot }
+import ./snapshots { Snapshot }
 
 // An object that owns its values.
 pub data Thing { id: Int, kind: Int, values: List<Int> }

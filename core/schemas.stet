@@ -26,29 +26,60 @@ pub type Schema {
   reference_starts: List<Size> = [0],
 }
   claim @starts.size >= 1 and @reference_starts.size == @starts.size
+  claim @starts.last() == @fields.size and @reference_starts.last() == @references.size
   claim every kind in 0..@starts.size - 1 {
     @starts[kind] <= @starts[kind + 1] <= @fields.size
       and @reference_starts[kind] <= @reference_starts[kind + 1] <= @references.size
   }
+  // A kind's references are just those of its fields that have that role.
   claim every kind in 0..@starts.size - 1 {
-    every i in @reference_starts[kind]..@reference_starts[kind + 1] {
-      @references[i] < @starts[kind + 1] - @starts[kind]
-    }
+    lists_references(
+      @references[@reference_starts[kind]..@reference_starts[kind + 1]],
+      @fields[@starts[kind]..@starts[kind + 1]],
+    )
   }
+
+pub spec fn lists_references(numbers: [Size], fields: [Field]) -> Bool {
+  (every number in numbers { number < fields.size and fields[number].role == :reference })
+    and every i in 0..fields.size {
+      if fields[i].role == :reference {
+        any number in numbers { number == i }
+      }
+    }
+}
 
 export fn Schema.new(kinds: [Kind]) -> Schema fails BadWidth {
   var schema = Schema {}
   for kind, declared in kinds {
-    for field, field_type in declared.fields {
-      schema.fields.push(to_field(field_type) else fail BadWidth { kind, field })
-      if field_type is :reference { schema.references.push(field) }
-    }
+    fields = List.filled_by(declared.fields.size, field => {
+      to_field(declared.fields[field]) else fail BadWidth { kind, field }
+    })
 
-    schema.starts.push(schema.fields.size)
-    schema.reference_starts.push(schema.references.size)
+    schema.add_kind(fields)
   }
 
   schema
+}
+
+fn Schema.add_kind(edit self, fields: [Field]) {
+  references = references_among(fields)
+  @fields.extend(fields)
+  @references.extend(references)
+  @starts.push(@fields.size)
+  @reference_starts.push(@references.size)
+}
+
+fn references_among(fields: [Field]) -> List<Size> {
+  claim lists_references(result, fields)
+
+  var numbers = List<Size>()
+  for number, field in fields {
+    invariant lists_references(numbers, fields[..number])
+
+    if field.role == :reference { numbers.push(number) }
+  }
+
+  numbers
 }
 
 fn to_field(field_type: FieldType) -> Field? {
@@ -62,14 +93,12 @@ fn to_field(field_type: FieldType) -> Field? {
 
 pub fn Schema.kind_count(self) -> Size { @starts.size - 1 }
 
-pub spec fn Schema.has_kind(self, kind: Int, field_count: Int) -> Bool {
-  0 <= kind < @starts.size - 1 and field_count == @starts[kind + 1] - @starts[kind]
-}
-
 pub fn Schema.fields_of(self, kind: Int) -> [Field] { @fields[@starts[kind]..@starts[kind + 1]] }
 
 // Returns the numbers of a kind's fields that are references.
 pub inline fn Schema.references_of(self, kind: Int) -> [Size] {
+  claim lists_references(result, @fields_of(kind))
+
   @references[@reference_starts[kind]..@reference_starts[kind + 1]]
 }
 
