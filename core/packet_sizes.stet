@@ -11,7 +11,59 @@ pub data Tally {
   last_position: Size = 0,
 }
 
+// A tally as claims see it, whose sums can't overflow.
+pub spec data Total {
+  own_bits: Int = 0,
+  edits: Int = 0,
+  creations: Int = 0,
+  last_position: Size = 0,
+}
+
+pub spec fn Tally.total(self) -> Total {
+  Total { own_bits: @own_bits, edits: @edits, creations: @creations, last_position: @last_position }
+}
+
+pub spec fn Total.plus(self, other: Total) -> Total {
+  Total {
+    own_bits: @own_bits + other.own_bits,
+    edits: @edits + other.edits,
+    creations: @creations + other.creations,
+    last_position: max(@last_position, other.last_position),
+  }
+}
+
+pub spec fn total_of(baseline: Snapshot, change: Change) -> Total {
+  opaque
+
+  own_bits = change_code(baseline, change).size
+  if change.action == :create { return Total { own_bits, creations: 1 } }
+  Total { own_bits, edits: 1, last_position: change.position }
+}
+
+pub spec fn total_of_all(baseline: Snapshot, changes: [Change]) -> Total {
+  last = changes.last() else return Total {}
+  total_of_all(baseline, changes[..changes.size - 1]).plus(total_of(baseline, last))
+}
+
+spec fn Total.bits(self) -> Int {
+  opaque
+
+  split = exact_split(@edits, @last_position)
+  positions = if @edits == 0 {
+    0
+  } else {
+    split_bits + @edits * (split + 1) + (@last_position >> split)
+  }
+
+  @own_bits + positions + natural_code(@edits).size + natural_code(@creations).size
+}
+
+pub spec fn Total.size_in_bytes(self, frame: Int) -> Int { (frame + @bits() + 7) / 8 }
+
 pub fn Tally.of(baseline: Snapshot, change: Change) -> Tally {
+  proved require baseline.admits(change)
+  claim result.total() == total_of(baseline, change)
+
   object = change.object
   own_bits = match change.action {
     :create => codes.natural_size(object.id) + new_object_bits(baseline.schema, object)
@@ -28,10 +80,15 @@ pub fn Tally.of(baseline: Snapshot, change: Change) -> Tally {
 }
 
 fn new_object_bits(schema: Schema, object: Object) -> Int {
+  proved require object.fits(schema)
+  claim result == new_object_code(schema, object).size
+
   kind_bits(schema) + codes.values_size(schema.fields_of(object.kind), none, object.values)
 }
 
 pub fn Tally.plus(self, other: Tally) -> Tally {
+  claim result.total() == @total().plus(other.total())
+
   Tally {
     own_bits: @own_bits + other.own_bits,
     edits: @edits + other.edits,
@@ -42,6 +99,8 @@ pub fn Tally.plus(self, other: Tally) -> Tally {
 
 // The size of the changes, with their counts.
 pub fn Tally.bits(self) -> Int {
+  claim result == @total().bits()
+
   @own_bits + @position_bits() + codes.natural_size(@edits) + codes.natural_size(@creations)
 }
 

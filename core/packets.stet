@@ -1,29 +1,40 @@
 // The layout of a packet, which FORMAT.md describes, and how to write one.
 
-part packet_reading, packet_sizes
+part packet_format, packet_reading, packet_sizes, proofs/packets
 
 import crc
 import cursor/low_bits { Reader, Writer }
-import ./bit_streams { BadCode, read_bits, read_flag, write_bits, write_flag }
-import ./codes
+import ./bit_streams {
+  BadCode, binary, bits_of, padded, read_bits, read_flag, unary, write_bits, write_flag, written,
+}
+import ./codes { natural_code, values_code }
 import ./objects { Object }
 import ./schemas { Schema }
-import ./snapshots { Action, Change, Snapshot }
+import ./snapshots { Action, Change, Snapshot, in_id_order }
 
 const checksum_bytes = 4
 
-// The size of the number that says how many low bits of each position are written plainly.
+// How many low bits of each position are written plainly.
+type Split = Int where 0 <= it < 64
 const split_bits = 6
 
 // Writes a packet that has all of the changes, which have to be in order of id.
 pub fn write(baseline: Snapshot, tick: Int, changes: [Change]) -> List<u8> {
   require tick > baseline.tick()
+  proved require can_send(baseline, changes)
+  claim is_packet_of(result, baseline, tick, changes)
+  claim result.size
+    == total_of_all(baseline, changes).size_in_bytes(frame_bits(baseline.tick(), tick))
+
+  proof changes_divide(baseline, changes)
+  proof total_gives_size(baseline, changes)
 
   var writer = bit_streams.start_writing()
   codes.write_natural(edit writer, baseline.tick())
   codes.write_natural(edit writer, tick - baseline.tick() - 1)
   write_edits(edit writer, baseline, changes.filter(change => change.action != :create))
-  write_creations(edit writer, baseline.schema, changes.filter(change => change.action == :create))
+  write_creations(edit writer, baseline, changes.filter(change => change.action == :create))
+  prove written(writer) == header_code(baseline.tick(), tick) + changes_code(baseline, changes)
 
   var packet = bit_streams.finish_writing(writer)
   packet.put_le32(checksum(baseline, packet))
@@ -32,55 +43,85 @@ pub fn write(baseline: Snapshot, tick: Int, changes: [Change]) -> List<u8> {
 
 // An edit is a change to an object of the baseline, which it names by position.
 fn write_edits(edit writer: Writer, baseline: Snapshot, edits: [Change]) {
+  spec whole = written(old writer) + edits_code(baseline, edits)
+  proved require are_edits(baseline, edits)
+  claim written(writer) == whole
+
   codes.write_natural(edit writer, edits.size)
   last = edits.last() else return
   split = best_split(edits.size, last.position)
   write_bits(edit writer, u64(split), split_bits)
 
-  var high = 0
-  for change in edits {
-    bit_streams.write_unary(edit writer, (change.position >> split) - high)
-    high = change.position >> split
-    write_bits(edit writer, u64(change.position), split)
-    write_edit(edit writer, baseline, change)
+  var previous: Size = 0
+  for i, change in edits {
+    invariant previous == position_before(edits, i)
+    invariant written(writer) + edits_from(baseline, edits, split, i) == whole
+
+    write_position(edit writer, change.position, previous, split)
+    write_change(edit writer, baseline, change)
+    previous = change.position
   }
 }
 
-fn write_edit(edit writer: Writer, baseline: Snapshot, change: Change) {
+fn write_position(edit writer: Writer, position: Size, previous: Size, split: Split) {
+  claim written(writer) == written(old writer) + position_code(position, previous, split)
+
+  bit_streams.write_unary(edit writer, (position >> split) - (previous >> split))
+  write_bits(edit writer, u64(position), split)
+}
+
+fn write_creations(edit writer: Writer, baseline: Snapshot, creations: [Change]) {
+  spec whole = written(old writer) + creations_code(baseline, creations)
+  proved require are_creations(baseline, creations)
+  claim written(writer) == whole
+
+  codes.write_natural(edit writer, creations.size)
+  for i, change in creations {
+    invariant written(writer) + creations_from(baseline, creations, i) == whole
+
+    write_change(edit writer, baseline, change)
+  }
+}
+
+fn write_change(edit writer: Writer, baseline: Snapshot, change: Change) {
+  proved require baseline.admits(change)
+  claim written(writer) == written(old writer) + change_code(baseline, change)
+
+  object = change.object
+  if change.action == :create {
+    codes.write_natural(edit writer, object.id)
+    write_new_object(edit writer, baseline.schema, object)
+    return
+  }
+
   write_flag(edit writer, change.action == :update)
   if change.action == :update {
-    fields = baseline.schema.fields_of(change.object.kind)
-    before = baseline.object(change.position)
-    codes.write_values(edit writer, fields, before.values, change.object.values)
+    fields = baseline.schema.fields_of(object.kind)
+    codes.write_values(edit writer, fields, baseline.object(change.position).values, object.values)
     return
   }
 
   write_flag(edit writer, change.action == :replace)
-  if change.action == :replace {
-    write_new_object(edit writer, baseline.schema, change.object)
-  }
-}
-
-fn write_creations(edit writer: Writer, schema: Schema, creations: [Change]) {
-  codes.write_natural(edit writer, creations.size)
-  for change in creations {
-    codes.write_natural(edit writer, change.object.id)
-    write_new_object(edit writer, schema, change.object)
-  }
+  if change.action == :replace { write_new_object(edit writer, baseline.schema, object) }
 }
 
 fn write_new_object(edit writer: Writer, schema: Schema, object: Object) {
+  proved require object.fits(schema)
+  claim written(writer) == written(old writer) + new_object_code(schema, object)
+
   write_bits(edit writer, u64(object.kind), kind_bits(schema))
   codes.write_values(edit writer, schema.fields_of(object.kind), none, object.values)
 }
 
 // Returns the split that makes the positions smallest. Raising it by one adds a bit to each of them
 // and halves the unary parts, so it pays while those add up to more than twice the count.
-fn best_split(count: Size, last_position: Size) -> Int {
+fn best_split(count: Size, last_position: Size) -> Split {
   u64(last_position / (2 * count + 1)).bit_width()
 }
 
 fn kind_bits(schema: Schema) -> Int {
+  claim 0 <= result < 64 and schema.kind_count() <= 1 << result
+
   if schema.kind_count() <= 1 { 0 } else { u64(schema.kind_count() - 1).bit_width() }
 }
 
