@@ -179,8 +179,11 @@ pub fn read_unary(edit reader: Reader) -> Int fails BadCode {
 
 // ---- The two ends of a stream ----
 
-// Some bits, and then zeros up to a whole byte.
-pub spec fn padded(bits: [Int]) -> [Int] { bits + binary(0, (8 - bits.size % 8) % 8) }
+// Whether a stream has some bits, and then only the zeros that fill out a byte.
+pub spec fn ends_stream(bits: [Int], stream: [Int]) -> Bool {
+  padding = stream.size - bits.size
+  0 <= padding < 8 and stream == bits + binary(0, padding)
+}
 
 pub fn start_writing() -> Writer {
   claim written(result) == []
@@ -189,7 +192,7 @@ pub fn start_writing() -> Writer {
 }
 
 pub fn finish_writing(take writer: Writer) -> List<u8> {
-  claim bits_of(result) == padded(written(writer))
+  claim ends_stream(written(writer), bits_of(result))
 
   var aligned = writer
   aligned.align()
@@ -218,9 +221,7 @@ pub fn start_reading(bytes: [u8]) -> Reader {
 
 // Fails unless there's only padding left.
 pub fn finish_reading(edit reader: Reader) fails BadCode {
-  claim every count in 0..8 {
-    if unread(old reader) == binary(0, count) { succeeds }
-  }
+  claim if ends_stream([], unread(old reader)) { succeeds }
 
   left = reader.remaining()
   if left >= 8 or read_bits(edit reader, left) != 0 { fail BadCode {} }

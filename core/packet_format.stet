@@ -5,12 +5,13 @@ part of packets
 
 // Whether `packet` is the one that has these changes.
 pub spec fn is_packet_of(packet: [u8], baseline: Snapshot, tick: Int, changes: [Change]) -> Bool {
-  if packet.size < checksum_bytes { return false }
+  if not 0 <= tick <= Int.max_value() { return false }
+  ticks = Header { tick, baseline_tick: baseline.tick() }
+  if not has_header(packet, ticks) { return false }
+
   body = packet[..packet.size - checksum_bytes]
-  tick > baseline.tick()
-    and can_send(baseline, changes)
-    and bits_of(body)
-      == padded(header_code(baseline.tick(), tick) + changes_code(baseline, changes))
+  can_send(baseline, changes)
+    and ends_stream(changes_code(baseline, changes), bits_of(body)[header_code(ticks).size..])
     and packet.load_le32(body.size) == checksum(baseline, body)
 }
 
@@ -18,10 +19,18 @@ pub spec fn can_send(baseline: Snapshot, changes: [Change]) -> Bool {
   in_id_order(changes) and every change in changes { baseline.admits(change) }
 }
 
-spec fn header_code(baseline_tick: Int, tick: Int) -> [Int] {
+pub spec fn has_header(packet: [u8], ticks: Header) -> Bool {
+  packet.size >= checksum_bytes
+    and ticks.is_possible()
+    and header_code(ticks).is_prefix_of(bits_of(packet[..packet.size - checksum_bytes]))
+}
+
+spec fn Header.is_possible(self) -> Bool { 0 <= @baseline_tick < @tick }
+
+spec fn header_code(ticks: Header) -> [Int] {
   opaque
 
-  natural_code(baseline_tick) + natural_code(tick - baseline_tick - 1)
+  natural_code(ticks.baseline_tick) + natural_code(ticks.tick - ticks.baseline_tick - 1)
 }
 
 spec fn changes_code(baseline: Snapshot, changes: [Change]) -> [Int] {

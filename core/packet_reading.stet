@@ -30,6 +30,9 @@ pub BadPacket is Shown {
 // tick until that has succeeded.
 export fn header(packet: [u8]) -> Header fails BadPacket {
   claim never panics
+  claim every ticks: Header {
+    if has_header(packet, ticks) { succeeds and result == ticks }
+  }
 
   var reader = bit_streams.start_reading(body_of(packet))
   read_header(edit reader) catch _ { fail :malformed }
@@ -41,6 +44,17 @@ export fn decode(baseline: Snapshot, packet: [u8]) -> Decoded fails BadPacket {
   claim never panics
   claim if succeeds { result.snapshot.tick() > baseline.tick() }
 
+  // Whatever was written is read back, and then applied as the encoder applies it.
+  claim every tick: Int {
+    every sent: List<Change> {
+      if is_packet_of(packet, baseline, tick, sent) and baseline.after(tick, sent) returns state {
+        succeeds
+          and result.snapshot == state
+          and result.changed == sent.map(change => change.object.id)
+      }
+    }
+  }
+
   body = body_of(packet)
   var reader = bit_streams.start_reading(body)
   ticks = read_header(edit reader) catch _ { fail :malformed }
@@ -48,9 +62,39 @@ export fn decode(baseline: Snapshot, packet: [u8]) -> Decoded fails BadPacket {
   if packet.load_le32(body.size) != checksum(baseline, body) { fail :bad_checksum }
 
   received = read_changes(edit reader, baseline) catch _ { fail :malformed }
-  changes = received.map(each => each.change())
+  var changes = received.map(each => each.change())
+  put_in_order(edit changes)
   snapshot = baseline.after(ticks.tick, changes) catch _ { fail :malformed }
-  Decoded { snapshot, changed: received.map(each => each.id) }
+  Decoded { snapshot, changed: changes.map(change => change.object.id) }
+}
+
+fn put_in_order(edit changes: [Change]) fails BadPacket {
+  claim if succeeds { in_id_order(changes) }
+  claim every sent: List<Change> {
+    if in_id_order(sent) and old changes == edits_among(sent) + creations_among(sent) {
+      succeeds and changes == sent
+    }
+  }
+
+  changes.sort_by_int(change => change.object.id)
+  prove every sent: List<Change> {
+    if in_id_order(sent) and old changes == edits_among(sent) + creations_among(sent) {
+      changes == sent
+    }
+  } by {
+    permutation_partition(
+      sent,
+      change => change.action != :create,
+      change => change.action == :create,
+    )
+    permutation_sorted(changes, sent, (a, b) => a.object.id < b.object.id)
+  }
+
+  for i in 1..changes.size {
+    invariant in_id_order(changes[..min(i, changes.size)])
+
+    if changes[i - 1].object.id == changes[i].object.id { fail :malformed }
+  }
 }
 
 fn body_of(packet: [u8]) -> [u8] fails BadPacket {
@@ -58,6 +102,13 @@ fn body_of(packet: [u8]) -> [u8] fails BadPacket {
 }
 
 fn read_header(edit reader: Reader) -> Header fails BadCode {
+  claim if succeeds { result.is_possible() }
+  claim every sent: Header {
+    if sent.is_possible() and header_code(sent).is_prefix_of(unread(old reader)) {
+      succeeds and result == sent and unread(old reader) == header_code(sent) + unread(reader)
+    }
+  }
+
   baseline_tick = codes.read_natural(edit reader)
   skipped = codes.read_natural(edit reader)
   if skipped >= Int.max_value() - baseline_tick { fail BadCode {} }
@@ -72,38 +123,107 @@ fn Received.change(self) -> Change {
   Change { action: @action, position: @position, object }
 }
 
-// Reads the rest of a packet, and returns its changes in order of id.
+spec fn stand_for(received: [Received], changes: [Change]) -> Bool {
+  received.size == changes.size
+    and every i in 0..changes.size { received[i].change() == changes[i] }
+}
+
+// Reads the rest of a packet, which has its edits and then its creations.
 fn read_changes(edit reader: Reader, baseline: Snapshot) -> List<Received> fails BadCode {
+  claim every sent: List<Change> {
+    if can_send(baseline, sent) and ends_stream(changes_code(baseline, sent), unread(old reader)) {
+      succeeds and stand_for(result, edits_among(sent) + creations_among(sent))
+    }
+  }
+
+  prove every sent: List<Change> {
+    if can_send(baseline, sent) {
+      are_edits(baseline, edits_among(sent)) and are_creations(baseline, creations_among(sent))
+    }
+  } by {
+    changes_divide(baseline, sent)
+  }
+
   var received = read_edits(edit reader, baseline)
   received.append(read_creations(edit reader, baseline))
   bit_streams.finish_reading(edit reader)
-
-  received.sort_by_int(each => each.id)
-  for i in 1..received.size {
-    if received[i - 1].id == received[i].id { fail BadCode {} }
-  }
-
   received
 }
 
 fn read_edits(edit reader: Reader, baseline: Snapshot) -> List<Received> fails BadCode {
+  claim every sent: List<Change> {
+    if are_edits(baseline, sent) and edits_code(baseline, sent).is_prefix_of(unread(old reader)) {
+      succeeds
+        and stand_for(result, sent)
+        and unread(old reader) == edits_code(baseline, sent) + unread(reader)
+    }
+  }
+
   count = codes.read_natural(edit reader)
   if count == 0 { return [] }
 
-  split = read_bits(edit reader, split_bits)
-  var edits = List<Received>(), high = 0
-  for _ in 0..count {
-    high += bit_streams.read_unary(edit reader)
-    if high > baseline.count() >> split { fail BadCode {} }
-    position = (high << split) + read_bits(edit reader, split)
-    if position >= baseline.count() { fail BadCode {} }
+  split: Split = read_bits(edit reader, split_bits)
+  var edits = List<Received>(), position: Size = 0
+  for i in 0..count {
+    invariant position <= baseline.count()
+    invariant every sent: List<Change> {
+      code = edits_code(baseline, sent)
+      if are_edits(baseline, sent) and code.is_prefix_of(unread(old reader)) {
+        count == sent.size
+          and split == split_of(sent)
+          and position == position_before(sent, i)
+          and stand_for(edits, sent[..i])
+          and unread(reader)
+            == edits_from(baseline, sent, split, i) + unread(old reader)[code.size..]
+      }
+    }
+
+    position = read_position(edit reader, position, split, baseline.count())
     edits.push(read_edit(edit reader, baseline, position))
   }
 
   edits
 }
 
+fn read_position(edit reader: Reader, previous: Size, split: Split, limit: Size) -> Size
+    fails BadCode {
+  claim if succeeds { result < limit }
+  claim every sent: Size {
+    if previous <= sent < limit
+        and position_code(sent, previous, split).is_prefix_of(unread(old reader)) {
+      succeeds
+        and result == sent
+        and unread(old reader) == position_code(sent, previous, split) + unread(reader)
+    }
+  }
+
+  prove every sent: Size {
+    position_code(sent, previous, split)
+      == unary((sent >> split) - (previous >> split)) + binary(low_part(sent, split), split)
+  } by {
+    position_has_two_parts(sent, previous, split)
+  }
+
+  high = (previous >> split) + bit_streams.read_unary(edit reader)
+  if high > limit >> split { fail BadCode {} }
+  position = (high << split) + read_bits(edit reader, split)
+  if position >= limit { fail BadCode {} }
+  position
+}
+
 fn read_edit(edit reader: Reader, baseline: Snapshot, position: Size) -> Received fails BadCode {
+  require position < baseline.count()
+  claim every sent: Change {
+    if baseline.admits(sent)
+        and sent.action != :create
+        and sent.position == position
+        and change_code(baseline, sent).is_prefix_of(unread(old reader)) {
+      succeeds
+        and result.change() == sent
+        and unread(old reader) == change_code(baseline, sent) + unread(reader)
+    }
+  }
+
   before = baseline.object(position)
   is_update = read_flag(edit reader)
   if is_update {
@@ -121,20 +241,60 @@ fn read_edit(edit reader: Reader, baseline: Snapshot, position: Size) -> Receive
 }
 
 fn read_creations(edit reader: Reader, baseline: Snapshot) -> List<Received> fails BadCode {
+  claim every sent: List<Change> {
+    if are_creations(baseline, sent)
+        and creations_code(baseline, sent).is_prefix_of(unread(old reader)) {
+      succeeds
+        and stand_for(result, sent)
+        and unread(old reader) == creations_code(baseline, sent) + unread(reader)
+    }
+  }
+
   count = codes.read_natural(edit reader)
   var creations = List<Received>()
-  for _ in 0..count {
-    id = codes.read_natural(edit reader)
-    if baseline.has(id) { fail BadCode {} }
-    (kind, values) = read_new_object(edit reader, baseline.schema)
-    position = baseline.position_for(id)
-    creations.push(Received { action: :create, position, id, kind, values })
+  for i in 0..count {
+    invariant every sent: List<Change> {
+      code = creations_code(baseline, sent)
+      if are_creations(baseline, sent) and code.is_prefix_of(unread(old reader)) {
+        count == sent.size
+          and stand_for(creations, sent[..i])
+          and unread(reader) == creations_from(baseline, sent, i) + unread(old reader)[code.size..]
+      }
+    }
+
+    creations.push(read_creation(edit reader, baseline))
   }
 
   creations
 }
 
+fn read_creation(edit reader: Reader, baseline: Snapshot) -> Received fails BadCode {
+  claim every sent: Change {
+    if baseline.admits(sent)
+        and sent.action == :create
+        and change_code(baseline, sent).is_prefix_of(unread(old reader)) {
+      succeeds
+        and result.change() == sent
+        and unread(old reader) == change_code(baseline, sent) + unread(reader)
+    }
+  }
+
+  id = codes.read_natural(edit reader)
+  if baseline.has(id) { fail BadCode {} }
+  (kind, values) = read_new_object(edit reader, baseline.schema)
+  Received { action: :create, position: baseline.position_for(id), id, kind, values }
+}
+
 fn read_new_object(edit reader: Reader, schema: Schema) -> (Int, List<Int>) fails BadCode {
+  claim every sent: Object {
+    if sent.fits(schema) and new_object_code(schema, sent).is_prefix_of(unread(old reader)) {
+      succeeds
+        and result.0 == sent.kind
+        and result.1 == sent.values
+        and unread(old reader) == new_object_code(schema, sent) + unread(reader)
+    }
+  }
+
   kind = read_bits(edit reader, kind_bits(schema))
   if kind >= schema.kind_count() { fail BadCode {} }
   (kind, codes.read_values(edit reader, schema.fields_of(kind), none))

@@ -5,7 +5,8 @@ part packet_format, packet_reading, packet_sizes, proofs/packets
 import crc
 import cursor/low_bits { Reader, Writer }
 import ./bit_streams {
-  BadCode, binary, bits_of, padded, read_bits, read_flag, unary, write_bits, write_flag, written,
+  BadCode, binary, bits_of, ends_stream, read_bits, read_flag, unary, unread, write_bits,
+  write_flag, written,
 }
 import ./codes { natural_code, values_code }
 import ./objects { Object }
@@ -34,7 +35,9 @@ pub fn write(baseline: Snapshot, tick: Int, changes: [Change]) -> List<u8> {
   codes.write_natural(edit writer, tick - baseline.tick() - 1)
   write_edits(edit writer, baseline, changes.filter(change => change.action != :create))
   write_creations(edit writer, baseline, changes.filter(change => change.action == :create))
-  prove written(writer) == header_code(baseline.tick(), tick) + changes_code(baseline, changes)
+  prove written(writer)
+    == header_code(Header { tick, baseline_tick: baseline.tick() })
+      + changes_code(baseline, changes)
 
   var packet = bit_streams.finish_writing(writer)
   packet.put_le32(checksum(baseline, packet))

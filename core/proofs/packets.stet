@@ -1,4 +1,4 @@
-// The lemmas that tie a packet's bits to its tally.
+// The lemmas that tie a packet's bits to its tally, and to what's read back.
 
 part of packets
 
@@ -11,6 +11,22 @@ proof fn changes_divide(baseline: Snapshot, changes: [Change]) {
   prove every change in edits_among(changes) {
     baseline.admits(change) and change.action != :create
   }
+}
+
+spec fn low_part(position: Size, split: Split) -> Int {
+  opaque
+
+  claim 0 <= result < 1 << split and position == ((position >> split) << split) + result
+
+  position % (1 << split)
+}
+
+proof fn position_has_two_parts(position: Size, previous: Size, split: Split) {
+  claim position_code(position, previous, split)
+    == unary((position >> split) - (previous >> split)) + binary(low_part(position, split), split)
+
+  pow2_is_shift(split)
+  bit_streams.high_bits_are_ignored(position, split)
 }
 
 spec fn own_bits_of(baseline: Snapshot, changes: [Change]) -> Int {
