@@ -1,7 +1,9 @@
 // Chooses which changes go in a packet, and which wait.
 
+part packing, proofs/selection
+
 import graph { Components, Graph }
-import ./packets { Tally }
+import ./packets { Tally, Total }
 
 pub data Candidate { tally: Tally, urgency: Int, packets_missed: u32 }
 
@@ -19,7 +21,11 @@ pub type Reason =
 // The space in a packet.
 pub data Room { frame_bits: Int, budget: Int }
 
+pub spec fn Room.fits(self, total: Total) -> Bool { total.size_in_bytes(@frame_bits) <= @budget }
+
 pub fn Room.holds(self, tally: Tally) -> Bool {
+  claim result == @fits(tally.total())
+
   packets.size_in_bytes(@frame_bits, tally) <= @budget
 }
 
@@ -79,35 +85,97 @@ fn Rank.raise(edit self, other: Rank) {
 // each with all that it needs, and one that doesn't fit leaves its room to smaller ones.
 pub fn select(candidates: [Candidate], needs: Graph, room: Room, lead: Lead) -> List<Reason?> {
   require needs.node_count == candidates.size
+  proved require room.fits(Total {})
+  claim result.size == candidates.size
+
+  // What's sent fits, and has all that it needs.
+  claim room.fits(sent_total(candidates, result))
+  claim every node in 0..result.size {
+    every needed: u32 {
+      if is_sent(result, node) and needs.has_edge(node, needed) { is_sent(result, needed) }
+    }
+  }
 
   // A group's number is higher than those of the groups that it needs.
   cycles = needs.strongly_connected_components()
   group_needs = between_groups(needs, cycles)
+  var groups = groups_of(candidates, cycles)
+  leave_out_impossible(edit groups, group_needs, room)
+  lend_urgency(edit groups, group_needs)
+  fill(edit groups, group_needs, room, lead)
+
+  left_out = cycles.labels.map(label => groups[label].left_out)
+  prove packed_totals(groups) == packed_shares(candidates, cycles.labels, groups)
+  proof shares_add_up(candidates, cycles.labels, groups, left_out)
+  left_out
+}
+
+pub spec fn is_sent(left_out: [Reason?], i: Int) -> Bool {
+  0 <= i < left_out.size and left_out[i] is none
+}
+
+pub spec fn sent_total(candidates: [Candidate], left_out: [Reason?]) -> Total {
+  last = candidates.last() else return Total {}
+  earlier = sent_total(candidates[..candidates.size - 1], left_out)
+  if is_sent(left_out, candidates.size - 1) { earlier.plus(last.tally.total()) } else { earlier }
+}
+
+fn groups_of(candidates: [Candidate], cycles: Components) -> List<Group> {
+  require cycles.labels.size == candidates.size
+  claim result.size == cycles.count and none_packed(result)
+  claim every i, group in result { group.tally.total() == share(candidates, cycles.labels, i) }
+
   var groups = List.filled(cycles.count, Group {})
   for node, candidate in candidates {
+    invariant groups.size == cycles.count and none_packed(groups)
+    invariant every i, each in groups {
+      each.tally.total() == share(candidates[..node], cycles.labels, i)
+    }
+
     edit group = groups[cycles.labels[node]]
     group.tally = group.tally.plus(candidate.tally)
     group.packets_missed = max(group.packets_missed, candidate.packets_missed)
     group.rank.raise(Rank { urgency: candidate.urgency, packets_missed: candidate.packets_missed })
   }
 
-  leave_out_impossible(edit groups, group_needs, room)
-  lend_urgency(edit groups, group_needs)
-  fill(edit groups, group_needs, room, lead)
-  cycles.labels.map(label => groups[label].left_out)
+  groups
 }
 
+// This goes by the labels alone, so that no claim rests on how the cycles were found.
 fn between_groups(needs: Graph, cycles: Components) -> Graph {
-  Graph.filled_by(cycles.count, (edit edges, group) => {
-    for member in cycles.members(group) {
-      for needed in needs.successors(member) {
-        if cycles.labels[needed] != group { edges.add(cycles.labels[needed]) }
-      }
+  spec labels = cycles.labels
+  require cycles.labels.size == needs.node_count
+  claim every node, from in labels {
+    every needed in needs_of(needs, node) {
+      needed < labels.size and (labels[needed] == from or result.has_edge(from, labels[needed]))
     }
-  })
+  }
+
+  var edges = List<(Int, Int)>()
+  for node, from in cycles.labels {
+    invariant every done in 0..node {
+      every needed in needs_of(needs, done) { links(edges, labels, labels[done], needed) }
+    }
+
+    for seen, needed in needs.successors(node) {
+      invariant every done in 0..node {
+        every other in needs_of(needs, done) { links(edges, labels, labels[done], other) }
+      }
+
+      invariant every other in needs_of(needs, node)[..seen] { links(edges, labels, from, other) }
+
+      to = cycles.labels[needed]
+      if to != from { edges.push((Int(from), Int(to))) }
+    }
+  }
+
+  Graph.from_edges(cycles.count, edges) else panic("groups have more edges than their members")
 }
 
 fn leave_out_impossible(edit groups: [Group], needs: Graph, room: Room) {
+  proved require none_packed(groups)
+  claim follows(groups, old groups) and none_packed(groups)
+
   for i in 0..groups.size {
     if not room.holds(groups[i].tally) {
       groups[i].left_out = :too_large
@@ -123,6 +191,9 @@ fn leave_out_impossible(edit groups: [Group], needs: Graph, room: Room) {
 // else. So one that's impossible lends nothing, and a loan only reaches needs that have waited half
 // as long as the lender. Needs that stay the same come to that, and those that are replaced don't.
 fn lend_urgency(edit groups: [Group], needs: Graph) {
+  proved require none_packed(groups)
+  claim follows(groups, old groups) and none_packed(groups)
+
   for i in reverse 0..groups.size {
     if groups[i].left_out is not none { continue }
     loan = Rank { ..groups[i].rank, is_lent: true }
@@ -135,67 +206,40 @@ fn lend_urgency(edit groups: [Group], needs: Graph) {
 }
 
 fn fill(edit groups: [Group], needs: Graph, room: Room, lead: Lead) {
-  var order = List.filled_by(groups.size, i => i)
-  order.sort_by_int(i => groups[i].rank.sort_key())
+  proved require none_packed(groups) and room.fits(Total {})
+  claim follows(groups, old groups) and room.fits(sum_of(packed_totals(groups)))
+  claim every i, group in groups {
+    if group.is_packed { can_go(groups, needs, i) } else { group.left_out is not none }
+  }
 
+  var order = List.filled_by(groups.size, i => i)
+  spec unsorted = order
+  order.sort_by_int(i => groups[i].rank.sort_key())
+  prove every i in 0..groups.size { unsorted[i] == i and order.has(i) }
+
+  proof nothing_adds_up_to_nothing(packed_totals(groups))
   var packer = Packer { room }
   if lead == :longest_waiting {
     var by_delay = copy order
     by_delay.sort_by_int(i => -Int(groups[i].packets_missed))
     for i in by_delay {
+      invariant packer.is_at_rest(groups, needs)
+        and packer.room == room
+        and follows(groups, old groups)
+
       packer.offer(edit groups, needs, i)
       if groups[i].is_packed { break }
     }
   }
 
-  for i in order { packer.offer(edit groups, needs, i) }
-}
-
-// A packet that's being filled. The lists belong to one offer, and are here to reuse their memory.
-data Packer {
-  room: Room,
-  packed: Tally = Tally {},
-  // Each of these groups needs the next.
-  path: List<Visit> = [],
-  added: List<Int> = [],
-}
-
-// The tally is of the group, and of what has been added for its needs so far.
-data Visit { group: Int, tally: Tally, needs_seen: Size = 0 }
-
-// Packs a group together with all that it needs, or else packs nothing and leaves it out.
-fn Packer.offer(edit self, edit groups: [Group], needs: Graph, offered: Int) {
-  if groups[offered].is_packed or groups[offered].left_out is not none { return }
-
-  // Most offers are to a packet that's already full.
-  if not @room.holds(@packed.plus(groups[offered].tally)) {
-    groups[offered].left_out = :no_room
-    return
-  }
-
-  @added.clear()
-  @add(edit groups, offered)
-  while @path.pop() is some(visit) {
-    total = @packed.plus(visit.tally)
-    if groups[visit.group].left_out is not none or not @room.holds(total) {
-      // The whole path needs this group. Leaving it all out now saves searching a chain again from
-      // each of its links.
-      groups[visit.group].left_out = :no_room
-      while @path.pop() is some(earlier) { groups[earlier.group].left_out = :no_room }
-      for group in @added { groups[group].is_packed = false }
-    } else if needs.successors(visit.group).get(visit.needs_seen) is some(needed) {
-      @path.push(Visit { ..visit, needs_seen: visit.needs_seen + 1 })
-      if not groups[needed].is_packed { @add(edit groups, needed) }
-    } else if edit @path.last() is some(earlier) {
-      earlier.tally = earlier.tally.plus(visit.tally)
-    } else {
-      @packed = total
+  for done, i in order {
+    invariant packer.is_at_rest(groups, needs)
+      and packer.room == room
+      and follows(groups, old groups)
+    invariant every offered in order[..done] {
+      0 <= offered < groups.size and groups[offered].is_decided()
     }
-  }
-}
 
-fn Packer.add(edit self, edit groups: [Group], group: Int) {
-  groups[group].is_packed = true
-  @added.push(group)
-  @path.push(Visit { group, tally: groups[group].tally })
+    packer.offer(edit groups, needs, i)
+  }
 }
