@@ -2,11 +2,13 @@
 //
 // This file has the server's side. `header` and `decode` are in core/packet_reading.stet.
 
+part core/proofs/encoding
+
 import ./core/dependencies
-import ./core/packets { BadPacket, Tally }
+import ./core/packets { BadPacket, Tally, total_of, total_of_all }
 import ./core/schemas { BadWidth }
-import ./core/selection { Candidate, Reason, Room }
-import ./core/snapshots { BadWorld, Change, Snapshot }
+import ./core/selection { Candidate, Reason, Room, is_sent, sent_total }
+import ./core/snapshots { BadWorld, Change, Snapshot, has_change, in_id_order }
 
 // How much an object matters to one player.
 pub data Priority { id: Int, level: u16 }
@@ -60,9 +62,11 @@ export fn encode(
   priorities: [Priority],
   budget: Int,
 ) -> Encoded fails CannotEncode {
-  // This rests on the check of the packet's size below, and keeps an edit from skipping that.
   claim if succeeds { result.packet.size <= budget }
   claim if succeeds { result.state.tick() == current.tick() }
+
+  // The changes that it chooses never leave a reference dangling.
+  claim Snapshot.after never failed
 
   // However much has changed, a call that's well formed isn't refused.
   spec is_well_formed = baseline.schema == current.schema
@@ -93,20 +97,33 @@ export fn encode(
 
   needs = dependencies.needs(baseline, changes)
   lead = selection.lead_between(baseline.tick(), current.tick())
+  left_out = selection.select(candidates, needs, room, lead)
+  (sent, deferred) = divide(changes, left_out, missed)
+  proof tallies_add_up(baseline, changes, candidates, left_out)
+  proof dependencies.needs_are_enough(baseline, current, changes, sent)
+
+  packet = packets.write(baseline, current.tick(), sent)
+  state = baseline.after(current.tick(), sent) catch _ { never }
+  Encoded { packet, deferred, state }
+}
+
+// Returns the changes to send, and a report on each of the others.
+fn divide(changes: [Change], left_out: [Reason?], missed: [u32]) -> (List<Change>, List<Deferred>) {
+  claim result.0 == sent_among(changes, left_out)
+
   var sent = List<Change>(), deferred = List<Deferred>()
-  for i, left_out in selection.select(candidates, needs, room, lead) {
-    if left_out is some(reason) {
+  for i, change in changes {
+    invariant sent == sent_among(changes[..i], left_out)
+
+    if left_out[i] is some(reason) {
       packets_missed = missed[i].saturating_add(1)
-      deferred.push(Deferred { id: changes[i].object.id, packets_missed, reason })
+      deferred.push(Deferred { id: change.object.id, packets_missed, reason })
     } else {
-      sent.push(changes[i])
+      sent.push(change)
     }
   }
 
-  packet = packets.write(baseline, current.tick(), sent)
-  if packet.size > budget { panic("a packet is larger than its tally") }
-  state = baseline.after(current.tick(), sent) catch _ { panic("a needed change was left out") }
-  Encoded { packet, deferred, state }
+  (sent, deferred)
 }
 
 // Returns the priority of each change. The changes are in order of id.

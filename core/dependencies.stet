@@ -1,33 +1,88 @@
 // Finds the changes that can't be sent without others, because of references between objects.
 
+part proofs/dependencies
+
 import graph { Graph }
-import ./snapshots { Change, Snapshot }
+import ./object_lists { lookup_finds_each }
+import ./objects { references_are_listed }
+import ./snapshots { Action, Change, Snapshot, each_change_is_made, has_change, in_id_order }
+
+// Whether a reference would dangle if `change` arrived without `other`.
+pub spec fn dangles_without(baseline: Snapshot, change: Change, other: Change) -> Bool {
+  refers_ahead(baseline, change, other) or leaves_too_soon(baseline, change, other)
+}
+
+spec fn refers_ahead(baseline: Snapshot, change: Change, creation: Change) -> Bool {
+  change.action != :remove
+    and creation.action == :create
+    and change.object.refers_to(baseline.schema, creation.object.id)
+}
+
+spec fn leaves_too_soon(baseline: Snapshot, removal: Change, holder: Change) -> Bool {
+  (schema, id) = (baseline.schema, removal.object.id)
+  removal.action == :remove
+    and holder.action != :create
+    and holder.position < baseline.count()
+    and baseline.objects()[holder.position].refers_to(schema, id)
+    and (holder.action == :remove or not holder.object.refers_to(schema, id))
+}
 
 // Returns a graph with a node for each change, and an edge to each change that has to arrive no
 // later than it does. The changes have to be all of those between two snapshots, in order of id.
 pub fn needs(baseline: Snapshot, changes: [Change]) -> Graph {
-  // An id that's used again names a different object, so a replacement is in both of these.
-  var arrivals = Map<Int, Int>(), departures = Map<Int, Int>()
-  for node, change in changes {
-    if change.action is :create | :replace { arrivals[change.object.id] = node }
-    if change.action is :remove | :replace { departures[change.object.id] = node }
+  proved require in_id_order(changes) and every change in changes { baseline.admits(change) }
+  claim result.node_count == changes.size
+  claim every i, change in changes {
+    every j, other in changes {
+      if dangles_without(baseline, change, other) { result.has_edge(i, u32.wrap(j)) }
+    }
   }
+
+  // An id that's used again names a different object, so a replacement is in both of these.
+  arrivals = nodes_by_id(changes, :create)
+  departures = nodes_by_id(changes, :remove)
 
   var edges = List<(Int, Int)>()
   for node, change in changes {
+    invariant every done in 0..node {
+      has_arrivals(edges, baseline, changes, done)
+        and has_departures(edges, baseline, changes, done)
+    }
+
     // An object can't refer to another before that has arrived.
+    spec at_start = edges
     if change.action != :remove {
-      for field in baseline.schema.references_of(change.object.kind) {
+      proof references_are_listed(change.object, baseline.schema)
+      references = baseline.schema.references_of(change.object.kind)
+      for seen, field in references {
+        invariant at_start.is_prefix_of(edges)
+        invariant every done in references[..seen] {
+          if arrivals.get(change.object.values[done]) is some(other) { edges.has((node, other)) }
+        }
+
         if arrivals.get(change.object.values[field]) is some(arrival) {
           edges.push((node, arrival))
         }
       }
     }
 
+    prove has_arrivals(edges, baseline, changes, node)
+
     // An object can't leave before the others have let go of it.
+    spec with_arrivals = edges
     if change.action != :create {
       before = baseline.object(change.position)
-      for field in baseline.schema.references_of(before.kind) {
+      proof references_are_listed(before, baseline.schema)
+      references = baseline.schema.references_of(before.kind)
+      for seen, field in references {
+        invariant with_arrivals.is_prefix_of(edges)
+        invariant every done in references[..seen] {
+          if departures.get(before.values[done]) is some(other) {
+            edges.has((other, node))
+              or (change.action == :update and change.object.values[done] == before.values[done])
+          }
+        }
+
         target = before.values[field]
         is_kept = change.action == :update and change.object.values[field] == target
         if not is_kept and departures.get(target) is some(departure) {
@@ -35,7 +90,59 @@ pub fn needs(baseline: Snapshot, changes: [Change]) -> Graph {
         }
       }
     }
+
+    prove has_departures(edges, baseline, changes, node)
   }
 
   Graph.from_edges(changes.size, edges) else panic("there are over 2^30 changes or references")
+}
+
+// Returns the node of each change that has this action, or is a replacement.
+fn nodes_by_id(changes: [Change], action: Action) -> Map<Int, Int> {
+  proved require in_id_order(changes)
+  claim every i, change in changes {
+    if change.action == action { result.get(change.object.id) == i }
+  }
+
+  var nodes = Map<Int, Int>()
+  for node, change in changes {
+    invariant every i, done in changes[..node] {
+      if done.action == action { nodes.get(done.object.id) == i }
+    }
+
+    if change.action == action or change.action == :replace { nodes[change.object.id] = node }
+  }
+
+  nodes
+}
+
+// Any of a world's changes can be left out, as long as those that are sent have all that they need.
+pub proof fn needs_are_enough(
+  baseline: Snapshot,
+  current: Snapshot,
+  changes: [Change],
+  sent: [Change],
+) {
+  require baseline.schema == current.schema, baseline.differs_just_by(changes, current)
+  require in_id_order(sent), every change in sent { changes.has(change) }
+  require every change in sent {
+    every other in changes {
+      if dangles_without(baseline, change, other) { sent.has(other) }
+    }
+  }
+
+  claim baseline.nothing_dangles_after(sent)
+
+  each_change_is_made(baseline, sent)
+  lookup_finds_each(baseline.objects())
+  prove every id: Int {
+    every target: Int {
+      if baseline.get_after(sent, id) is some(object)
+          and object.refers_to(baseline.schema, target) {
+        baseline.get_after(sent, target) is not none
+      }
+    }
+  } by {
+    cases has_change(sent, id), has_change(sent, target)
+  }
 }

@@ -1,0 +1,33 @@
+// What's true of the edges while `needs` collects them.
+
+part of dependencies
+
+spec fn has_edge(edges: [(Int, Int)], from: Int, to: Int) -> Bool {
+  any edge in edges { edge.0 == from and edge.1 == to }
+}
+
+spec fn has_arrivals(
+  edges: [(Int, Int)],
+  baseline: Snapshot,
+  changes: [Change],
+  node: Int,
+) -> Bool {
+  require 0 <= node < changes.size
+
+  every i, other in changes {
+    if refers_ahead(baseline, changes[node], other) { has_edge(edges, node, i) }
+  }
+}
+
+spec fn has_departures(
+  edges: [(Int, Int)],
+  baseline: Snapshot,
+  changes: [Change],
+  node: Int,
+) -> Bool {
+  require 0 <= node < changes.size
+
+  every i, other in changes {
+    if leaves_too_soon(baseline, other, changes[node]) { has_edge(edges, i, node) }
+  }
+}

@@ -1,0 +1,36 @@
+// Ties what `select` claims of its candidates to the changes that `encode` sends.
+
+part of snappack
+
+spec fn sent_among(changes: [Change], left_out: [Reason?]) -> [Change] {
+  claim every i, change in changes {
+    if is_sent(left_out, i) { result.has(change) }
+  }
+
+  claim every sent in result {
+    any i, change in changes { is_sent(left_out, i) and change == sent }
+  }
+
+  claim if in_id_order(changes) { in_id_order(result) }
+
+  last = changes.last() else return []
+  earlier = sent_among(changes[..changes.size - 1], left_out)
+  if is_sent(left_out, changes.size - 1) { earlier + [last] } else { earlier }
+}
+
+proof fn tallies_add_up(
+  baseline: Snapshot,
+  changes: [Change],
+  candidates: [Candidate],
+  left_out: [Reason?],
+) {
+  require candidates.size == changes.size
+  require every i, change in changes { candidates[i].tally.total() == total_of(baseline, change) }
+  decreases changes.size
+  claim total_of_all(baseline, sent_among(changes, left_out)) == sent_total(candidates, left_out)
+
+  last = changes.size - 1
+  if last >= 0 {
+    tallies_add_up(baseline, changes[..last], candidates[..last], left_out)
+  }
+}
