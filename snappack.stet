@@ -5,7 +5,7 @@
 part core/proofs/encoding
 
 import ./core/dependencies
-import ./core/packets { BadPacket, Tally, total_of, total_of_all }
+import ./core/packets { BadPacket, Header, Tally, decode, header, total_of, total_of_all }
 import ./core/schemas { BadWidth }
 import ./core/selection { Candidate, Reason, Room, is_sent, sent_total }
 import ./core/snapshots { BadWorld, Change, Snapshot, has_change, in_id_order }
@@ -20,6 +20,14 @@ pub data Deferred {
   // largest u32.
   packets_missed: u32,
   reason: Reason,
+}
+
+pub spec fn is_listed(deferred: [Deferred], id: Int) -> Bool {
+  any each in deferred { each.id == id }
+}
+
+pub spec fn is_in_order(deferred: [Deferred]) -> Bool {
+  every i in 1..deferred.size { deferred[i - 1].id < deferred[i].id }
 }
 
 pub data Encoded {
@@ -65,13 +73,35 @@ export fn encode(
   claim if succeeds { result.packet.size <= budget }
   claim if succeeds { result.state.tick() == current.tick() }
 
+  // The packet names its baseline, and decodes against that to exactly the predicted state.
+  claim if succeeds {
+    header(result.packet) == Header { tick: current.tick(), baseline_tick: baseline.tick() }
+  }
+
+  claim if succeeds { decode(baseline, result.packet).snapshot == result.state }
+
+  // Each object is wholly up to date, or else is wholly as it was and is reported as deferred.
+  claim if succeeds {
+    every id: Int {
+      if is_listed(result.deferred, id) {
+        result.state.find(id) == baseline.find(id) and baseline.find(id) != current.find(id)
+      } else {
+        result.state.find(id) == current.find(id)
+      }
+    }
+  }
+
+  // What it returns is fit to pass to the next call.
+  claim if succeeds {
+    is_in_order(result.deferred) and result.state.schema == current.schema
+  }
+
   // The changes that it chooses never leave a reference dangling.
   claim Snapshot.after never failed
 
   // However much has changed, a call that's well formed isn't refused.
-  spec is_well_formed = baseline.schema == current.schema
-    and current.tick() > baseline.tick()
-    and every i in 1..waiting.size { waiting[i - 1].id < waiting[i].id }
+  spec is_well_formed =
+    baseline.schema == current.schema and current.tick() > baseline.tick() and is_in_order(waiting)
   claim if is_well_formed and budget >= 23 { succeeds }
 
   if baseline.schema != current.schema { fail :different_schemas }
@@ -101,6 +131,7 @@ export fn encode(
   (sent, deferred) = divide(changes, left_out, missed)
   proof tallies_add_up(baseline, changes, candidates, left_out)
   proof dependencies.needs_are_enough(baseline, current, changes, sent)
+  proof snapshots.each_change_is_made(baseline, sent)
 
   packet = packets.write(baseline, current.tick(), sent)
   state = baseline.after(current.tick(), sent) catch _ { never }
@@ -109,11 +140,13 @@ export fn encode(
 
 // Returns the changes to send, and a report on each of the others.
 fn divide(changes: [Change], left_out: [Reason?], missed: [u32]) -> (List<Change>, List<Deferred>) {
-  claim result.0 == sent_among(changes, left_out)
+  proved require in_id_order(changes)
+  claim result.0 == sent_among(changes, left_out) and reports(result.1, changes, left_out)
 
   var sent = List<Change>(), deferred = List<Deferred>()
   for i, change in changes {
     invariant sent == sent_among(changes[..i], left_out)
+      and reports(deferred, changes[..i], left_out)
 
     if left_out[i] is some(reason) {
       packets_missed = missed[i].saturating_add(1)

@@ -18,6 +18,15 @@ spec fn sent_among(changes: [Change], left_out: [Reason?]) -> [Change] {
   if is_sent(left_out, changes.size - 1) { earlier + [last] } else { earlier }
 }
 
+// Whether `deferred` has the ids of just the changes that are left out, in order.
+spec fn reports(deferred: [Deferred], changes: [Change], left_out: [Reason?]) -> Bool {
+  is_in_order(deferred)
+    and (every i, change in changes {
+      is_listed(deferred, change.object.id) != is_sent(left_out, i)
+    })
+    and every each in deferred { has_change(changes, each.id) }
+}
+
 proof fn tallies_add_up(
   baseline: Snapshot,
   changes: [Change],
