@@ -7,7 +7,7 @@ part core/proofs/encoding
 import ./core/dependencies
 import ./core/packets { BadPacket, Header, Tally, decode, header, total_of, total_of_all }
 import ./core/schemas { BadWidth }
-import ./core/selection { Candidate, Reason, Room, is_sent, sent_total }
+import ./core/selection { Candidate, Reason, Room, is_sent, nothing_left_out, sent_total }
 import ./core/snapshots { BadWorld, Change, Snapshot, has_change, in_id_order }
 
 // How much an object matters to one player.
@@ -91,6 +91,13 @@ export fn encode(
     }
   }
 
+  // Nothing is deferred if a packet with every change would fit.
+  claim if succeeds
+      and packets.write(baseline, current.tick(), baseline.changes_to(current)) returns whole
+      and whole.size <= budget {
+    result.deferred.is_empty()
+  }
+
   // What it returns is fit to pass to the next call.
   claim if succeeds {
     is_in_order(result.deferred) and result.state.schema == current.schema
@@ -130,6 +137,10 @@ export fn encode(
   left_out = selection.select(candidates, needs, room, lead)
   (sent, deferred) = divide(changes, left_out, missed)
   proof tallies_add_up(baseline, changes, candidates, left_out)
+  proof everything_adds_up(baseline, changes, candidates)
+  prove if room.fits(total_of_all(baseline, changes)) { deferred.is_empty() }
+  prove changes == baseline.changes_to(current)
+  prove total_of_all(baseline, changes).is_countable()
   proof dependencies.needs_are_enough(baseline, current, changes, sent)
   proof snapshots.each_change_is_made(baseline, sent)
 
@@ -142,6 +153,7 @@ export fn encode(
 fn divide(changes: [Change], left_out: [Reason?], missed: [u32]) -> (List<Change>, List<Deferred>) {
   proved require in_id_order(changes)
   claim result.0 == sent_among(changes, left_out) and reports(result.1, changes, left_out)
+  claim if left_out == nothing_left_out(changes.size) { result.1.is_empty() }
 
   var sent = List<Change>(), deferred = List<Deferred>()
   for i, change in changes {

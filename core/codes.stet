@@ -98,6 +98,11 @@ pub inline fn natural_size(number: Int) -> Int {
   positive_size(u64(number) + 1)
 }
 
+pub proof fn natural_size_grows(number: Int, larger: Int) {
+  require 0 <= number <= larger <= Int.max_value()
+  claim natural_code(number).size <= natural_code(larger).size
+}
+
 pub fn write_natural(edit writer: Writer, number: Int) {
   claim written(writer) == written(old writer) + natural_code(number)
 

@@ -9,7 +9,7 @@ pub data Tally {
   edits: Size = 0,
   creations: Size = 0,
   last_position: Size = 0,
-}
+} where own_bits >= 0
 
 // A tally as claims see it, whose sums can't overflow.
 pub spec data Total {
@@ -17,7 +17,7 @@ pub spec data Total {
   edits: Int = 0,
   creations: Int = 0,
   last_position: Size = 0,
-}
+} where own_bits >= 0, edits >= 0, creations >= 0
 
 pub spec fn Tally.total(self) -> Total {
   Total { own_bits: @own_bits, edits: @edits, creations: @creations, last_position: @last_position }
@@ -41,6 +41,8 @@ pub spec fn total_of(baseline: Snapshot, change: Change) -> Total {
 }
 
 pub spec fn total_of_all(baseline: Snapshot, changes: [Change]) -> Total {
+  claim result.edits + result.creations == changes.size
+
   last = changes.last() else return Total {}
   total_of_all(baseline, changes[..changes.size - 1]).plus(total_of(baseline, last))
 }
@@ -49,13 +51,12 @@ spec fn Total.bits(self) -> Int {
   opaque
 
   split = exact_split(@edits, @last_position)
-  positions = if @edits == 0 {
-    0
-  } else {
-    split_bits + @edits * (split + 1) + (@last_position >> split)
-  }
-
+  positions = if @edits == 0 { 0 } else { positions_size(@edits, @last_position, split) }
   @own_bits + positions + natural_code(@edits).size + natural_code(@creations).size
+}
+
+spec fn positions_size(count: Int, last_position: Size, split: Split) -> Int {
+  split_bits + count * (split + 1) + (last_position >> split)
 }
 
 pub spec fn Total.size_in_bytes(self, frame: Int) -> Int { (frame + @bits() + 7) / 8 }

@@ -1,6 +1,6 @@
 // The layout of a packet, which FORMAT.md describes, and how to write one.
 
-part packet_format, packet_reading, packet_sizes, proofs/packets
+part packet_format, packet_reading, packet_sizes, proofs/packets, proofs/packet_sizes
 
 import crc
 import cursor/low_bits { Reader, Writer }

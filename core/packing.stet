@@ -19,8 +19,11 @@ fn Packer.offer(edit self, edit groups: [Group], needs: Graph, offered: Int) {
   proved require @is_at_rest(groups, needs)
   claim @is_at_rest(groups, needs) and @room == old @room
   claim follows(groups, old groups) and groups[offered].is_decided()
+  claim if all_can_go(old groups, @room) { all_can_go(groups, @room) }
 
   if groups[offered].is_packed or groups[offered].left_out is not none { return }
+
+  proof if all_can_go(groups, @room) { one_more_fits(groups, @room, offered) }
 
   // Most offers are to a packet that's already full.
   if not @room.holds(@packed.plus(groups[offered].tally)) {
@@ -33,6 +36,7 @@ fn Packer.offer(edit self, edit groups: [Group], needs: Graph, offered: Int) {
   @add(edit groups, offered)
   while @path.last() is some(visit) {
     invariant @room == old @room and follows(groups, old groups)
+    invariant if all_can_go(old groups, @room) { all_can_go(groups, @room) }
     invariant if @path.is_empty() { @is_at_rest(groups, needs) and groups[offered].is_decided() }
     invariant if not @path.is_empty() {
       @packed == old @packed
@@ -44,6 +48,7 @@ fn Packer.offer(edit self, edit groups: [Group], needs: Graph, offered: Int) {
 
     spec (earlier_self, earlier_groups) = (self, groups)
     total = @packed.plus(visit.tally)
+    proof if all_can_go(groups, @room) { the_last_visit_fits(self, groups) }
     if groups[visit.group].left_out is not none or not @room.holds(total) {
       @undo(edit groups)
       prove packed_totals(groups) == packed_totals(old groups)

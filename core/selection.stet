@@ -21,7 +21,9 @@ pub type Reason =
 // The space in a packet.
 pub data Room { frame_bits: Int, budget: Int }
 
-pub spec fn Room.fits(self, total: Total) -> Bool { total.size_in_bytes(@frame_bits) <= @budget }
+pub spec fn Room.fits(self, total: Total) -> Bool {
+  total.is_countable() and total.size_in_bytes(@frame_bits) <= @budget
+}
 
 pub fn Room.holds(self, tally: Tally) -> Bool {
   claim result == @fits(tally.total())
@@ -96,10 +98,16 @@ pub fn select(candidates: [Candidate], needs: Graph, room: Room, lead: Lead) -> 
     }
   }
 
+  // Nothing waits if everything fits.
+  claim if room.fits(sent_total(candidates, nothing_left_out(candidates.size))) {
+    result == nothing_left_out(candidates.size)
+  }
+
   // A group's number is higher than those of the groups that it needs.
   cycles = needs.strongly_connected_components()
   group_needs = between_groups(needs, cycles)
   var groups = groups_of(candidates, cycles)
+  proof groups_add_up(candidates, cycles.labels, groups, room)
   leave_out_impossible(edit groups, group_needs, room)
   lend_urgency(edit groups, group_needs)
   fill(edit groups, group_needs, room, lead)
@@ -114,6 +122,12 @@ pub spec fn is_sent(left_out: [Reason?], i: Int) -> Bool {
   0 <= i < left_out.size and left_out[i] is none
 }
 
+pub spec fn nothing_left_out(count: Size) -> [Reason?] {
+  range_list(0, count).map(_ => no_reason())
+}
+
+spec fn no_reason() -> Reason? { none }
+
 pub spec fn sent_total(candidates: [Candidate], left_out: [Reason?]) -> Total {
   last = candidates.last() else return Total {}
   earlier = sent_total(candidates[..candidates.size - 1], left_out)
@@ -122,12 +136,12 @@ pub spec fn sent_total(candidates: [Candidate], left_out: [Reason?]) -> Total {
 
 fn groups_of(candidates: [Candidate], cycles: Components) -> List<Group> {
   require cycles.labels.size == candidates.size
-  claim result.size == cycles.count and none_packed(result)
+  claim result.size == cycles.count and every group in result { not group.is_decided() }
   claim every i, group in result { group.tally.total() == share(candidates, cycles.labels, i) }
 
   var groups = List.filled(cycles.count, Group {})
   for node, candidate in candidates {
-    invariant groups.size == cycles.count and none_packed(groups)
+    invariant groups.size == cycles.count and every each in groups { not each.is_decided() }
     invariant every i, each in groups {
       each.tally.total() == share(candidates[..node], cycles.labels, i)
     }
@@ -175,8 +189,13 @@ fn between_groups(needs: Graph, cycles: Components) -> Graph {
 fn leave_out_impossible(edit groups: [Group], needs: Graph, room: Room) {
   proved require none_packed(groups)
   claim follows(groups, old groups) and none_packed(groups)
+  claim if all_can_go(old groups, room) { all_can_go(groups, room) }
 
   for i in 0..groups.size {
+    invariant follows(groups, old groups) and none_packed(groups)
+    invariant if all_can_go(old groups, room) { groups == old groups }
+
+    proof each_is_within_sum(all_totals(groups), i)
     if not room.holds(groups[i].tally) {
       groups[i].left_out = :too_large
     } else if needs.successors(i).any(needed => groups[needed].left_out is not none) {
@@ -193,6 +212,7 @@ fn leave_out_impossible(edit groups: [Group], needs: Graph, room: Room) {
 fn lend_urgency(edit groups: [Group], needs: Graph) {
   proved require none_packed(groups)
   claim follows(groups, old groups) and none_packed(groups)
+  claim every i, group in groups { group.left_out == (old groups)[i].left_out }
 
   for i in reverse 0..groups.size {
     if groups[i].left_out is not none { continue }
@@ -212,6 +232,8 @@ fn fill(edit groups: [Group], needs: Graph, room: Room, lead: Lead) {
     if group.is_packed { can_go(groups, needs, i) } else { group.left_out is not none }
   }
 
+  claim if all_can_go(old groups, room) { all_can_go(groups, room) }
+
   var order = List.filled_by(groups.size, i => i)
   spec unsorted = order
   order.sort_by_int(i => groups[i].rank.sort_key())
@@ -224,6 +246,7 @@ fn fill(edit groups: [Group], needs: Graph, room: Room, lead: Lead) {
     by_delay.sort_by_int(i => -Int(groups[i].packets_missed))
     for i in by_delay {
       invariant packer.is_at_rest(groups, needs)
+      invariant if all_can_go(old groups, room) { all_can_go(groups, room) }
         and packer.room == room
         and follows(groups, old groups)
 
@@ -234,6 +257,7 @@ fn fill(edit groups: [Group], needs: Graph, room: Room, lead: Lead) {
 
   for done, i in order {
     invariant packer.is_at_rest(groups, needs)
+    invariant if all_can_go(old groups, room) { all_can_go(groups, room) }
       and packer.room == room
       and follows(groups, old groups)
     invariant every offered in order[..done] {

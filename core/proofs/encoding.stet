@@ -43,3 +43,16 @@ proof fn tallies_add_up(
     tallies_add_up(baseline, changes[..last], candidates[..last], left_out)
   }
 }
+
+proof fn everything_adds_up(baseline: Snapshot, changes: [Change], candidates: [Candidate]) {
+  spec whole = total_of_all(baseline, changes)
+
+  require candidates.size == changes.size <= 1 << 56
+  require every i, change in changes { candidates[i].tally.total() == total_of(baseline, change) }
+
+  claim whole == sent_total(candidates, nothing_left_out(changes.size)) and whole.is_countable()
+
+  left_out = nothing_left_out(changes.size)
+  tallies_add_up(baseline, changes, candidates, left_out)
+  prove every n in 0..=changes.size { sent_among(changes[..n], left_out) == changes[..n] }
+}

@@ -147,6 +147,57 @@ proof fn shares_add_up(
   }
 }
 
+// ---- When there's room for everything ----
+
+spec fn all_totals(groups: [Group]) -> [Total] { groups.map(group => group.tally.total()) }
+
+spec fn Room.fits_any_part_of(self, whole: Total) -> Bool {
+  every total: Total {
+    if total.is_within(whole) { @fits(total) }
+  }
+}
+
+spec fn all_can_go(groups: [Group], room: Room) -> Bool {
+  room.fits_any_part_of(sum_of(all_totals(groups)))
+    and every group in groups { group.left_out is none }
+}
+
+proof fn groups_add_up(candidates: [Candidate], labels: [u32], groups: [Group], room: Room) {
+  spec whole = sent_total(candidates, nothing_left_out(candidates.size))
+
+  require candidates.size == labels.size <= 1 << 56, every label in labels { label < groups.size }
+  require every i, group in groups { group.tally.total() == share(candidates, labels, i) }
+
+  claim if room.fits(whole) { room.fits_any_part_of(sum_of(all_totals(groups))) }
+
+  packed = groups.map(group => Group { ..group, is_packed: true })
+  shares_add_up(candidates, labels, packed, nothing_left_out(candidates.size))
+  prove packed_shares(candidates, labels, packed) == all_totals(groups)
+  prove every total: Total {
+    if room.fits(whole) and total.is_within(whole) { room.fits(total) }
+  } by {
+    packets.a_part_is_no_larger(total, whole, room.frame_bits)
+  }
+}
+
+proof fn one_more_fits(groups: [Group], room: Room, i: Int) {
+  require all_can_go(groups, room), 0 <= i < groups.size, not groups[i].is_packed
+  claim room.fits(sum_of(packed_totals(groups)).plus(groups[i].tally.total()))
+
+  more = packed_totals(groups).with_item_at(i, groups[i].tally.total())
+  one_total_grows(packed_totals(groups), more, i, groups[i].tally.total())
+  sums_are_within(more, all_totals(groups))
+}
+
+proof fn the_last_visit_fits(packer: Packer, groups: [Group]) {
+  require all_can_go(groups, packer.room), packer.has_counted(groups), packer.path.size > 0
+  claim packer.room.fits(
+    packer.packed.total().plus(packer.path[packer.path.size - 1].tally.total())
+  )
+
+  sums_are_within(packed_totals(groups), all_totals(groups))
+}
+
 // ---- Sums of totals ----
 
 spec fn sum_of(totals: [Total]) -> Total {
@@ -170,5 +221,20 @@ proof fn one_total_grows(before: [Total], after: [Total], at: Int, extra: Total)
     prove after[..last] == before[..last]
   } else {
     one_total_grows(before[..last], after[..last], at, extra)
+  }
+}
+
+proof fn each_is_within_sum(totals: [Total], i: Int) {
+  require 0 <= i < totals.size
+  claim totals[i].is_within(sum_of(totals))
+}
+
+proof fn sums_are_within(parts: [Total], wholes: [Total]) {
+  require parts.size == wholes.size, every i, whole in wholes { parts[i].is_within(whole) }
+  decreases parts.size
+  claim sum_of(parts).is_within(sum_of(wholes))
+
+  if parts.size > 0 {
+    sums_are_within(parts[..parts.size - 1], wholes[..parts.size - 1])
   }
 }
