@@ -44,6 +44,13 @@ export fn decode(baseline: Snapshot, packet: [u8]) -> Decoded fails BadPacket {
   claim never panics
   claim if succeeds { result.snapshot.tick() > baseline.tick() }
 
+  // It takes no packet that names another tick, or whose checksum is wrong for this baseline.
+  claim if succeeds {
+    checked = packet[..packet.size - checksum_bytes]
+    header(packet).baseline_tick == baseline.tick()
+      and packet.le32(checked.size) == checksum(baseline, checked)
+  }
+
   // Whatever was written is read back, and then applied as the encoder applies it.
   claim every tick: Int {
     every sent: List<Change> {

@@ -48,9 +48,30 @@ pub spec fn lists_references(numbers: [Size], fields: [Field]) -> Bool {
     }
 }
 
+spec fn Schema.has_just(self, kinds: [Kind]) -> Bool {
+  @kind_count() == kinds.size and every kind, declared in kinds {
+    fields = @fields_of(kind)
+    fields.size == declared.fields.size
+      and every i, field in fields { declares(declared.fields[i], field) }
+  }
+}
+
+spec fn declares(field_type: FieldType, field: Field) -> Bool {
+  match field_type {
+    :unsigned_bits(width) => field.role == :unsigned and field.width == width
+    :signed_bits(width) => field.role == :signed and field.width == width
+    :reference => field.role == :reference and field.holds(Int.max_value())
+  }
+}
+
 export fn Schema.new(kinds: [Kind]) -> Schema fails BadWidth {
+  claim never panics
+  claim if succeeds { result.has_just(kinds) }
+
   var schema = Schema {}
   for kind, declared in kinds {
+    invariant schema.has_just(kinds[..kind])
+
     fields = List.filled_by(declared.fields.size, field => {
       to_field(declared.fields[field]) else fail BadWidth { kind, field }
     })
@@ -62,6 +83,10 @@ export fn Schema.new(kinds: [Kind]) -> Schema fails BadWidth {
 }
 
 fn Schema.add_kind(edit self, fields: [Field]) {
+  spec added = (old self).kind_count()
+  claim @kind_count() == added + 1 and @fields_of(added) == fields
+  claim every kind in 0..added { @fields_of(kind) == (old self).fields_of(kind) }
+
   references = references_among(fields)
   @fields.extend(fields)
   @references.extend(references)

@@ -64,8 +64,9 @@ export fn Snapshot.empty(schema: Schema) -> Snapshot {
 
 // Checks and copies a world. The objects may be in any order.
 export fn Snapshot.new(schema: Schema, tick: Int, objects: [Object]) -> Snapshot fails BadWorld {
+  claim never panics
   claim if succeeds {
-    result.tick() == tick and is_permutation(result.objects(), objects)
+    result.schema == schema and result.tick() == tick and is_permutation(result.objects(), objects)
   }
 
   if tick < 0 { fail :negative_tick }
@@ -101,6 +102,7 @@ export fn Snapshot.object(self, position: Int) -> Object {
 }
 
 export fn Snapshot.find(self, id: Int) -> Object? {
+  claim never panics
   claim result == @get(id)
 
   @list.find(id)
