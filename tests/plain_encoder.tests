@@ -3,7 +3,7 @@
 
 import random { Rng }
 import /core/packets { decode }
-import /core/samples { Sketch, Thing, kinds, ship, things_from, things_in }
+import /core/samples { Sketch, Thing, kinds, ship, things_from }
 import /core/selection { Reason }
 import /snappack { Deferred, Priority, encode }
 import ./games { Game, draw_game, draw_number, one_of }
@@ -231,7 +231,7 @@ fn Worlds.compare_encoders(self, request: Request) {
   expect bits_of(body) == expected.pad_end(expected.size.round_up(8), '0')
 
   held = @before.filter(it => not sent.has(it.id)) + @now.filter(it => sent.has(it.id))
-  expect things_in(encoded.state) == held.sorted_by(thing => thing.id)
+  expect encoded.state == @game.world(@tick, held)
   expect decode(baseline, encoded.packet).snapshot == encoded.state
 }
 

@@ -1,8 +1,10 @@
 // Tests the rules in NOTES.md from outside, on generated worlds.
 
+import random
 import /core/packets { decode }
 import /core/samples { Sketch, Thing, planet, things_from, things_in, world }
 import /snappack { Encoded, Priority, encode }
+import ./games { Game, draw_game }
 
 fn with_id(things: [Thing], id: Int) -> Thing? { things.first_where(thing => thing.id == id) }
 
@@ -35,6 +37,37 @@ test "rules 1 to 4 hold at every budget" (
       expect is_deferred == (with_id(held, id) != with_id(new_things, id))
     }
   }
+}
+
+test "in any game, a packet is refused if it's damaged, or the baseline or schema differs" (
+  seed: Int,
+) {
+  var rng = random.new(seed)
+  game = draw_game(edit rng)
+  (before, now) = game.draw_worlds(edit rng)
+  baseline = game.world(1, before)
+  packet = encode(baseline, [], game.world(2, now), [], 1200).packet
+  for at in 0..packet.size {
+    var damaged = copy packet
+    damaged[at] ^= u8(1 + rng.below(255))
+    expect decode(baseline, damaged) fails _
+    expect decode(baseline, packet[..at]) fails _
+  }
+
+  if before != now {
+    expect decode(game.world(1, now), packet) fails :bad_checksum
+  }
+
+  var larger = copy game
+  larger.kinds.push([])
+  expect decode(larger.world(1, before), packet) fails :bad_checksum
+}
+
+test "a packet is refused if just one field's role or width differs" {
+  server = Game { kinds: [[:unsigned_bits(63)]] }
+  packet = encode(server.world(0, []), [], server.world(1, []), [], 1200).packet
+  player = Game { kinds: [[each(:unsigned_bits(62), :signed_bits(63), :reference)]] }
+  expect decode(player.world(0, []), packet) fails :bad_checksum
 }
 
 test "once the world stops changing, all that can fit arrives" (
