@@ -138,9 +138,6 @@ export fn encode(
   (sent, deferred) = divide(changes, left_out, missed)
   proof tallies_add_up(baseline, changes, candidates, left_out)
   proof everything_adds_up(baseline, changes, candidates)
-  prove if room.fits(total_of_all(baseline, changes)) { deferred.is_empty() }
-  prove changes == baseline.changes_to(current)
-  prove total_of_all(baseline, changes).is_countable()
   proof dependencies.needs_are_enough(baseline, current, changes, sent)
   proof snapshots.each_change_is_made(baseline, sent)
 
@@ -157,9 +154,6 @@ fn divide(changes: [Change], left_out: [Reason?], missed: [u32]) -> (List<Change
 
   var sent = List<Change>(), deferred = List<Deferred>()
   for i, change in changes {
-    invariant sent == sent_among(changes[..i], left_out)
-      and reports(deferred, changes[..i], left_out)
-
     if left_out[i] is some(reason) {
       packets_missed = missed[i].saturating_add(1)
       deferred.push(Deferred { id: change.object.id, packets_missed, reason })

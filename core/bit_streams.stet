@@ -54,8 +54,6 @@ inline fn write_short(edit writer: Writer, bits: u64, count: Int) {
   proof {
     written_number_is_binary(writer, (old writer).position(), count)
     high_bits_are_ignored(bits, count)
-    unfold written(writer)
-    unfold written(old writer)
   }
 }
 
@@ -70,8 +68,6 @@ inline fn read_short(edit reader: Reader, count: Int) -> Int fails BadCode {
     prove bytes_of(reader) == bytes_of(old reader)
     prove number == low_bits.number_at(bytes_of(reader), old reader.position, count)
     read_number_is_binary(bytes_of(reader), old reader.position, count)
-    unfold unread(reader)
-    unfold unread(old reader)
   }
 
   number
@@ -165,13 +161,8 @@ pub fn read_unary(edit reader: Reader) -> Int fails BadCode {
 
   for zeros in 0..reader.remaining() {
     invariant unread(reader) == unread(old reader)[zeros..]
-    invariant every i in 0..zeros { unread(old reader)[i] == 0 }
 
-    if read_flag(edit reader) {
-      prove unread(old reader)[zeros] == 1
-      prove unread(old reader) == unary(zeros) + unread(reader)
-      return zeros
-    }
+    if read_flag(edit reader) { return zeros }
   }
 
   fail BadCode {}
@@ -197,19 +188,7 @@ pub fn finish_writing(take writer: Writer) -> List<u8> {
   var aligned = writer
   aligned.align()
   proof zero_is_all_zeros((8 - (old writer).position() % 8) % 8)
-  prove every i in (old writer).position()..8 * aligned.out.size {
-    low_bits.bit_at(aligned.out, i) == 0
-  } by {
-    low_bits.unwritten_bit_is_zero(
-      old writer.out,
-      old writer.out.size,
-      old writer.buffer,
-      old writer.pending,
-      i,
-    )
-  }
 
-  proof unfold written(old writer)
   aligned.finish()
 }
 

@@ -69,9 +69,6 @@ pub fn Snapshot.changes_to(self, current: Snapshot) -> List<Change> {
   proved require @schema == current.schema
   claim @differs_just_by(result, current)
 
-  proof lookup_finds_each(@objects())
-  proof lookup_finds_each(current.objects())
-
   var changes = List<Change>(), position = 0, next = 0
   spec var last_id = 0
   while position < @count() or next < current.count() {
@@ -218,7 +215,6 @@ fn Snapshot.check_references_after(self, changes: [Change], list: ObjectList) fa
   proved require in_id_order(changes) and @leads_to(changes, list.items())
   claim succeeds == every object in list.items() { has_targets_of(list.items(), object, @schema) }
 
-  proof each_change_is_made(self, changes)
   var removed = Set<Int>()
   for i, change in changes {
     invariant every id: Int {
@@ -236,11 +232,7 @@ fn Snapshot.check_references_after(self, changes: [Change], list: ObjectList) fa
   }
 
   if not removed.is_empty() {
-    for position in 0..list.count() {
-      invariant every object in list.items()[..position] { avoids(object, removed, @schema) }
-
-      check_avoids(list.at(position), removed, @schema)
-    }
+    for position in 0..list.count() { check_avoids(list.at(position), removed, @schema) }
   }
 
   prove every object in list.items() { has_targets_of(list.items(), object, @schema) } by {

@@ -78,10 +78,6 @@ proof fn positive_has_two_parts(number: u64, width: Width) {
   require number > 0
   claim positive_code(number, width)
     == binary(top_bit(number), prefix_size(width)) + binary(below_top(number), top_bit(number))
-
-  pow2_is_shift(top_bit(number))
-  prove Int(0) + number % pow2(top_bit(number)) == below_top(number)
-  bit_streams.high_bits_are_ignored(number, top_bit(number))
 }
 
 // ---- A tick, a count or an id: the positive number that's one more ----
@@ -115,10 +111,6 @@ pub fn read_natural(edit reader: Reader) -> Int fails BadCode {
     if sent >= 0 and natural_code(sent).is_prefix_of(unread(old reader)) {
       succeeds and result == sent and unread(old reader) == natural_code(sent) + unread(reader)
     }
-  }
-
-  prove every sent: Int {
-    if sent >= 0 { natural_code(sent) == positive_code(u64(sent + 1), 64) }
   }
 
   Int.of(read_positive(edit reader) - 1) else fail BadCode {}

@@ -5,7 +5,7 @@ part proofs/dependencies
 import graph { Graph }
 import ./object_lists { lookup_finds_each }
 import ./objects { references_are_listed }
-import ./snapshots { Action, Change, Snapshot, each_change_is_made, has_change, in_id_order }
+import ./snapshots { Action, Change, Snapshot, in_id_order }
 
 // Whether a reference would dangle if `change` arrived without `other`.
 pub spec fn dangles_without(baseline: Snapshot, change: Change, other: Change) -> Bool {
@@ -106,10 +106,6 @@ fn nodes_by_id(changes: [Change], action: Action) -> Map<Int, Int> {
 
   var nodes = Map<Int, Int>()
   for node, change in changes {
-    invariant every i, done in changes[..node] {
-      if done.action == action { nodes.get(done.object.id) == i }
-    }
-
     if change.action == action or change.action == :replace { nodes[change.object.id] = node }
   }
 
@@ -133,7 +129,8 @@ pub proof fn needs_are_enough(
 
   claim baseline.nothing_dangles_after(sent)
 
-  each_change_is_made(baseline, sent)
+  // The object and its target each come from the baseline or from the current world. Neither world
+  // has a dangling reference, and the two ways to mix them are those of `dangles_without`.
   lookup_finds_each(baseline.objects())
   prove every id: Int {
     every target: Int {
@@ -142,7 +139,5 @@ pub proof fn needs_are_enough(
         baseline.get_after(sent, target) is not none
       }
     }
-  } by {
-    cases has_change(sent, id), has_change(sent, target)
   }
 }

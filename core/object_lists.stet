@@ -49,10 +49,6 @@ pub proof fn lookup_finds_each(objects: [Object]) {
   claim every object in objects { lookup(objects, object.id) == object }
 }
 
-pub proof fn lookup_in_join(first: [Object], second: [Object], id: Int) {
-  claim lookup(first + second, id) == (lookup(first, id) else lookup(second, id))
-}
-
 pub fn ObjectList.new() -> ObjectList {
   claim result.items() == []
 
@@ -110,8 +106,6 @@ pub fn ObjectList.push(edit self, object: Object) {
 
   @entries.push(Entry { id: object.id, kind: object.kind, first_value: @values.size })
   @values.extend(object.values)
-  prove every i in 0..(old self).count() { @item(i) == (old self).item(i) }
-  prove @item((old self).count()) == object
 }
 
 pub fn ObjectList.extend(edit self, source: ObjectList, start: Int, end: Int) {
@@ -122,18 +116,11 @@ pub fn ObjectList.extend(edit self, source: ObjectList, start: Int, end: Int) {
   shift = @values.size - source.first_value(start)
   for done, entry in source.entries[start..end] {
     invariant @entries.size == kept + done and @entries[..kept] == old @entries
-    invariant every i in kept..kept + done {
-      copied = source.entries[start + i - kept]
-      @entries[i].id == copied.id
-        and @entries[i].kind == copied.kind
-        and @entries[i].first_value == copied.first_value + shift
-    }
 
     @entries.push(Entry { ..entry, first_value: entry.first_value + shift })
   }
 
   @values.extend(source.values[source.first_value(start)..source.first_value(end)])
-  prove every i in 0..kept { @item(i) == (old self).item(i) }
   prove every i in kept..@entries.size { @item(i) == source.item(start + i - kept) }
 }
 

@@ -27,7 +27,6 @@ pub fn write(baseline: Snapshot, tick: Int, changes: [Change]) -> List<u8> {
   claim result.size
     == total_of_all(baseline, changes).size_in_bytes(frame_bits(baseline.tick(), tick))
 
-  proof changes_divide(baseline, changes)
   proof total_gives_size(baseline, changes)
 
   var writer = bit_streams.start_writing()
@@ -35,9 +34,6 @@ pub fn write(baseline: Snapshot, tick: Int, changes: [Change]) -> List<u8> {
   codes.write_natural(edit writer, tick - baseline.tick() - 1)
   write_edits(edit writer, baseline, changes.filter(change => change.action != :create))
   write_creations(edit writer, baseline, changes.filter(change => change.action == :create))
-  prove written(writer)
-    == header_code(Header { tick, baseline_tick: baseline.tick() })
-      + changes_code(baseline, changes)
 
   var packet = bit_streams.finish_writing(writer)
   packet.put_le32(checksum(baseline, packet))

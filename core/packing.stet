@@ -46,7 +46,7 @@ fn Packer.offer(edit self, edit groups: [Group], needs: Graph, offered: Int) {
         and @has_followed(groups, needs)
     }
 
-    spec (earlier_self, earlier_groups) = (self, groups)
+    spec before_step = self
     total = @packed.plus(visit.tally)
     proof if all_can_go(groups, @room) { the_last_visit_fits(self, groups) }
     if groups[visit.group].left_out is not none or not @room.holds(total) {
@@ -54,12 +54,12 @@ fn Packer.offer(edit self, edit groups: [Group], needs: Graph, offered: Int) {
       prove packed_totals(groups) == packed_totals(old groups)
     } else if needs.successors(visit.group).get(visit.needs_seen) is some(needed) {
       @path[@path.size - 1].needs_seen += 1
-      prove @path_totals() == earlier_self.path_totals()
+      prove @path_totals() == before_step.path_totals()
       if not groups[needed].is_packed { @add(edit groups, needed) }
       prove @has_followed(groups, needs)
     } else {
       _ = @path.pop()
-      prove earlier_self.path_totals() == @path_totals() + [visit.tally.total()]
+      prove before_step.path_totals() == @path_totals() + [visit.tally.total()]
       spec shorter = @path_totals()
       if edit @path.last() is some(earlier) {
         earlier.tally = earlier.tally.plus(visit.tally)
@@ -90,7 +90,6 @@ fn Packer.add(edit self, edit groups: [Group], group: Int) {
   @path.push(Visit { group, tally: groups[group].tally })
 
   spec extra = groups[group].tally.total()
-  prove @path_totals() == (old self).path_totals() + [extra]
   proof if not old groups[group].is_packed {
     one_total_grows(packed_totals(old groups), packed_totals(groups), group, extra)
   }
@@ -116,15 +115,7 @@ fn Packer.undo(edit self, edit groups: [Group]) {
     groups[visit.group].left_out = :no_room
   }
 
-  spec marked = groups
-  for done, added in @added {
-    invariant every i, group in groups {
-      group
-        == if @added[..done].has(i) { Group { ..marked[i], is_packed: false } } else { marked[i] }
-    }
-
-    groups[added].is_packed = false
-  }
+  for added in @added { groups[added].is_packed = false }
 
   @path.clear()
 }

@@ -70,8 +70,6 @@ export fn Schema.new(kinds: [Kind]) -> Schema fails BadWidth {
 
   var schema = Schema {}
   for kind, declared in kinds {
-    invariant schema.has_just(kinds[..kind])
-
     fields = List.filled_by(declared.fields.size, field => {
       to_field(declared.fields[field]) else fail BadWidth { kind, field }
     })
@@ -99,8 +97,6 @@ fn references_among(fields: [Field]) -> List<Size> {
 
   var numbers = List<Size>()
   for number, field in fields {
-    invariant lists_references(numbers, fields[..number])
-
     if field.role == :reference { numbers.push(number) }
   }
 

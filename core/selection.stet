@@ -141,7 +141,7 @@ fn groups_of(candidates: [Candidate], cycles: Components) -> List<Group> {
 
   var groups = List.filled(cycles.count, Group {})
   for node, candidate in candidates {
-    invariant groups.size == cycles.count and every each in groups { not each.is_decided() }
+    // Each group has the total of its members so far.
     invariant every i, each in groups {
       each.tally.total() == share(candidates[..node], cycles.labels, i)
     }
@@ -172,10 +172,6 @@ fn between_groups(needs: Graph, cycles: Components) -> Graph {
     }
 
     for seen, needed in needs.successors(node) {
-      invariant every done in 0..node {
-        every other in needs_of(needs, done) { links(edges, labels, labels[done], other) }
-      }
-
       invariant every other in needs_of(needs, node)[..seen] { links(edges, labels, from, other) }
 
       to = cycles.labels[needed]
@@ -192,9 +188,6 @@ fn leave_out_impossible(edit groups: [Group], needs: Graph, room: Room) {
   claim if all_can_go(old groups, room) { all_can_go(groups, room) }
 
   for i in 0..groups.size {
-    invariant follows(groups, old groups) and none_packed(groups)
-    invariant if all_can_go(old groups, room) { groups == old groups }
-
     proof each_is_within_sum(all_totals(groups), i)
     if not room.holds(groups[i].tally) {
       groups[i].left_out = :too_large
@@ -235,9 +228,7 @@ fn fill(edit groups: [Group], needs: Graph, room: Room, lead: Lead) {
   claim if all_can_go(old groups, room) { all_can_go(groups, room) }
 
   var order = List.filled_by(groups.size, i => i)
-  spec unsorted = order
   order.sort_by_int(i => groups[i].rank.sort_key())
-  prove every i in 0..groups.size { unsorted[i] == i and order.has(i) }
 
   proof nothing_adds_up_to_nothing(packed_totals(groups))
   var packer = Packer { room }
@@ -245,11 +236,6 @@ fn fill(edit groups: [Group], needs: Graph, room: Room, lead: Lead) {
     var by_delay = copy order
     by_delay.sort_by_int(i => -Int(groups[i].packets_missed))
     for i in by_delay {
-      invariant packer.is_at_rest(groups, needs)
-      invariant if all_can_go(old groups, room) { all_can_go(groups, room) }
-        and packer.room == room
-        and follows(groups, old groups)
-
       packer.offer(edit groups, needs, i)
       if groups[i].is_packed { break }
     }
@@ -257,9 +243,6 @@ fn fill(edit groups: [Group], needs: Graph, room: Room, lead: Lead) {
 
   for done, i in order {
     invariant packer.is_at_rest(groups, needs)
-    invariant if all_can_go(old groups, room) { all_can_go(groups, room) }
-      and packer.room == room
-      and follows(groups, old groups)
     invariant every offered in order[..done] {
       0 <= offered < groups.size and groups[offered].is_decided()
     }

@@ -4,7 +4,7 @@
 part changes, proofs/changes
 
 import ./fields { no_object }
-import ./object_lists { ObjectList, in_order, lookup, lookup_finds_each, lookup_in_join }
+import ./object_lists { ObjectList, in_order, lookup, lookup_finds_each }
 import ./objects { Object, references_are_listed }
 import ./schemas { Schema }
 
@@ -131,7 +131,6 @@ fn check_references(list: ObjectList, object: Object, schema: Schema) fails BadW
   proved require in_order(list.items()) and object.fits(schema)
   claim succeeds == has_targets_of(list.items(), object, schema)
 
-  proof references_are_listed(object, schema)
   for field in schema.references_of(object.kind) {
     target = object.values[field]
     if target != no_object and list.find(target) is none {

@@ -46,11 +46,7 @@ proof fn same_bits_are_same_number(a: Int, b: Int, count: Int) {
   decreases count
   claim a == b
 
-  if count > 0 {
-    prove binary(a, count)[0] == a % 2 and binary(b, count)[0] == b % 2
-    prove binary(a, count)[1..] == binary(a / 2, count - 1)
-    same_bits_are_same_number(a / 2, b / 2, count - 1)
-  }
+  if count > 0 { same_bits_are_same_number(a / 2, b / 2, count - 1) }
 }
 
 proof fn zero_is_all_zeros(count: Int) {

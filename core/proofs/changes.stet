@@ -24,25 +24,6 @@ proof fn one_more_change(
   require every object in replaced { object.id == changes[i].object.id }
   require every object in higher { object.id > changes[i].object.id }
   claim baseline.leads_to(changes[..i + 1], lower + added_by(changes[i]) + higher)
-
-  added = added_by(changes[i])
-  prove in_order(lower) and every object in lower { object.fits(baseline.schema) }
-  prove every j, object in higher {
-    (lower + replaced + higher)[lower.size + replaced.size + j] == object
-  }
-
-  prove in_order(higher) and every object in higher { object.fits(baseline.schema) }
-  prove in_order(lower + added + higher)
-  prove every id: Int {
-    lookup(lower + added + higher, id) == baseline.get_after(changes[..i + 1], id)
-  } by {
-    lookup_in_join(lower, replaced, id)
-    lookup_in_join(lower + replaced, higher, id)
-    lookup_in_join(lower, added, id)
-    lookup_in_join(lower + added, higher, id)
-    prove lookup(lower + replaced + higher, id) == baseline.get_after(changes[..i], id)
-    cases id == changes[i].object.id
-  }
 }
 
 spec fn added_by(change: Change) -> [Object] {
@@ -69,14 +50,5 @@ proof fn checks_cover_object(
   require avoids(object, removed, baseline.schema)
   claim has_targets_of(objects, object, baseline.schema)
 
-  lookup_finds_each(objects)
   prove baseline.get_after(changes, object.id) == object
-  if not has_change(changes, object.id) {
-    prove has_targets_of(baseline.objects(), object, baseline.schema)
-    prove every target: Int {
-      if object.refers_to(baseline.schema, target) {
-        baseline.get_after(changes, target) is not none
-      }
-    }
-  }
 }

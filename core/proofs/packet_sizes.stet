@@ -22,7 +22,6 @@ pub proof fn a_part_is_no_larger(some_changes: Total, whole: Total, frame: Int) 
   no_split_is_better(some_changes.edits, some_changes.last_position, split)
   prove positions_size(some_changes.edits, some_changes.last_position, split)
     <= positions_size(whole.edits, whole.last_position, split)
-  prove some_changes.bits() <= whole.bits()
 }
 
 // Each step toward the best split makes the positions no larger.
@@ -33,17 +32,12 @@ proof fn no_split_is_better(count: Size, last_position: Size, split: Split) {
 
   claim positions_size(count, last_position, best) <= positions_size(count, last_position, split)
 
-  ratio = last_position / (2 * count + 1)
   if split < best {
     no_split_is_better(count, last_position, split + 1)
-    prove ratio >= 1 << split
     prove last_position >= (2 * count + 1) * (1 << split)
-    prove last_position >> split >= 2 * count + 1
     prove last_position >> (split + 1) == (last_position >> split) / 2
   } else if split > best {
     no_split_is_better(count, last_position, split - 1)
-    prove ratio < 1 << (split - 1)
-    prove last_position < (2 * count + 1) * (1 << (split - 1))
     prove last_position >> (split - 1) <= 2 * count
     prove last_position >> split == (last_position >> (split - 1)) / 2
   }

@@ -6,11 +6,6 @@ proof fn changes_divide(baseline: Snapshot, changes: [Change]) {
   require can_send(baseline, changes)
   claim are_edits(baseline, edits_among(changes))
   claim are_creations(baseline, creations_among(changes))
-
-  prove in_id_order(edits_among(changes))
-  prove every change in edits_among(changes) {
-    baseline.admits(change) and change.action != :create
-  }
 }
 
 spec fn low_part(position: Size, split: Split) -> Int {

@@ -172,7 +172,6 @@ proof fn groups_add_up(candidates: [Candidate], labels: [u32], groups: [Group], 
 
   packed = groups.map(group => Group { ..group, is_packed: true })
   shares_add_up(candidates, labels, packed, nothing_left_out(candidates.size))
-  prove packed_shares(candidates, labels, packed) == all_totals(groups)
   prove every total: Total {
     if room.fits(whole) and total.is_within(whole) { room.fits(total) }
   } by {
@@ -217,11 +216,7 @@ proof fn one_total_grows(before: [Total], after: [Total], at: Int, extra: Total)
   claim sum_of(after) == sum_of(before).plus(extra)
 
   last = before.size - 1
-  if at == last {
-    prove after[..last] == before[..last]
-  } else {
-    one_total_grows(before[..last], after[..last], at, extra)
-  }
+  if at < last { one_total_grows(before[..last], after[..last], at, extra) }
 }
 
 proof fn each_is_within_sum(totals: [Total], i: Int) {
