@@ -38,10 +38,7 @@ pub fn needs(baseline: Snapshot, changes: [Change]) -> Graph {
     }
   }
 
-  // An id that's used again names a different object, so a replacement is in both of these.
-  arrivals = nodes_by_id(changes, :create)
-  departures = nodes_by_id(changes, :remove)
-
+  (arrivals, departures) = comings_and_goings(changes)
   var edges = List<(Int, Int)>()
   for node, change in changes {
     invariant every done in 0..node {
@@ -97,19 +94,19 @@ pub fn needs(baseline: Snapshot, changes: [Change]) -> Graph {
   Graph.from_edges(changes.size, edges) else panic("there are over 2^30 changes or references")
 }
 
-// Returns the node of each change that has this action, or is a replacement.
-fn nodes_by_id(changes: [Change], action: Action) -> Map<Int, Int> {
+// Returns the node of each id that arrives, and of each that leaves. An id that's used again names
+// a different object, so a replacement is in both.
+fn comings_and_goings(changes: [Change]) -> (Map<Int, Int>, Map<Int, Int>) {
   proved require in_id_order(changes)
-  claim every i, change in changes {
-    if change.action == action { result.get(change.object.id) == i }
-  }
+  claim has_nodes_of(result.0, changes, :create) and has_nodes_of(result.1, changes, :remove)
 
-  var nodes = Map<Int, Int>()
+  var arrivals = Map<Int, Int>(), departures = Map<Int, Int>()
   for node, change in changes {
-    if change.action == action or change.action == :replace { nodes[change.object.id] = node }
+    if change.action is :create | :replace { arrivals[change.object.id] = node }
+    if change.action is :remove | :replace { departures[change.object.id] = node }
   }
 
-  nodes
+  (arrivals, departures)
 }
 
 // Any of a world's changes can be left out, as long as those that are sent have all that they need.

@@ -166,6 +166,7 @@ fn between_groups(needs: Graph, cycles: Components) -> Graph {
   }
 
   var edges = List<(Int, Int)>()
+  edges.reserve(needs.targets.size)
   for node, from in cycles.labels {
     invariant every done in 0..node {
       every needed in needs_of(needs, done) { links(edges, labels, labels[done], needed) }

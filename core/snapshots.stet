@@ -74,7 +74,10 @@ export fn Snapshot.new(schema: Schema, tick: Int, objects: [Object]) -> Snapshot
   var ordered = copy objects
   ordered.sort_by_int(object => object.id)
 
-  var list = ObjectList.new(), fingerprint = schema.fingerprint()
+  var value_count = 0
+  for object in objects { value_count = value_count.saturating_add(object.values.size) }
+
+  var list = ObjectList.with_capacity(objects.size, value_count), fingerprint = schema.fingerprint()
   for i, object in ordered {
     invariant list.items() == ordered[..i] and in_order(list.items())
     invariant every added in list.items() { added.fits(schema) }

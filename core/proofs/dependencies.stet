@@ -31,3 +31,9 @@ spec fn has_departures(
     if leaves_too_soon(baseline, other, changes[node]) { has_edge(edges, i, node) }
   }
 }
+
+spec fn has_nodes_of(nodes: Map<Int, Int>, changes: [Change], action: Action) -> Bool {
+  every i, change in changes {
+    if change.action == action { nodes.get(change.object.id) == i }
+  }
+}
