@@ -136,7 +136,8 @@ pub spec fn Snapshot.nothing_dangles_after(self, changes: [Change]) -> Bool {
   }
 }
 
-// Returns a copy with the changes made. It fails if they don't leave a valid world.
+// Returns a copy with the changes made, which have to be in order of id.
+// It fails if they don't leave a valid world.
 pub fn Snapshot.after(self, tick: Int, changes: [Change]) -> Snapshot fails BadWorld {
   require tick >= 0
   proved require in_id_order(changes)

@@ -1,5 +1,5 @@
-// Compares the encoder with a slow one that's written from README.md and FORMAT.md, and that shares
-// no code with it.
+// Compares the encoder with a slow one that's written from README.md, NOTES.md and FORMAT.md, and
+// that shares no code with it.
 
 import random { Rng }
 import /core/packets { decode }
