@@ -1,3 +1,4 @@
+import sim
 import ./samples { Sketch, marker, planet, rock, ship, things_from, world }
 
 fn packet_between(baseline: Snapshot, current: Snapshot) -> List<u8> {
@@ -158,4 +159,14 @@ test "a kind takes only the bits that the schema needs, and has to be in it" {
   expect decode(one, spelled(one, creation)).changed == [1]
   expect decode(three, spelled(three, "{creation} 01")).snapshot.object(0).kind == 2
   expect decode(three, spelled(three, "{creation} 11")) fails :malformed
+}
+
+test "a forged packet that removes a wide object again and again is refused cheaply" {
+  schema = Schema.new([schemas.Kind { fields: List.filled(1000, :unsigned_bits(8)) }])
+  baseline = Snapshot.new(schema, 0, [Object { id: 1, kind: 0, values: List.filled(1000, 1) }])
+
+  // It has 2,047 removals of position 0.
+  packet = spelled(baseline, "000000 000000 110100 00000000000 000000 {"100".repeat(2047)} 000000")
+  used = sim.bytes_allocated(() => { expect decode(baseline, packet) fails :malformed })
+  expect used < 100_000
 }
