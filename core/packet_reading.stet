@@ -149,6 +149,10 @@ fn read_changes(edit reader: Reader, baseline: Snapshot) -> List<Received> fails
 }
 
 fn read_edits(edit reader: Reader, baseline: Snapshot) -> List<Received> fails BadCode {
+  // No object is read twice. A removal copies a whole object for a few bits, so repeating one would
+  // let a small packet fill the player's memory.
+  claim before read_edit(position: at) { read_edit(position: at) never called }
+
   claim every sent: List<Change> {
     if are_edits(baseline, sent) and edits_code(baseline, sent).is_prefix_of(unread(old reader)) {
       succeeds
