@@ -47,7 +47,7 @@ spec fn edits_among(changes: [Change]) -> [Change] {
 
 spec fn are_edits(baseline: Snapshot, changes: [Change]) -> Bool {
   (every change in changes { baseline.admits(change) and change.action != :create })
-    and every i in 1..changes.size { changes[i - 1].position <= changes[i].position }
+    and every i in 1..changes.size { changes[i - 1].position < changes[i].position }
 }
 
 spec fn edits_code(baseline: Snapshot, edits: [Change]) -> [Int] {

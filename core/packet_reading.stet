@@ -168,6 +168,10 @@ fn read_edits(edit reader: Reader, baseline: Snapshot) -> List<Received> fails B
   var edits = List<Received>(), position: Size = 0
   for i in 0..count {
     invariant position <= baseline.count()
+    invariant every later: Size {
+      if i == 0 or later > position { read_edit(position: later) never called }
+    }
+
     invariant every sent: List<Change> {
       code = edits_code(baseline, sent)
       if are_edits(baseline, sent) and code.is_prefix_of(unread(old reader)) {
@@ -180,7 +184,9 @@ fn read_edits(edit reader: Reader, baseline: Snapshot) -> List<Received> fails B
       }
     }
 
-    position = read_position(edit reader, position, split, baseline.count())
+    next = read_position(edit reader, position, split, baseline.count())
+    if i > 0 and next <= position { fail BadCode {} }
+    position = next
     edits.push(read_edit(edit reader, baseline, position))
   }
 

@@ -81,6 +81,8 @@ test "an impossible packet is refused, even with a true checksum" {
     "{one} 000000 001 00 {zero}",                  // A position past the end.
     "{one} 111111 01 {"1".repeat(63)} 00 {zero}",  // A position that would overflow.
     "{two} 000000 1 00 1 00 {zero}",               // The same removal twice.
+    "{two} 100000 11 00 10 00 {zero}",             // Two removals that are out of order.
+    "{zero} {two} 010000 00 01 010000 00 01",      // The same creation twice.
     "{one} 000000 01 00 {zero}",                   // The removal of an object that's referred to.
     "{zero} {one} {two} 01",                       // The creation of an object that exists.
     "{zero} {one} {zero} 01",                      // The creation of id 0.
