@@ -1,8 +1,9 @@
 // Plays lists of linked objects that die off while a crowd fills the packets. What a removal needs
 // then grows as it waits, and it still has to arrive.
 
-import /core/samples { Thing, rock, ship, world }
-import ./links { Link }
+import /core/samples { Thing, marker, rock, ship, things_in, world }
+import /snappack { Priority }
+import ./links { Faults, Link }
 
 // Rocks that all move on every tick. They're small, so they leave no room in a packet.
 fn crowd(count: Size, tick: Int) -> List<Thing> {
@@ -11,19 +12,72 @@ fn crowd(count: Size, tick: Int) -> List<Thing> {
 
 const first_piece = 1000
 
-// The pieces from `start` up to `end`, each of which refers to the one before.
-fn pieces(start: Int, end: Int) -> List<Thing> {
+// Which neighbors a piece refers to.
+table Linking | has_older: Bool | has_newer: Bool {
+  backward    | true            | false
+  forward     | false           | true
+}
+
+// The pieces from `start` up to `end`.
+fn pieces(start: Int, end: Int, linking: Linking) -> List<Thing> {
   List.filled_by(end - start, i => {
     id = first_piece + start + i
-    ship(id, target: if i > 0 { id - 1 } else { 0 })
+    older = if linking.has_older and i > 0 { id - 1 } else { 0 }
+    newer = if linking.has_newer and start + i + 1 < end { id + 1 } else { 0 }
+    ship(id, older, newer)
   })
 }
 
 test "a trail's dead pieces don't pile up behind a crowd" {
   var link = Link { budget: 40 }
   for tick in 1..=1000 {
-    trail = pieces(3 * max(0, tick - 200), 3 * tick)
+    trail = pieces(3 * max(0, tick - 200), 3 * tick, :backward)
     held = link.send(world(tick, crowd(300, tick) + trail), [])
     expect held.count() <= 2 * 900
+  }
+}
+
+type Few = Int where 1 <= it <= 4
+type Afterlife = Int where 0 <= it <= 20
+type Level = u16 where 10 <= it <= 20
+type Budget = Int where 26 <= it <= 32
+
+// It gains `pace` pieces a tick. Each lasts for `life` ticks, and then a marker has its id for
+// `afterlife` more.
+data Trail { linking: Linking, pace: Few, life: Few, afterlife: Afterlife }
+
+fn Trail.count_gone(self, tick: Int) -> Int { @pace * max(0, tick - @life - @afterlife) }
+
+fn Trail.at(self, tick: Int) -> List<Thing> {
+  (gone, ended) = (@count_gone(tick), @pace * max(0, tick - @life))
+  List.filled_by(ended - gone, i => marker(first_piece + gone + i))
+    + pieces(ended, @pace * tick, @linking)
+}
+
+// The pieces and most of the crowd have the level. The rest have level 0, and so do the dead.
+fn priorities_for(things: [Thing], held: [Thing], level: Level) -> List<Priority> {
+  important = things.filter(thing => thing.id <= 8 or thing.kind == ship(1).kind)
+  important.map(thing => Priority { id: thing.id, level })
+    + held.map(thing => Priority { id: thing.id, level: 0 })
+}
+
+test "however a trail is linked and ends, each dead piece leaves within the usual wait" (
+  trail: Trail,
+  level: Level,
+  budget: Budget,
+  drawn_faults: Faults,
+) {
+  var link = Link { budget, faults: each(Faults {}, drawn_faults) }
+
+  // A packet holds at least three changes, and level 0 has one turn for every `level + 1` others.
+  packets_per_turn = (10 + trail.pace * trail.life).ceil_div(3)
+  longest_wait = link.longest_lag() * (level + 1) * packets_per_turn
+  for tick in 1..=longest_wait + 150 {
+    things = crowd(10, tick) + trail.at(tick)
+    acked = things_in(link.acknowledged?.state else world(0, []))
+    held = link.send(world(tick, things), priorities_for(things, acked, level))
+
+    oldest_allowed = first_piece + trail.count_gone(tick - longest_wait)
+    expect things_in(held).all(thing => not first_piece <= thing.id < oldest_allowed)
   }
 }
