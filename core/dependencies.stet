@@ -27,19 +27,26 @@ spec fn leaves_too_soon(baseline: Snapshot, removal: Change, holder: Change) -> 
     and (holder.action == :remove or not holder.object.refers_to(schema, id))
 }
 
-// Returns a graph with a node for each change, and an edge to each change that has to arrive no
-// later than it does. The changes have to be all of those between two snapshots, in order of id.
-pub fn needs(baseline: Snapshot, changes: [Change]) -> Graph {
+// Both graphs have a node for each change.
+pub data Needs {
+  // An edge to each change that has to arrive no later.
+  all: Graph,
+  // Just the edges from an object that leaves to those that have to let go of it first.
+  releases: Graph,
+}
+
+// The changes have to be all of those between two snapshots, in order of id.
+pub fn needs(baseline: Snapshot, changes: [Change]) -> Needs {
   proved require in_id_order(changes) and every change in changes { baseline.admits(change) }
-  claim result.node_count == changes.size
+  claim result.all.node_count == changes.size and result.releases.node_count == changes.size
   claim every i, change in changes {
     every j, other in changes {
-      if dangles_without(baseline, change, other) { result.has_edge(i, u32.wrap(j)) }
+      if dangles_without(baseline, change, other) { result.all.has_edge(i, u32.wrap(j)) }
     }
   }
 
   (arrivals, departures) = comings_and_goings(changes)
-  var edges = List<(Int, Int)>()
+  var edges = List<(Int, Int)>(), releases = List<(Int, Int)>()
   for node, change in changes {
     invariant every done in 0..node {
       has_arrivals(edges, baseline, changes, done)
@@ -84,6 +91,7 @@ pub fn needs(baseline: Snapshot, changes: [Change]) -> Graph {
         is_kept = change.action == :update and change.object.values[field] == target
         if not is_kept and departures.get(target) is some(departure) {
           edges.push((departure, node))
+          releases.push((departure, node))
         }
       }
     }
@@ -91,7 +99,12 @@ pub fn needs(baseline: Snapshot, changes: [Change]) -> Graph {
     prove has_departures(edges, baseline, changes, node)
   }
 
-  Graph.from_edges(changes.size, edges) else panic("there are over 2^30 changes or references")
+  Needs {
+    all: Graph.from_edges(changes.size, edges)
+      else panic("there are over 2^30 changes or references"),
+    releases: Graph.from_edges(changes.size, releases)
+      else panic("there are more releases than needs"),
+  }
 }
 
 // Returns the node of each id that arrives, and of each that leaves. An id that's used again names

@@ -5,7 +5,7 @@ fn needed(before: [Thing], now: [Thing]) -> List<(Int, Int)> {
   (baseline, current) = (world(1, before), world(2, now))
   changes = baseline.changes_to(current)
   var pairs = List<(Int, Int)>()
-  for node, others in needs(baseline, changes).to_lists() {
+  for node, others in needs(baseline, changes).all.to_lists() {
     for other in others {
       pairs.push((changes[node].object.id, changes[other].object.id))
     }

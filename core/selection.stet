@@ -3,6 +3,7 @@
 part packing, proofs/selection
 
 import graph { Components, Graph }
+import ./dependencies { Needs }
 import ./packets { Tally, Total }
 
 pub data Candidate { tally: Tally, urgency: Int, packets_missed: u32 }
@@ -85,8 +86,8 @@ fn Rank.raise(edit self, other: Rank) {
 
 // Returns why each candidate is left out, or none if it's sent. Groups are tried most urgent first,
 // each with all that it needs, and one that doesn't fit leaves its room to smaller ones.
-pub fn select(candidates: [Candidate], needs: Graph, room: Room, lead: Lead) -> List<Reason?> {
-  require needs.node_count == candidates.size
+pub fn select(candidates: [Candidate], needs: Needs, room: Room, lead: Lead) -> List<Reason?> {
+  require needs.all.node_count == candidates.size, needs.releases.node_count == candidates.size
   proved require room.fits(Total {})
   claim result.size == candidates.size
 
@@ -94,7 +95,7 @@ pub fn select(candidates: [Candidate], needs: Graph, room: Room, lead: Lead) -> 
   claim room.fits(sent_total(candidates, result))
   claim every node in 0..result.size {
     every needed: u32 {
-      if is_sent(result, node) and needs.has_edge(node, needed) { is_sent(result, needed) }
+      if is_sent(result, node) and needs.all.has_edge(node, needed) { is_sent(result, needed) }
     }
   }
 
@@ -104,12 +105,12 @@ pub fn select(candidates: [Candidate], needs: Graph, room: Room, lead: Lead) -> 
   }
 
   // A group's number is higher than those of the groups that it needs.
-  cycles = needs.strongly_connected_components()
-  group_needs = between_groups(needs, cycles)
+  cycles = needs.all.strongly_connected_components()
+  group_needs = between_groups(needs.all, cycles)
   var groups = groups_of(candidates, cycles)
   proof groups_add_up(candidates, cycles.labels, groups, room)
   leave_out_impossible(edit groups, group_needs, room)
-  lend_urgency(edit groups, group_needs)
+  lend_urgency(edit groups, group_needs, between_groups(needs.releases, cycles))
   fill(edit groups, group_needs, room, lead)
 
   left_out = cycles.labels.map(label => groups[label].left_out)
@@ -203,7 +204,10 @@ fn leave_out_impossible(edit groups: [Group], needs: Graph, room: Room) {
 // A change that never goes grows more urgent forever, and its needs mustn't crowd out everything
 // else. So one that's impossible lends nothing, and a loan only reaches needs that have waited half
 // as long as the lender. Needs that stay the same come to that, and those that are replaced don't.
-fn lend_urgency(edit groups: [Group], needs: Graph) {
+//
+// A release gets the loan however fresh it is, or else a trail's oldest dead pieces would wait
+// forever behind its newest. Releases run out, since they only cut references in the baseline.
+fn lend_urgency(edit groups: [Group], needs: Graph, releases: Graph) {
   proved require none_packed(groups)
   claim follows(groups, old groups) and none_packed(groups)
   claim every i, group in groups { group.left_out == (old groups)[i].left_out }
@@ -211,6 +215,7 @@ fn lend_urgency(edit groups: [Group], needs: Graph) {
   for i in reverse 0..groups.size {
     if groups[i].left_out is not none { continue }
     loan = Rank { ..groups[i].rank, is_lent: true }
+    for holder in releases.successors(i) { groups[holder].rank.raise(loan) }
     for needed in needs.successors(i) {
       edit group = groups[needed]
       has_lasted = 2 * Int(group.packets_missed) >= loan.packets_missed

@@ -4,6 +4,7 @@ fn choose(
   edges: [(Int, Int)] = [],
   missed: [u32] = [],
   lead: Lead = :most_urgent,
+  releases: [(Int, Int)] = [],
 ) -> Text {
   var candidates = changes.map(((bytes, urgency)) => {
     Candidate { tally: Tally { own_bits: 8 * bytes }, urgency, packets_missed: 0 }
@@ -11,7 +12,11 @@ fn choose(
 
   for i, count in missed { candidates[i].packets_missed = count }
 
-  needs = Graph.from_edges(changes.size, edges) else panic("an edge names no change")
+  needs = Needs {
+    all: Graph.from_edges(changes.size, edges + releases) else panic("an edge names no change"),
+    releases: Graph.from_edges(changes.size, releases) else panic("an edge names no change"),
+  }
+
   room = Room { frame_bits: 16 - Tally {}.bits(), budget: 102 }
   select(candidates, needs, room, lead).map(reason => reason?.name else "sent").join(" ")
 }
@@ -71,6 +76,12 @@ test "a change lends its urgency only as far as its needs have waited half as lo
   expect choose(changes, chain, missed: [8, 4, 4]) == "no_room no_room sent no_room"
   expect choose(changes, chain, missed: [8, 4, 3]) == "no_room no_room no_room sent"
   expect choose(changes, chain, missed: [8, 3, 4]) == "no_room no_room no_room sent"
+}
+
+test "a release gets a loan however fresh it is, but the new objects that it needs don't" {
+  changes = [(1, 99), (60, 1), (60, 1), (60, 9)]
+  expect choose(changes, missed: [8], releases: [(0, 1), (1, 2)]) == "no_room no_room sent no_room"
+  expect choose(changes, [(1, 2)], [8], releases: [(0, 1)]) == "no_room no_room no_room sent"
 }
 
 test "a change that doesn't fit leaves its needs free to go with another" {

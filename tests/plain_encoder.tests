@@ -100,9 +100,13 @@ fn Worlds.comes_or_goes(self, id: Int) -> Bool { @was(id)?.kind != @becomes(id)?
 
 fn Worlds.needs(self, id: Int, other: Int) -> Bool {
   refers = not @references(@becomes(id), other).is_empty()
+  (refers and @comes_or_goes(other)) or @needs_release(id, other)
+}
+
+// Whether an object leaves, and the other has to let go of it.
+fn Worlds.needs_release(self, id: Int, other: Int) -> Bool {
   kept = if @comes_or_goes(other) { List<Int>() } else { @references(@becomes(other), id) }
-  is_released = @references(@was(other), id).any(field => not kept.has(field))
-  (refers and @comes_or_goes(other)) or (is_released and @comes_or_goes(id))
+  @comes_or_goes(id) and @references(@was(other), id).any(field => not kept.has(field))
 }
 
 fn Worlds.changed(self) -> List<Int> {
@@ -115,6 +119,8 @@ data Plan {
   missed: Int,
   urgency: Int,
   direct_needs: List<Int>,
+  // Those of its direct needs that let go of it.
+  releases: List<Int>,
   // Itself, and all that it needs at any distance.
   needs: List<Int> = [],
   // Those of its needs that need it too.
@@ -138,7 +144,9 @@ fn Worlds.plans(self, request: Request) -> Plans {
   var plans = Map.of(ids, id => {
     missed = Int(request.waiting.first_where(it => it.id == id)?.packets_missed else 0)
     urgency = (@level(id, request.priorities) + 1) * (missed + 1)
-    (id, Plan { missed, urgency, direct_needs: ids.filter(other => @needs(id, other)) })
+    direct_needs = ids.filter(other => @needs(id, other))
+    releases = ids.filter(other => @needs_release(id, other))
+    (id, Plan { missed, urgency, direct_needs, releases })
   })
 
   for id in ids { plans[id].needs = closure(plans, id) }
@@ -174,7 +182,9 @@ fn lenders(plans: Plans, id: Int) -> List<Int> {
   possible = plans.values().filter(plan => plan.reason == :no_room)
   needy = possible.filter(plan => plan.direct_needs.any(it => cycle.has(it)))
   offered = needy.flat_map(it => it.lenders)
-  held = cycle + offered.filter(it => 2 * delay(plans, id) >= plans[it].missed)
+  earned = offered.filter(it => 2 * delay(plans, id) >= plans[it].missed)
+  leaving = possible.filter(plan => plan.releases.any(it => cycle.has(it)))
+  held = cycle + earned + leaving.flat_map(it => it.lenders)
   held.filter(it => held.all(other => plans[it].urgency >= plans[other].urgency))
 }
 
