@@ -16,6 +16,7 @@ const first_piece = 1000
 table Linking | has_older: Bool | has_newer: Bool {
   backward    | true            | false
   forward     | false           | true
+  both        | true            | true
 }
 
 // The pieces from `start` up to `end`.
@@ -34,6 +35,17 @@ test "a trail's dead pieces don't pile up behind a crowd" {
     trail = pieces(3 * max(0, tick - 200), 3 * tick, :backward)
     held = link.send(world(tick, crowd(300, tick) + trail), [])
     expect held.count() <= 2 * 900
+  }
+}
+
+test "a rope that burns away behind a crowd is gone in the end" {
+  var link = Link { budget: 40 }
+  for tick in 1..=600 {
+    // It grows to 200 pieces. Then it loses three a tick, and the crowd moves for a while.
+    rope = pieces((3 * (tick - 300)).clamp(0, 200), (tick - 50).clamp(0, 200), :both)
+    current = world(tick, crowd(300, tick.clamp(300, 400)) + rope)
+    held = link.send(current, [])
+    expect tick < 600 or held.count() == current.count()
   }
 }
 
