@@ -60,10 +60,11 @@ data Trail { linking: Linking, pace: Few, life: Few, afterlife: Afterlife }
 
 fn Trail.count_gone(self, tick: Int) -> Int { @pace * max(0, tick - @life - @afterlife) }
 
-fn Trail.at(self, tick: Int) -> List<Thing> {
-  (gone, ended) = (@count_gone(tick), @pace * max(0, tick - @life))
+// What's left of its first `length` pieces.
+fn Trail.at(self, tick: Int, length: Int) -> List<Thing> {
+  (gone, ended) = (min(@count_gone(tick), length), (@pace * (tick - @life)).clamp(0, length))
   List.filled_by(ended - gone, i => marker(first_piece + gone + i))
-    + pieces(ended, @pace * tick, @linking)
+    + pieces(ended, length, @linking)
 }
 
 // The pieces and most of the crowd have the level. The rest have level 0, and so do the dead.
@@ -85,11 +86,33 @@ test "however a trail is linked and ends, each dead piece leaves within the usua
   packets_per_turn = (10 + trail.pace * trail.life).ceil_div(3)
   longest_wait = link.longest_lag() * (level + 1) * packets_per_turn
   for tick in 1..=longest_wait + 150 {
-    things = crowd(10, tick) + trail.at(tick)
+    things = crowd(10, tick) + trail.at(tick, trail.pace * tick)
     acked = things_in(link.acknowledged?.state else world(0, []))
     held = link.send(world(tick, things), priorities_for(things, acked, level))
 
     oldest_allowed = first_piece + trail.count_gone(tick - longest_wait)
     expect things_in(held).all(thing => not first_piece <= thing.id < oldest_allowed)
+  }
+}
+
+test "a long list that dies bit by bit leaves nothing behind, however long others go first" (
+  trail: Trail,
+  level: u16,
+  drawn_faults: Faults,
+) {
+  // The player gets the whole list, on a link that has no faults yet.
+  var link = Link { budget: 10_000 }
+  _ = link.send(world(1, crowd(40, 1) + trail.at(1, 200)), [])
+
+  // A packet now holds under 150 removals, and over four times what a round trip can add.
+  link.budget = 60
+  link.faults = each(Faults {}, drawn_faults)
+  for tick in 2..=300 {
+    things = crowd(40, min(tick, 230)) + trail.at(tick, 200)
+    priorities = List.filled_by(200, i => Priority { id: first_piece + i, level: 0 })
+      + List.filled_by(36, i => Priority { id: i + 1, level })
+
+    held = link.send(world(tick, things), priorities)
+    expect tick < 300 or things_in(held) == things
   }
 }
