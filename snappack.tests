@@ -88,3 +88,13 @@ test "a cycle that's too large waits for a larger budget, and holds up nothing e
   expect first.deferred.count(each => each.reason == :too_large) == 100
   expect things_in(first.next(world(2, things), [], 1200).state) == things
 }
+
+test "a dead cycle goes first once it takes over half the budget, and a new one doesn't" {
+  ring = ships_in_line(each(10, 30), 1)
+  priorities = [Priority { id: 500, level: 9 }] + ring.map(it => Priority { id: it.id, level: 0 })
+  dying = holding(ring).next(world(1, [planet(500)]), priorities, 30)
+  expect dying.deferred_ids() == if ring.size == 30 { [500] } else { ring.map(it => it.id) }
+
+  arriving = holding([]).next(world(1, ships_in_line(6, 1) + [planet(500)]), priorities, 30)
+  expect things_in(arriving.state) == [planet(500)]
+}
