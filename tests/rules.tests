@@ -3,6 +3,7 @@
 import random
 import /core/packets { decode }
 import /core/samples { Sketch, Thing, planet, things_from, things_in, world }
+import /core/schemas { FieldType }
 import /snappack { Encoded, Priority, encode }
 import ./games { Game, draw_game }
 
@@ -68,6 +69,24 @@ test "a packet is refused if just one field's role or width differs" {
   packet = encode(server.world(0, []), [], server.world(1, []), [], 1200).packet
   player = Game { kinds: [[each(:unsigned_bits(62), :signed_bits(63), :reference)]] }
   expect decode(player.world(0, []), packet) fails :bad_checksum
+}
+
+test "a packet is refused if just one bit of the baseline differs" (values: [Int; 40], id: u32) {
+  game = Game { kinds: List.filled(2, List.filled(40, FieldType.signed_bits(64))) }
+  thing = Thing { id: 4 * Int(id) + 3, kind: 0, values: copy values[..] }
+  packet = encode(game.world(1, [thing]), [], game.world(2, [thing]), [], 1200).packet
+
+  var others: List<Thing> = [Thing { ..thing, kind: 1 }]
+  for bit in 0..63 { others.push(Thing { ..thing, id: thing.id ^ (1 << bit) }) }
+  for bit in 0..64 {
+    var other = thing
+    other.values[bit % 40] ^= 1 <<% bit
+    others.push(other)
+  }
+
+  for other in others {
+    expect decode(game.world(1, [other]), packet) fails :bad_checksum
+  }
 }
 
 test "once the world stops changing, all that can fit arrives" (
