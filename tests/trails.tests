@@ -1,9 +1,18 @@
 // Plays lists of linked objects that die off while a crowd fills the packets. What a removal needs
 // then grows as it waits, and it still has to arrive.
 
-import /core/samples { Thing, marker, rock, ship, things_in, world }
+import /core/samples { Thing, kinds, marker, rock, ship, things_in }
+import /core/snapshots { Snapshot }
 import /snappack { Priority }
+import ./games { Game }
 import ./links { Faults, Link }
+
+// This game adds a kind to the usual ones, which has the same fields as a ship.
+const wreck = kinds.size
+
+fn world(tick: Int, things: [Thing]) -> Snapshot {
+  Game { kinds: kinds + [kinds[ship(1).kind]] }.world(tick, things)
+}
 
 // Rocks that all move on every tick. They're small, so they leave no room in a packet.
 fn crowd(count: Size, tick: Int) -> List<Thing> {
@@ -29,6 +38,12 @@ fn pieces(start: Int, end: Int, linking: Linking) -> List<Thing> {
   })
 }
 
+// Turns the first few pieces into wrecks, which keep their references.
+fn wrecked(take things: List<Thing>, count: Int) -> List<Thing> {
+  for edit thing in things[..count] { thing.kind = wreck }
+  things
+}
+
 test "a trail's dead pieces don't pile up behind a crowd" {
   var link = Link { budget: 40 }
   for tick in 1..=1000 {
@@ -46,6 +61,17 @@ test "a rope that burns away behind a crowd is gone in the end" {
     current = world(tick, crowd(300, tick.clamp(300, 400)) + rope)
     held = link.send(current, [])
     expect tick < 600 or held.count() == current.count()
+  }
+}
+
+test "a trail whose pieces turn into wrecks doesn't pile up behind a crowd" {
+  var link = Link { budget: 60 }
+  for tick in 1..=1000 {
+    gone = max(0, tick - 50)
+    trail = wrecked(pieces(gone, tick, :backward), max(0, tick - 10) - gone)
+    priorities = [Priority { id: first_piece + tick - 1, level: 100 }]
+    held = link.send(world(tick, crowd(300, tick) + trail), priorities)
+    expect held.count() <= 2 * 350
   }
 }
 
