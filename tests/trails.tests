@@ -86,9 +86,11 @@ data Trail { linking: Linking, pace: Few, life: Few, afterlife: Afterlife }
 
 fn Trail.count_gone(self, tick: Int) -> Int { @pace * max(0, tick - @life - @afterlife) }
 
-// What's left of its first `length` pieces.
-fn Trail.at(self, tick: Int, length: Int) -> List<Thing> {
+// What's left of its first `length` pieces. It may have wrecks in place of markers.
+fn Trail.at(self, tick: Int, length: Int, has_wrecks: Bool = false) -> List<Thing> {
   (gone, ended) = (min(@count_gone(tick), length), (@pace * (tick - @life)).clamp(0, length))
+  if has_wrecks { return wrecked(pieces(gone, length, @linking), ended - gone) }
+
   List.filled_by(ended - gone, i => marker(first_piece + gone + i))
     + pieces(ended, length, @linking)
 }
@@ -123,6 +125,7 @@ test "however a trail is linked and ends, each dead piece leaves within the usua
 
 test "a long list that dies bit by bit leaves nothing behind, however long others go first" (
   trail: Trail,
+  has_wrecks: Bool,
   level: u16,
   drawn_faults: Faults,
 ) {
@@ -130,11 +133,11 @@ test "a long list that dies bit by bit leaves nothing behind, however long other
   var link = Link { budget: 10_000 }
   _ = link.send(world(1, crowd(40, 1) + trail.at(1, 200)), [])
 
-  // A packet now holds under 150 removals, and over four times what a round trip can add.
-  link.budget = 60
+  // A packet can't carry the end of the whole list, but holds four times what a round trip can add.
   link.faults = each(Faults {}, drawn_faults)
+  link.budget = if has_wrecks { 20 + 28 * trail.pace * link.longest_lag() } else { 60 }
   for tick in 2..=300 {
-    things = crowd(40, min(tick, 230)) + trail.at(tick, 200)
+    things = crowd(40, min(tick, 230)) + trail.at(tick, 200, has_wrecks)
     priorities = List.filled_by(200, i => Priority { id: first_piece + i, level: 0 })
       + List.filled_by(36, i => Priority { id: i + 1, level })
 
