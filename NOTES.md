@@ -19,6 +19,6 @@
 - If an id has several priorities, the highest counts. Listing an id that isn't in the world is no error.
 - Delays are counted along acknowledged baselines, so a lost packet neither adds to one nor resets it.
 - A cycle of changes is as urgent as its most urgent member, and can be lent urgency if any member has waited long enough.
-- A cycle of dead objects may include ids that come back with another kind, unless the new objects refer to any member of it. Its size is that of a whole packet with nothing else in it. When it's hurried, it lends as its longest-waiting member would.
+- A large cycle is hurried only if the player holds at least two of its members. Its size is that of a whole packet with nothing else in it, and it lends as its longest-waiting member would.
 - A change that's `too_large` or `blocked` lends no urgency to the changes that it needs.
 - At equal urgency, a change whose urgency is its own goes before one whose urgency is lent. A need that holds several equal urgencies passes that urgency on as far as any of them reaches.

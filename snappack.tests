@@ -89,12 +89,22 @@ test "a cycle that's too large waits for a larger budget, and holds up nothing e
   expect things_in(first.next(world(2, things), [], 1200).state) == things
 }
 
-test "a dead cycle goes first once it takes over half the budget, and a new one doesn't" {
-  ring = ships_in_line(each(10, 30), 1)
-  priorities = [Priority { id: 500, level: 9 }] + ring.map(it => Priority { id: it.id, level: 0 })
-  dying = holding(ring).next(world(1, [planet(500)]), priorities, 30)
-  expect dying.deferred_ids() == if ring.size == 30 { [500] } else { ring.map(it => it.id) }
+// The player holds these things, whose changes have level 0 and have all missed so many packets.
+// The new world also has planet 500, which is far more important, and fills most of a packet.
+fn compete(before: [Thing], packets_missed: u32, now: [Thing]) -> Snapshot {
+  waiting = before.map(it => Deferred { id: it.id, packets_missed, reason: :no_room })
+  var priorities = before.map(it => Priority { id: it.id, level: 0 })
+  priorities.push(Priority { id: 500, level: u16.max_value() })
+  encode(world(0, before), waiting, world(1, now + [planet(500)]), priorities, 30).state
+}
 
-  arriving = holding([]).next(world(1, ships_in_line(6, 1) + [planet(500)]), priorities, 30)
-  expect things_in(arriving.state) == [planet(500)]
+test "a dead cycle goes first once it has missed a packet and takes over half the budget" {
+  expect compete(ships_in_line(30, 1), 1, []).count() == 0
+  expect compete(ships_in_line(30, 1), 0, []).has(500)
+  expect compete(ships_in_line(10, 1), 1, []).has(500)
+}
+
+test "a dead cycle that's held up doesn't hurry the new needs of its holder" {
+  before = ships_in_line(30, 1) + [ship(40, target: 1)]
+  expect compete(before, 8, [ship(40, 41, 42), planet(41), planet(42)]).has(500)
 }

@@ -115,7 +115,7 @@ pub fn select(candidates: [Candidate], needs: Needs, room: Room, lead: Lead) -> 
   var groups = groups_of(candidates, cycles)
   proof groups_add_up(candidates, cycles.labels, groups, room)
   leave_out_impossible(edit groups, group_needs, room)
-  hurry_dead_cycles(edit groups, needs, cycles.labels, room)
+  hurry_large_cycles(edit groups, room)
   lend_urgency(edit groups, group_needs, between_groups(needs.releases, cycles))
   fill(edit groups, group_needs, room, lead)
 
@@ -206,28 +206,20 @@ fn leave_out_impossible(edit groups: [Group], needs: Graph, room: Room) {
 }
 
 // The dead part of a doubly linked list is a cycle that grows as it waits, and would stay for good
-// if it outgrew a packet. So it goes first once it takes over half the budget.
-//
-// A cycle that makes new references within itself gets no such help, since a world could bring a
-// new one on every tick, and levels would count for nothing.
-fn hurry_dead_cycles(edit groups: [Group], needs: Needs, labels: [u32], room: Room) {
+// if it outgrew a packet. So a cycle among objects that the player holds goes first once it takes
+// over half the budget. It has to miss a packet for that, so that one which recurs on every tick
+// can't take them all.
+fn hurry_large_cycles(edit groups: [Group], room: Room) {
   proved require none_packed(groups)
   claim follows(groups, old groups) and none_packed(groups)
   claim every i, group in groups { group.left_out == (old groups)[i].left_out }
 
-  var must_hurry = groups.map(group => {
-    group.tally.edits > 1 and packets.size_in_bytes(room.frame_bits, group.tally) > room.budget / 2
-  })
-
-  for node, label in labels {
-    if not must_hurry[label] { continue }
-    must_hurry[label] = needs.all.successors(node).count(other => labels[other] == label)
-      == needs.releases.successors(node).count(other => labels[other] == label)
-  }
-
   for i in 0..groups.size {
-    if not must_hurry[i] { continue }
-    groups[i].rank = Rank { urgency: top_urgency, packets_missed: groups[i].packets_missed }
+    edit group = groups[i]
+    if group.tally.edits < 2 or group.packets_missed == 0 { continue }
+    if packets.size_in_bytes(room.frame_bits, group.tally) > room.budget / 2 {
+      group.rank = Rank { urgency: top_urgency, packets_missed: group.packets_missed }
+    }
   }
 }
 

@@ -99,21 +99,14 @@ fn Worlds.references(self, thing: Thing?, target: Int) -> List<Int> {
 fn Worlds.comes_or_goes(self, id: Int) -> Bool { @was(id)?.kind != @becomes(id)?.kind }
 
 fn Worlds.needs(self, id: Int, other: Int) -> Bool {
-  @needs_arrival(id, other) or @needs_release(id, other)
-}
-
-fn Worlds.needs_arrival(self, id: Int, other: Int) -> Bool {
-  @comes_or_goes(other) and not @references(@becomes(id), other).is_empty()
+  refers = not @references(@becomes(id), other).is_empty()
+  (refers and @comes_or_goes(other)) or @needs_release(id, other)
 }
 
 // Whether an object leaves, and the other has to let go of it.
 fn Worlds.needs_release(self, id: Int, other: Int) -> Bool {
   kept = if @comes_or_goes(other) { List<Int>() } else { @references(@becomes(other), id) }
   @comes_or_goes(id) and @references(@was(other), id).any(field => not kept.has(field))
-}
-
-fn Worlds.is_dead_cycle(self, cycle: [Int]) -> Bool {
-  cycle.size > 1 and not cycle.any(id => cycle.any(other => @needs_arrival(id, other)))
 }
 
 fn Worlds.changed(self) -> List<Int> {
@@ -169,7 +162,8 @@ fn Worlds.plans(self, request: Request) -> Plans {
 
   for id in ids {
     cycle = plans[id].cycle
-    must_hurry = @is_dead_cycle(cycle) and 2 * @packet_size(cycle) > request.budget
+    is_large = 2 * @packet_size(cycle) > request.budget
+    must_hurry = is_large and delay(plans, id) > 0 and cycle.count(it => @was(it) is not none) > 1
     if must_hurry and plans[id].missed == delay(plans, id) { plans[id].urgency = Int.max_value() }
   }
 
