@@ -51,6 +51,18 @@ static void what_does_not_fit_is_deferred() {
   CHECK(id == 1 && packets_missed == 1 && reason == snappack_Reason_no_room);
 }
 
+static void a_delay_counts_in_the_next_packet() {
+  PlayerState acknowledged{Snapshot(schema)};
+  for (Tick tick = 1; tick <= 3; ++tick) {
+    Snapshot world(schema, tick, {{2, rock, {INT64_MAX}}});
+    acknowledged = encode(acknowledged, world, {}, 8).state;
+    CHECK(acknowledged.deferred.at(0).packets_missed == tick);
+  }
+  Snapshot world(schema, 4, {{1, rock, {INT64_MAX}}, {2, rock, {INT64_MAX}}});
+  auto held = encode(acknowledged, world, {{.id = 1, .level = 2}}, 20).state.snapshot;
+  CHECK(held.find(2) && !held.find(1));
+}
+
 static void failures_have_causes_and_messages() {
   CHECK(failure_of<BadWidth>([] { Schema{{reference(), signed_bits(65)}}; }).cause.field == 1);
 
@@ -113,6 +125,7 @@ static void a_large_world_arrives_and_leaves() {
 int main() {
   a_world_arrives();
   what_does_not_fit_is_deferred();
+  a_delay_counts_in_the_next_packet();
   failures_have_causes_and_messages();
   threads_share_snapshots();
   a_large_world_arrives_and_leaves();
