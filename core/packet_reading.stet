@@ -6,6 +6,7 @@ part of packets
 pub data Header { tick: Int, baseline_tick: Int }
 
 // What the player now holds, and the ids that the packet created, changed or removed, in order.
+// Other objects may differ from the previous packet's too, unless that was the baseline.
 pub data Decoded { snapshot: Snapshot, changed: List<Int> }
 
 pub type BadPacket =

@@ -237,7 +237,8 @@ inline Header header(std::span<const uint8_t> packet) {
 
 struct Decoded {
   Snapshot snapshot;
-  // The objects that the packet created, changed or removed, in order.
+  // The objects that the packet created, changed or removed, in order. Others may differ from the
+  // previous packet's too, unless that was the baseline.
   std::vector<Id> changed;
 };
 
