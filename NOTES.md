@@ -1,7 +1,10 @@
 # Notes
 
 ## Open questions
-- **May an object whose needs keep being replaced hold up the removal of what it used to refer to?** It does. It keeps its acknowledged state, so that removal would break rule 3. The removal counts as one that the budget can't carry, since it needs the object's change and all that this needs. The same goes for whatever those dead objects refer to, so they can grow in number if they lead into a list that keeps gaining members at its far end.
+- **May an object whose needs keep being replaced hold up the removal of what it used to refer to?** It does. It keeps its acknowledged state, so that removal would break rule 3. The removal counts as one that the budget can't carry, since it needs the object's change and all that this needs. The same goes for whatever those dead objects refer to, so they can grow in number if they lead into a list that keeps gaining members at its far end. That breaks rule 7 as a user would read it: one such unit, in a world of 311, adds a dead object on every tick. The alternative is to let the encoder remove the stale object until it can be sent, which gives up "a deferred object keeps its acknowledged state".
+- **May dead objects stay for good when their cycle is larger than a packet?** They do, as `too_large`, and so does all that they lead to. If a doubly linked trail loses 3,500 pieces at once, at 1,200 bytes, every later piece stays too. The alternative is to let the encoder clear a dead object's references, so that the cycle can leave in parts. The player would briefly hold a state that the world never had.
+- **Should a growing cycle of new objects be hurried before it outgrows a packet?** It isn't, so on a busy link a growing doubly linked list can become `too_large` and never arrive. Hurrying it would let unimportant creations take most of the packets.
+- **Should linked objects that change kind have to go together?** They do, so that no reference meets a kind that it never had. A chain of 1,000 that all change kind is then `too_large` at 1,200 bytes, though neither world has a cycle. The alternative is to ask only that the id exists.
 
 ## Rules that must always hold
 1. A player who decodes a packet against the baseline that it names holds exactly the state that the server predicted.

@@ -11,7 +11,7 @@ pub data Candidate { tally: Tally, urgency: Int, packets_missed: u32 }
 // Why a change was left out of a packet.
 pub type Reason =
   // There was no room left for it, with all that it needs. It will go in a later packet, unless it
-  // needs more than a packet's worth and those needs keep being replaced.
+  // needs more than a packet's worth and those needs keep being replaced or added to.
   | no_room
   // It wouldn't fit even in an empty packet, together with any changes that are in a cycle of
   // references with it. Only a larger budget helps.
