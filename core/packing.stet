@@ -106,14 +106,7 @@ fn Packer.undo(edit self, edit groups: [Group]) {
       and group.left_out == if is_on(old @path, i) { Reason.no_room } else { was.left_out }
   }
 
-  for done, visit in @path {
-    invariant every i, group in groups {
-      was = (old groups)[i]
-      group == if is_on(@path[..done], i) { Group { ..was, left_out: :no_room } } else { was }
-    }
-
-    groups[visit.group].left_out = :no_room
-  }
+  for visit in @path { groups[visit.group].left_out = :no_room }
 
   for added in @added { groups[added].is_packed = false }
 

@@ -179,9 +179,7 @@ fn between_groups(needs: Graph, cycles: Components) -> Graph {
       every needed in needs_of(needs, done) { links(edges, labels, labels[done], needed) }
     }
 
-    for seen, needed in needs.successors(node) {
-      invariant every other in needs_of(needs, node)[..seen] { links(edges, labels, from, other) }
-
+    for needed in needs.successors(node) {
       to = cycles.labels[needed]
       if to != from { edges.push((Int(from), Int(to))) }
     }

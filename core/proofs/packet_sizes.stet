@@ -39,6 +39,5 @@ proof fn no_split_is_better(count: Size, last_position: Size, split: Split) {
   } else if split > best {
     no_split_is_better(count, last_position, split - 1)
     prove last_position >> (split - 1) <= 2 * count
-    prove last_position >> split == (last_position >> (split - 1)) / 2
   }
 }
