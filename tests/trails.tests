@@ -133,7 +133,7 @@ test "a long list that dies bit by bit leaves nothing behind, however long other
   var link = Link { budget: 10_000 }
   _ = link.send(world(1, crowd(40, 1) + trail.at(1, 200)), [])
 
-  // A packet can't carry the end of the whole list, but holds four times what a round trip can add.
+  // A packet is now too small for the whole list, but holds four times what a round trip can add.
   link.faults = each(Faults {}, drawn_faults)
   link.budget = if has_wrecks { 20 + 28 * trail.pace * link.longest_lag() } else { 60 }
   for tick in 2..=300 {
