@@ -1,19 +1,25 @@
 # Notes
 
 ## Open questions
-- **May an object whose needs keep being replaced hold up the removal of what it used to refer to?** It does. It keeps its acknowledged state, so that removal would break rule 3. The removal counts as one that the budget can't carry, since it needs the object's change and all that this needs. The same goes for whatever those dead objects refer to, so they can grow in number if they lead into a list that keeps gaining members at its far end. That breaks rule 7 as a user would read it: one such unit, in a world of 311, adds a dead object on every tick. The alternative is to let the encoder remove the stale object until it can be sent, which gives up "a deferred object keeps its acknowledged state".
-- **May dead objects stay for good when their cycle is larger than a packet?** They do, as `too_large`, and so does all that they lead to. If a doubly linked trail loses 3,500 pieces at once, at 1,200 bytes, every later piece stays too. The alternative is to let the encoder clear a dead object's references, so that the cycle can leave in parts. The player would briefly hold a state that the world never had.
-- **Should a growing cycle of new objects be hurried before it outgrows a packet?** It isn't, so on a busy link a growing doubly linked list can become `too_large` and never arrive. Hurrying it would let unimportant creations take most of the packets.
-- **Should linked objects that change kind have to go together?** They do, so that no reference meets a kind that it never had. A chain of 1,000 that all change kind is then `too_large` at 1,200 bytes, though neither world has a cycle. The alternative is to ask only that the id exists.
+None.
 
 ## Rules that must always hold
 1. A player who decodes a packet against the baseline that it names holds exactly the state that the server predicted.
-2. An object's update arrives whole or not at all, and each one that's left out is reported as deferred.
+2. An object's update arrives whole or not at all, and each one that's left out is reported as deferred. A deferred object keeps its acknowledged state, so a player never holds a state of an object that the world never had.
 3. A player never holds a reference to an object that they don't have.
 4. No packet is larger than its budget.
-5. Important and long-delayed objects go first. No change that fits in a packet with all that it needs waits forever, whatever the other objects do, and nor does one that needs several packets, if its needs stay the same.
+5. Important and long-delayed objects go first. No change that fits in a packet with all that it needs waits forever, whatever the other objects do, and nor does one that needs several packets, if its needs stay the same. The exceptions are a change that's `too_large`, alone or with its cycle, one that needs more than a packet while those needs keep being replaced or added to, and any change that needs one of these. So each of the following may wait for good:
+   - The removal of what an object's old copy refers to, while that object's needs keep being replaced.
+   - The removal of dead objects whose cycle is larger than a packet, and of all that they lead to.
+   - A growing cycle of new objects. It isn't hurried, so it may become `too_large` though it once fitted.
+   - Linked objects that change kind. They go together, so they're `too_large` if one packet can't hold them all, even where neither world has a cycle.
 6. A damaged packet, or one for another baseline, is refused, and no packet crashes the receiver.
-7. While the world's size stays bounded and the budget can carry its removals, dead objects don't pile up without limit at the player.
+7. While the world's size stays bounded and the budget can carry its removals, dead objects don't pile up without limit at the player, except behind a change that rule 5 lets wait for good. Rules 2 and 3 come first, so these dead objects stay, and may grow in number:
+   - Those that an object's old copy leads to, while that object's needs keep being replaced or added to.
+   - Those whose cycle is larger than a packet, and all that they lead to.
+   - Those that the old copy of any other `too_large` or `blocked` object leads to. It may need a cycle of new objects that has outgrown a packet, or be one of too many linked objects that change kind.
+8. Whatever the library makes is freed once the caller has let go of it, whether the call succeeded or threw.
+9. A server or a player that keeps a bounded history uses bounded memory for a bounded state, however many calls it makes, and however many of them are refused.
 
 ## Other rules
 - Ticks don't wrap, and a world's tick has to be later than its baseline's. Tick 0 is the empty baseline's, so the first world to send is at tick 1.
