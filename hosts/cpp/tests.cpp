@@ -1,31 +1,11 @@
 // Tests the built library through its C++ interface.
 #include <cstdio>
-#include <cstdlib>
 #include <thread>
 
+#include "checks.hpp"
 #include "snappack.hpp"
 
 using namespace snappack;
-
-#define CHECK(...) check((__VA_ARGS__), #__VA_ARGS__, __LINE__)
-
-static void check(bool holds, const char* condition, int line) {
-  if (holds) return;
-  std::fprintf(stderr, "tests.cpp:%d: failed: %s\n", line, condition);
-  std::abort();
-}
-
-// Returns the failure that a call throws.
-template <class Expected>
-static Expected failure_of(auto call) {
-  try {
-    call();
-  } catch (const Expected& failure) {
-    return failure;
-  }
-  std::fputs("tests.cpp: a call that should have thrown didn't\n", stderr);
-  std::abort();
-}
 
 enum Kind { rock, ship };
 static const Schema schema{{signed_bits(64)}, {unsigned_bits(8), reference()}};
