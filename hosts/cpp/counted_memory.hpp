@@ -15,6 +15,9 @@ namespace counted_memory {
 inline size_t in_use = 0;
 inline size_t peak = 0;
 
+// Set this to n, and the nth `new` from then on throws.
+inline int countdown_to_failure = 0;
+
 // Comes just before each block.
 struct alignas(std::max_align_t) Prefix {
   size_t size;
@@ -56,6 +59,9 @@ inline constexpr snappack_Allocator allocator{.allocate = allocate_zeros,
 }  // namespace counted_memory
 
 void* operator new(size_t size) {
+  int& countdown = counted_memory::countdown_to_failure;
+  if (countdown > 0 && --countdown == 0) throw std::bad_alloc();
+
   void* block = counted_memory::allocate_zeros(size);
   if (!block) throw std::bad_alloc();
   return block;

@@ -81,6 +81,91 @@ static void new_schemas() {
   });
 }
 
+// Two worlds that differ by a change of each sort.
+struct Battle {
+  enum Kind { rock, ship };
+  Schema schema{{signed_bits(20)}, {signed_bits(20), reference()}};
+  Snapshot before{schema, 1, {{1, rock, {9}}, {2, ship, {9, 1}}, {3, rock, {9}}, {4, rock, {9}}}};
+  Snapshot now{schema, 2, {{2, ship, {8, 5}}, {3, ship, {9, 4}}, {4, rock, {9}}, {5, rock, {9}}}};
+};
+
+static void every_bad_world() {
+  Schema schema{{signed_bits(20), reference()}};
+  auto refusal = [&](Tick tick, Object second) {
+    auto make = [&] { Snapshot(schema, tick, {{1, 0, {9, 1}}, second}); };
+    return failure_of<BadWorld>(make).cause.kind;
+  };
+  CHECK(refusal(-1, {2, 0, {9, 1}}) == snappack_BadWorld_negative_tick);
+  CHECK(refusal(1, {0, 0, {9, 1}}) == snappack_BadWorld_id_not_positive);
+  CHECK(refusal(1, {1, 0, {9, 1}}) == snappack_BadWorld_duplicate_id);
+  CHECK(refusal(1, {2, 1, {9, 1}}) == snappack_BadWorld_unknown_kind);
+  CHECK(refusal(1, {2, 0, {9}}) == snappack_BadWorld_wrong_value_count);
+  CHECK(refusal(1, {2, 0, {1 << 20, 1}}) == snappack_BadWorld_out_of_range);
+  CHECK(refusal(1, {2, 0, {9, 3}}) == snappack_BadWorld_dangling_reference);
+}
+
+static void every_refusal_to_encode() {
+  auto [schema, before, now] = Battle();
+  auto refusal = [](PlayerState acknowledged, Snapshot world, int64_t budget) {
+    return failure_of<CannotEncode>([&] { encode(acknowledged, world, {}, budget); }).cause.kind;
+  };
+  std::vector<Deferred> twice(2, {.id = 1, .packets_missed = 1, .reason = snappack_Reason_no_room});
+  CHECK(refusal({Snapshot(one_field())}, now, 1200) == snappack_CannotEncode_different_schemas);
+  CHECK(refusal({now}, before, 1200) == snappack_CannotEncode_tick_not_later);
+  CHECK(refusal({before, twice}, now, 1200) == snappack_CannotEncode_waiting_out_of_order);
+  CHECK(refusal({before}, now, 1) == snappack_CannotEncode_budget_too_small);
+}
+
+constexpr size_t checksum_bytes = 4;
+
+// Flips a bit and mends the checksum. A CRC changes by the CRC of the difference, so that doesn't
+// take the baseline's fingerprint.
+static std::vector<uint8_t> forged(std::vector<uint8_t> packet, size_t bit) {
+  const size_t body_size = packet.size() - checksum_bytes;
+  const uint32_t crc32c_polynomial = 0x82f63b78;
+  uint32_t difference = 1;
+  for (size_t later = bit; later < 8 * body_size; ++later) {
+    difference = (difference >> 1) ^ (difference & 1 ? crc32c_polynomial : 0);
+  }
+  packet[bit / 8] ^= 1 << (bit % 8);
+  for (size_t i = 0; i < checksum_bytes; ++i) packet[body_size + i] ^= difference >> (8 * i);
+  return packet;
+}
+
+// Unlike a damaged packet, a forged one can be refused when its snapshot is half built.
+static void forged_packets() {
+  auto [schema, before, now] = Battle();
+  auto packet = encode({before}, now, {}, 1200).packet;
+  int refusals = 0;
+  for (size_t bit = 0; bit < 8 * (packet.size() - checksum_bytes); ++bit) {
+    try {
+      decode(before, forged(packet, bit));
+    } catch (const BadPacket& failure) {
+      CHECK(failure.cause.kind != snappack_BadPacket_bad_checksum);
+      ++refusals;
+    }
+  }
+  CHECK(refusals > 0);
+}
+
+// Each `new` throws in turn, which would lose any result that didn't have its owner yet.
+static void calls_whose_new_throws() {
+  for (int nth = 1; counted_memory::countdown_to_failure == 0; ++nth) {
+    counted_memory::countdown_to_failure = nth;
+    try {
+      auto [schema, before, now] = Battle();
+      Snapshot empty(schema);
+      auto [packet, state] = encode({empty}, now, {}, 12);
+      auto [held, changed] = decode(empty, packet);
+      CHECK(!state.deferred.empty() && !changed.empty());
+      failure_of<BadPacket>([] { header({}); });
+    } catch (const std::bad_alloc&) {
+      CHECK(counted_memory::in_use == 0);
+    }
+  }
+  counted_memory::countdown_to_failure = 0;
+}
+
 int main() {
   snappack_use_allocator(&counted_memory::allocator);
   RUN(library_memory_is_counted);
@@ -88,5 +173,9 @@ int main() {
   RUN(damaged_packets);
   RUN(refused_calls);
   RUN(new_schemas);
+  RUN(every_bad_world);
+  RUN(every_refusal_to_encode);
+  RUN(forged_packets);
+  RUN(calls_whose_new_throws);
   std::puts("The memory tests passed.");
 }
