@@ -35,6 +35,9 @@ pub data Link {
 // How many steps old a packet's baseline can be.
 pub fn Link.longest_lag(self) -> Int { @round_trip + @faults.jitter + @faults.longest_outage }
 
+// The last packet whose acknowledgment is on its way.
+pub fn Link.newest_in_flight(self) -> Encoded { @in_flight[@in_flight.size - 1].encoded }
+
 // Returns the state that the player decodes, or would if the packet weren't lost.
 pub fn Link.send(edit self, world: Snapshot, priorities: [Priority]) -> Snapshot {
   @step += 1
