@@ -97,3 +97,40 @@ test "a long chain can change kind if its pieces get new ids" {
   renamed = pieces(3000, 1000, :one_way, kind: 1)
   expect change_at_once(pieces(1000, 1000, :one_way), renamed) == Outcome { held: renamed }
 }
+
+test "a dead cycle that's larger than a packet stays, and so does all that it leads to" {
+  tail = pieces(1, 10, :one_way)
+  outcome = play(100, tick => if tick <= 50 { tail + rope(70 * tick, tied_to: 10) } else { [] })
+  dead = rope(3500, tied_to: 10)
+  expect outcome.held == tail + dead
+  expect outcome.deferred == deferred_as(:blocked, tail) + deferred_as(:too_large, dead)
+}
+
+fn rope(count: Size, tied_to: Int) -> List<Thing> {
+  var things = pieces(1000, count, :both_ways)
+  things[0].values[3] = tied_to
+  things
+}
+
+fn unit(target: Int) -> Thing { Thing { id: 1, kind: 0, values: [5, 5, 5, target, 0] } }
+
+// It loses its front and gains a back on every tick. Each member refers to the one behind it.
+fn queue(tick: Int) -> List<Thing> {
+  List.filled_by(10, i => {
+    id = 100 + tick + i
+    Thing { id, kind: 0, values: [5, 5, 5, 0, if i < 9 { id + 1 } else { 0 }] }
+  })
+}
+
+// The unit refers to the queue's front at first, and then to a new, long path on every tick.
+fn queue_and_unit(tick: Int) -> List<Thing> {
+  if tick == 1 { return queue(tick) + [unit(101)] }
+  queue(tick) + pieces(1000 * tick, 300, :one_way) + [unit(1000 * tick + 299)]
+}
+
+test "an object whose needs keep being replaced holds up all that its old copy leads to" {
+  all_members = List.filled_by(109, i => 101 + i)
+  held = play(100, queue_and_unit, all_members.map(id => Priority { id, level: 9 })).held
+  expect held[0] == unit(101)
+  expect held.map(thing => thing.id).filter(id => 100 < id < 1000) == all_members
+}
