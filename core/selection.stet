@@ -6,7 +6,13 @@ import graph { Components, Graph }
 import ./dependencies { Needs }
 import ./packets { Tally, Total }
 
-pub data Candidate { tally: Tally, urgency: Int, packets_missed: u32 }
+pub data Candidate {
+  tally: Tally,
+  urgency: Int,
+  packets_missed: u32,
+  // Whether the player will have this change anyway, if everything in flight arrives.
+  is_repeat: Bool = false,
+}
 
 // Why a change was left out of a packet.
 pub type Reason =
@@ -67,16 +73,22 @@ data Group {
   // The longest delay of its members.
   packets_missed: u32 = 0,
   rank: Rank = Rank {},
+  only_repeats: Bool = true,
   is_packed: Bool = false,
   left_out: Reason? = none,
 }
 
 // A group's place in the order. It comes from one change, which is a member or else needs the
 // group.
-data Rank { urgency: Int = 0, packets_missed: u32 = 0, is_lent: Bool = false }
+data Rank { urgency: Int = -top_urgency, packets_missed: u32 = 0, is_lent: Bool = false }
 
 // A lender sorts before its needs, so that they don't go without it when all could go together.
 fn Rank.sort_key(self) -> Int { -2 * @urgency + Int(@is_lent) }
+
+// Repeats come last whatever they've been lent, so they only get room that nothing else can use.
+fn Group.sort_key(self) -> Int {
+  @rank.sort_key() + if @only_repeats { 4 * top_urgency } else { 0 }
+}
 
 // Takes the other rank if it's more urgent. If they tie, the group holds both, so it has the
 // earlier turn of the two, and lends as far as either would.
@@ -155,6 +167,13 @@ fn groups_of(candidates: [Candidate], cycles: Components) -> List<Group> {
 
     edit group = groups[cycles.labels[node]]
     group.tally = group.tally.plus(candidate.tally)
+    if candidate.is_repeat {
+      // This is below the urgency of any other change, so it can't hurry one.
+      group.rank.raise(Rank { urgency: candidate.urgency - top_urgency })
+      continue
+    }
+
+    group.only_repeats = false
     group.packets_missed = max(group.packets_missed, candidate.packets_missed)
     group.rank.raise(Rank { urgency: candidate.urgency, packets_missed: candidate.packets_missed })
   }
@@ -256,7 +275,7 @@ fn fill(edit groups: [Group], needs: Graph, room: Room, lead: Lead) {
   claim if all_can_go(old groups, room) { all_can_go(groups, room) }
 
   var order = List.filled_by(groups.size, i => i)
-  order.sort_by_int(i => groups[i].rank.sort_key())
+  order.sort_by_int(i => groups[i].sort_key())
 
   proof nothing_adds_up_to_nothing(packed_totals(groups))
   var packer = Packer { room }
@@ -264,6 +283,7 @@ fn fill(edit groups: [Group], needs: Graph, room: Room, lead: Lead) {
     var by_delay = copy order
     by_delay.sort_by_int(i => -Int(groups[i].packets_missed))
     for i in by_delay {
+      if groups[i].only_repeats { continue }
       packer.offer(edit groups, needs, i)
       if groups[i].is_packed { break }
     }

@@ -5,12 +5,14 @@ fn choose(
   missed: [u32] = [],
   lead: Lead = :most_urgent,
   releases: [(Int, Int)] = [],
+  repeats: [Int] = [],
 ) -> Text {
   var candidates = changes.map(((bytes, urgency)) => {
     Candidate { tally: Tally { own_bits: 8 * bytes }, urgency, packets_missed: 0 }
   })
 
   for i, count in missed { candidates[i].packets_missed = count }
+  for i in repeats { candidates[i].is_repeat = true }
 
   needs = Needs {
     all: Graph.from_edges(changes.size, edges + releases) else panic("an edge names no change"),
@@ -100,4 +102,24 @@ test "when the longest wait leads, just one change that fits jumps the queue" {
 test "the longest wait leads only in a packet that enters a new period" {
   expect lead_between(each(0, 127), each(128, 129, 1000)) == :longest_waiting
   expect lead_between(128, each(129, 255)) == :most_urgent
+}
+
+test "repeats share the room that other changes can't use, most urgent first" {
+  expect choose([(60, 9), (60, 1)], repeats: [0]) == "no_room sent"
+  expect choose([(40, 8), (40, 9), (60, 1), (60, 1)], repeats: [0, 1])
+    == "no_room sent sent no_room"
+}
+
+test "a repeat goes with a change that needs it, but not on that change's loan" {
+  expect choose([(40, 9), (60, 1), (60, 5)], [(0, 1)], repeats: [1]) == "sent sent no_room"
+  expect choose([(41, 9), (60, 1), (60, 5)], [(0, 1)], repeats: [1]) == "no_room no_room sent"
+}
+
+test "a repeat hurries neither its needs nor its cycle" {
+  edges: List<(Int, Int)> = each([(0, 1)], [(0, 1), (1, 0)])
+  expect choose([(1, 9), (60, 1), (60, 5)], edges, repeats: [0]) == "no_room no_room sent"
+}
+
+test "a repeat doesn't jump the queue" {
+  expect choose([(60, 9), (60, 1)], [], [9, 0], :longest_waiting, repeats: [0]) == "no_room sent"
 }
