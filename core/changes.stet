@@ -10,12 +10,12 @@ pub data Change {
   action: Action,
   // Where the object is in the baseline, or would be.
   position: Size,
-  // Its new state, or its last one if it's removed.
+  // Its new state, or its last one if it's removed. A withdrawal has only an id.
   object: Object,
 }
 
 // What the change leaves under its id.
-pub spec fn Change.outcome(self) -> Object? {
+pub fn Change.outcome(self) -> Object? {
   if @action == :remove { none } else { @object }
 }
 
@@ -23,6 +23,19 @@ pub spec fn in_id_order(changes: [Change]) -> Bool {
   every j in 0..changes.size {
     every i in 0..j { changes[i].object.id < changes[j].object.id }
   }
+}
+
+// The changes have to be in order of id.
+pub fn find_change(changes: [Change], id: Int) -> Size? {
+  at = changes.partition_point(change => change.object.id < id)
+  if at < changes.size and changes[at].object.id == id { at } else { none }
+}
+
+// Whether a change removes an object that isn't in this baseline. The player may still have it,
+// from a packet in flight.
+pub inline fn Snapshot.is_withdrawal(self, change: Change) -> Bool {
+  change.action == :remove
+    and (change.position >= @count() or @list.id_at(change.position) != change.object.id)
 }
 
 // Whether a change has the right position and action for this baseline.

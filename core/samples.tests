@@ -3,6 +3,7 @@
 import ./objects { Object }
 import ./schemas { FieldType, Kind, Schema }
 import ./snapshots { Snapshot }
+import ./versions { State, Version }
 
 // An object that owns its values.
 pub data Thing { id: Int, kind: Int, values: List<Int> }
@@ -43,6 +44,13 @@ pub fn things_in(snapshot: Snapshot) -> List<Thing> {
     Thing { id: object.id, kind: object.kind, values: object.values }
   })
 }
+
+// What a packet in flight has done to an object.
+pub fn sent(thing: Thing) -> Version {
+  Version { tick: 1, id: thing.id, state: State { kind: thing.kind, values: thing.values } }
+}
+
+pub fn gone(id: Int) -> Version { Version { tick: 1, id, state: none } }
 
 // A generated world is a list of sketches. With so few ids, two worlds share many of their objects.
 pub type SmallId = Int where 1 <= it <= 12

@@ -1,0 +1,83 @@
+// Works out what a player holds, or could hold, from a baseline and what packets have carried
+// since. A list of versions is always in the order that they were sent.
+
+import ./objects { Object }
+import ./snapshots { Action, Change, Snapshot, in_id_order }
+
+pub data State { kind: Int, values: List<Int> }
+
+// What the packet of one tick left under an id. A removal leaves no state.
+pub data Version { tick: Int, id: Int, state: State? }
+
+pub fn Version.of(tick: Int, change: Change) -> Version {
+  Object { id, kind, values } = change.object
+  if change.action == :remove { return Version { tick, id, state: none } }
+  Version { tick, id, state: State { kind, values } }
+}
+
+pub fn Version.object(self) -> Object? {
+  state = try @state
+  Object { id: @id, kind: state.kind, values: state.values }
+}
+
+// Returns the differences that these versions make to a snapshot, in order of id.
+pub fn changes_from(held: Snapshot, versions: [Version]) -> List<Change> {
+  var changes = versions.map(version => change_to(held, version.id, version.object()))
+  changes.reverse()
+  keep_first_of_each(edit changes)
+  changes.filter(change => change.outcome() != held.find(change.object.id))
+}
+
+// Returns a change for each object whose copy at the player could differ from the world's, in order
+// of id. Each is relative to the baseline, so one that only undoes a version makes no difference to
+// that.
+pub fn open_changes(baseline: Snapshot, in_flight: [Version], current: Snapshot) -> List<Change> {
+  proved require baseline.schema == current.schema
+
+  var changes = baseline.changes_to(current)
+  for version in in_flight {
+    object = current.find(version.id)
+    if version.object() != object and baseline.find(version.id) == object {
+      changes.push(change_to(baseline, version.id, object))
+    }
+  }
+
+  keep_first_of_each(edit changes)
+  changes
+}
+
+// Says of each change whether the player will have it if everything in flight arrives.
+pub fn repeats_among(changes: [Change], in_flight: [Version]) -> List<Bool> {
+  var repeats = List.filled(changes.size, false)
+  for version in in_flight {
+    i = snapshots.find_change(changes, version.id) else continue
+    repeats[i] = version.object() == changes[i].outcome()
+  }
+
+  repeats
+}
+
+// Returns the change that leaves `outcome` under an id, even if that's there already.
+fn change_to(held: Snapshot, id: Int, outcome: Object?) -> Change {
+  (position, before) = (held.position_for(id), held.find(id))
+  object = outcome else {
+    last = before else Object { id, kind: 0, values: [] }
+    return Change { action: :remove, position, object: last }
+  }
+
+  action: Action = match before {
+    none => :create
+    some(was) if was.kind == object.kind => :update
+    some(_) => :replace
+  }
+
+  Change { action, position, object }
+}
+
+// Leaves one change for each id, in order of id.
+fn keep_first_of_each(edit changes: List<Change>) {
+  claim in_id_order(changes)
+
+  changes.sort_by_int(change => change.object.id)
+  changes.dedup_by(change => change.object.id)
+}
