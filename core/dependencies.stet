@@ -4,8 +4,10 @@ part proofs/dependencies
 
 import graph { Graph }
 import ./object_lists { lookup_finds_each }
-import ./objects { references_are_listed }
+import ./objects { Object, references_are_listed }
+import ./schemas { Schema }
 import ./snapshots { Action, Change, Snapshot, in_id_order }
+import ./versions { Version }
 
 // Whether a reference would dangle if `change` arrived without `other`.
 pub spec fn dangles_without(baseline: Snapshot, change: Change, other: Change) -> Bool {
@@ -35,8 +37,9 @@ pub data Needs {
   releases: Graph,
 }
 
-// The changes have to be all of those between two snapshots, in order of id.
-pub fn needs(baseline: Snapshot, changes: [Change]) -> Needs {
+// The changes have to be all of those that are open, in order of id. The player may hold any of the
+// versions in flight, or none of them.
+pub fn needs(baseline: Snapshot, changes: [Change], in_flight: [Version] = []) -> Needs {
   proved require in_id_order(changes) and every change in changes { baseline.admits(change) }
   claim result.all.node_count == changes.size and result.releases.node_count == changes.size
   claim every i, change in changes {
@@ -45,7 +48,7 @@ pub fn needs(baseline: Snapshot, changes: [Change]) -> Needs {
     }
   }
 
-  (arrivals, departures) = comings_and_goings(changes)
+  (arrivals, departures) = comings_and_goings(changes, in_flight)
   var edges = List<(Int, Int)>(), releases = List<(Int, Int)>()
   for node, change in changes {
     invariant every done in 0..node {
@@ -73,30 +76,19 @@ pub fn needs(baseline: Snapshot, changes: [Change]) -> Needs {
     prove has_arrivals(edges, baseline, changes, node)
 
     // An object can't leave before the others have let go of it.
-    spec with_arrivals = edges
-    if change.action != :create {
-      before = baseline.object(change.position)
-      proof references_are_listed(before, baseline.schema)
-      references = baseline.schema.references_of(before.kind)
-      for seen, field in references {
-        invariant with_arrivals.is_prefix_of(edges)
-        invariant every done in references[..seen] {
-          if departures.get(before.values[done]) is some(other) {
-            edges.has((other, node))
-              or (change.action == :update and change.object.values[done] == before.values[done])
-          }
-        }
-
-        target = before.values[field]
-        is_kept = change.action == :update and change.object.values[field] == target
-        if not is_kept and departures.get(target) is some(departure) {
-          edges.push((departure, node))
-          releases.push((departure, node))
-        }
-      }
+    if change.action != :create and not baseline.is_withdrawal(change) {
+      holder = Holder { node, before: baseline.object(change.position), change }
+      holder.add_releases(edit edges, edit releases, baseline.schema, departures)
     }
 
     prove has_departures(edges, baseline, changes, node)
+  }
+
+  for version in in_flight {
+    before = version.object() else continue
+    node = snapshots.find_change(changes, version.id) else continue
+    holder = Holder { node, before, change: changes[node] }
+    holder.add_releases(edit edges, edit releases, baseline.schema, departures)
   }
 
   Needs {
@@ -107,9 +99,31 @@ pub fn needs(baseline: Snapshot, changes: [Change]) -> Needs {
   }
 }
 
+// A copy of an object that the player may hold, and the change that overwrites it.
+data Holder { node: Int, before: Object, change: Change }
+
+// Adds an edge to both lists from each object that leaves, and that this copy has to let go of.
+inline fn Holder.add_releases(
+  self,
+  edit edges: List<(Int, Int)>,
+  edit releases: List<(Int, Int)>,
+  schema: Schema,
+  departures: Map<Int, Int>,
+) {
+  is_updated = @change.action != :remove and @change.object.kind == @before.kind
+  for field in schema.references_of(@before.kind) {
+    target = @before.values[field]
+    is_kept = is_updated and @change.object.values[field] == target
+    if not is_kept and departures.get(target) is some(departure) {
+      edges.push((departure, @node))
+      releases.push((departure, @node))
+    }
+  }
+}
+
 // Returns the node of each id that arrives, and of each that leaves. An id that's used again names
 // a different object, so a replacement is in both.
-fn comings_and_goings(changes: [Change]) -> (Map<Int, Int>, Map<Int, Int>) {
+fn comings_and_goings(changes: [Change], in_flight: [Version]) -> (Map<Int, Int>, Map<Int, Int>) {
   proved require in_id_order(changes)
   claim has_nodes_of(result.0, changes, :create) and has_nodes_of(result.1, changes, :remove)
 
@@ -117,6 +131,14 @@ fn comings_and_goings(changes: [Change]) -> (Map<Int, Int>, Map<Int, Int>) {
   for node, change in changes {
     if change.action is :create | :replace { arrivals[change.object.id] = node }
     if change.action is :remove | :replace { departures[change.object.id] = node }
+  }
+
+  for version in in_flight {
+    node = snapshots.find_change(changes, version.id) else continue
+    (before, after) = (version.object(), changes[node].outcome())
+    if before?.kind == after?.kind { continue }
+    if after is not none { arrivals[version.id] = node }
+    if before is not none { departures[version.id] = node }
   }
 
   (arrivals, departures)

@@ -1,11 +1,11 @@
-import ./samples { Thing, marker, rock, ship, world }
+import ./samples { Thing, gone, marker, rock, sent, ship, world }
 
 // Returns each edge as the id of an object, and the id of one whose change it needs.
-fn needed(before: [Thing], now: [Thing]) -> List<(Int, Int)> {
+fn needed(before: [Thing], now: [Thing], in_flight: [Version] = []) -> List<(Int, Int)> {
   (baseline, current) = (world(1, before), world(2, now))
-  changes = baseline.changes_to(current)
+  changes = versions.open_changes(baseline, in_flight, current)
   var pairs = List<(Int, Int)>()
-  for node, others in needs(baseline, changes).all.to_lists() {
+  for node, others in needs(baseline, changes, in_flight).all.to_lists() {
     for other in others {
       pairs.push((changes[node].object.id, changes[other].object.id))
     }
@@ -40,4 +40,19 @@ test "an id that's used again never joins an old reference to the new object, or
 test "a replacement doesn't wait for an object that goes on referring to its id" {
   now = [ship(1, target: 2, heading: 9), marker(2)]
   expect needed([ship(1, target: 2), rock(2)], now) == [(1, 2)]
+}
+
+test "a reference needs its target again if any loss could leave the player without it" {
+  now = [ship(1, target: 2), rock(2)]
+  expect needed([], now, [sent(rock(2))]) == [(1, 2)]
+  expect needed([rock(2)], now, [each(gone(2), sent(marker(2))), sent(rock(2))]) == [(1, 2)]
+  expect needed([rock(2)], now, [sent(rock(2, x: 1))]).is_empty()
+}
+
+test "an object that leaves needs the change of each that referred to it in flight" {
+  in_flight = [sent(ship(1, target: 3)), sent(ship(2, target: 3)), sent(ship(1)), gone(2)]
+  expect needed([ship(1), rock(3)], [ship(1)], in_flight) == [(3, 1), (3, 2)]
+
+  now: List<Thing> = each([ship(1)], [ship(1), marker(3)])
+  expect needed([ship(1)], now, [sent(ship(1, target: 3)), sent(rock(3))]) == [(3, 1)]
 }
