@@ -6,7 +6,7 @@ Bits fill each byte from its lowest, and a number's lowest bit comes first.
 - **natural** is a number from 0. It's the positive(64) that's one more.
 - **values** has a bit for each field of the object's kind, which is 1 if the field has changed. Each 1 is followed at once by the difference, as a positive of the field's width. The difference wraps at that width, and −1, 1, −2, 2… are written as 1, 2, 3, 4… A new object's values are differences from 0. A reference is 63 bits wide.
 
-## A packet
+## A packet from `encode`
 | Part | Code |
 |-|-|
 | The baseline's tick | natural |
@@ -23,6 +23,24 @@ Bits fill each byte from its lowest, and a number's lowest bit comes first.
 - An **action** is 1 and values for an update; 0, 0 for a removal; or 0, 1, kind and values for an object of another kind that takes over the id.
 - A **kind** takes as many bits as the schema's highest kind does.
 - The **checksum** is the CRC-32C of the baseline's fingerprint, as 8 bytes, followed by the rest of the packet.
+
+## A packet from a sender
+| Part | Code |
+|-|-|
+| The baseline's tick, which is the latest that was acknowledged | natural |
+| The packet's tick, less the baseline's, less 1 | natural |
+| The baseline's mark | 32 bits |
+| Whether the packet is tracked | 1 bit |
+| Each withdrawal | 1, and its id as a natural |
+| The end of the withdrawals | 0 |
+| The edits and the creations, with their counts | as above |
+| Padding to a whole byte | zeros |
+| The CRC-32C of the letter `P`, followed by the rest of the packet | 32 bits |
+
+- The baseline is what the player held at its tick. Changes are read against it, and then overwrite what the player holds now. So an update may have no changed field, which puts the object back as it is in the baseline.
+- A **withdrawal** removes an object that isn't in the baseline, if the player has it.
+- A snapshot's **mark** is the low 32 bits of its fingerprint.
+- Both sides remember a **tracked** packet until it's settled. Every packet with changes is tracked. So is one without, unless 64 tracked ones without are unsettled. So at most 128 are later than a baseline.
 
 ## A snapshot's fingerprint
 It's the sum of the schema's hash and each object's, in 64 bits that wrap. A hash starts at 0, and each number n takes it from h to `mix((h + 0x9e3779b97f4a7c15) ^ n)`, where `mix` is SplitMix64's.

@@ -1,6 +1,7 @@
 // The layout of a packet, which FORMAT.md describes, and how to write one.
 
-part packet_format, packet_reading, packet_sizes, proofs/packets, proofs/packet_sizes
+part packet_format, packet_reading, packet_sizes, session_packets
+part proofs/packets, proofs/packet_sizes
 
 import crc
 import cursor/low_bits { Reader, Writer }
@@ -11,7 +12,9 @@ import ./bit_streams {
 import ./codes { natural_code, values_code }
 import ./objects { Object }
 import ./schemas { Schema }
+import ./seals
 import ./snapshots { Action, Change, Snapshot, in_id_order }
+import ./versions { Version }
 
 const checksum_bytes = 4
 

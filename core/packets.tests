@@ -1,5 +1,6 @@
+import codec
 import sim
-import ./samples { Sketch, marker, planet, rock, ship, things_from, world }
+import ./samples { Sketch, marker, planet, rock, sent, ship, things_from, world }
 
 fn packet_between(baseline: Snapshot, current: Snapshot) -> List<u8> {
   write(baseline, current.tick(), baseline.changes_to(current))
@@ -171,4 +172,48 @@ test "a forged packet that removes a wide object again and again is refused chea
   packet = spelled(baseline, "000000 000000 110100 00000000000 000000 {"100".repeat(2047)} 000000")
   used = sim.bytes_allocated(() => { expect decode(baseline, packet) fails :malformed })
   expect used < 100_000
+}
+
+// ---- Between a sender and a receiver ----
+
+// These bytes were worked out from FORMAT.md by another program.
+test "a session's packet is the one that the format gives" {
+  still = rock(7, x: -3, is_lit: 1)
+  (baseline, current) = (world(1, [still]), world(3, [still, marker(9)]))
+  changes = versions.open_changes(baseline, [sent(rock(2)), sent(rock(7))], current)
+  packet = write_session_packet(baseline, SessionFrame { tick: 3, is_tracked: true }, changes)
+  expect codec.hex(packet) == "81c08707e8c74101600283040970a908"
+}
+
+test "a session's packet reads back, and its size is predicted to the bit" (
+  before: List<Sketch>,
+  between: List<Sketch>,
+  now: List<Sketch>,
+) {
+  (baseline, current) = (world(0, things_from(before)), world(1, things_from(now)))
+  changes = versions.open_changes(baseline, things_from(between).map(sent), current)
+  var tally = Tally {}
+  for change in changes { tally = tally.plus(Tally.in_session(baseline, change)) }
+
+  for shift in 0..8 {
+    tick = 1 << shift
+    packet = write_session_packet(baseline, SessionFrame { tick, is_tracked: true }, changes)
+    expect packet.size == size_in_bytes(session_frame_bits(0, tick), tally)
+    expect session_header(packet) == Header { tick, baseline_tick: 0 }
+    expect read_session_packet(baseline, packet).versions.sorted_by(it => it.id)
+      == changes.map(it => Version.of(tick, it))
+  }
+}
+
+test "a packet with changes is refused unless it's tracked" {
+  baseline = world(0, [])
+  changes = baseline.changes_to(world(1, [rock(1)]))
+  packet = write_session_packet(baseline, SessionFrame { tick: 1, is_tracked: false }, changes)
+  expect read_session_packet(baseline, packet) fails :malformed
+}
+
+test "neither format is taken for the other" {
+  packet = write_session_packet(sample_baseline(), SessionFrame { tick: 2, is_tracked: true }, [])
+  expect decode(sample_baseline(), packet) fails :bad_checksum
+  expect session_header(sample_packet()) fails :bad_checksum
 }
