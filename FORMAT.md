@@ -42,6 +42,16 @@ Bits fill each byte from its lowest, and a number's lowest bit comes first.
 - A snapshot's **mark** is the low 32 bits of its fingerprint.
 - Both sides remember a **tracked** packet until it's settled. Every packet with changes is tracked. So is one without, unless 64 tracked ones without are unsettled. So at most 128 are later than a baseline.
 
+## An acknowledgment
+| Part | Code |
+|-|-|
+| The tick of the packet that was just taken | natural |
+| The mark of what the player then holds | 32 bits |
+| How many tracked packets they've taken that are later than its baseline | natural |
+| Each of those, newest first | how far its tick is below the one before it here, as a natural |
+| Padding to a whole byte | zeros |
+| The CRC-32C of the letter `A`, followed by the rest of the acknowledgment | 32 bits |
+
 ## A snapshot's fingerprint
 It's the sum of the schema's hash and each object's, in 64 bits that wrap. A hash starts at 0, and each number n takes it from h to `mix((h + 0x9e3779b97f4a7c15) ^ n)`, where `mix` is SplitMix64's.
 - An object's numbers are its id, its kind and its values.
