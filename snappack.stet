@@ -1,14 +1,25 @@
 // Encodes a game world as differences from the snapshot that a player last acknowledged.
 //
-// This file has the server's side. `header` and `decode` are in core/packet_reading.stet.
+// `Sender` is in core/sending.stet, and `Receiver` in core/receivers.stet. For a caller that keeps
+// its own history, this file has `encode`, and core/packet_reading.stet has `header` and `decode`.
 
-part core/proofs/encoding
+part core/sending, core/proofs/encoding
 
+import ./core/acknowledgments {
+  Acknowledgment, BadAcknowledgment, max_in_flight, max_tracked_empty,
+}
 import ./core/dependencies
-import ./core/packets { BadPacket, Header, Tally, decode, header, total_of, total_of_all }
+import ./core/packets {
+  BadPacket, Header, SessionFrame, Tally, decode, header, total_of, total_of_all,
+}
+import ./core/receivers
 import ./core/schemas { BadWidth }
-import ./core/selection { Candidate, Reason, Room, is_sent, nothing_left_out, sent_total }
+import ./core/seals
+import ./core/selection { Candidate, Lead, Reason, Room, is_sent, nothing_left_out, sent_total }
 import ./core/snapshots { BadWorld, Change, Snapshot, has_change, in_id_order }
+import ./core/versions { Version, changes_from }
+
+pub type Receiver = receivers.Receiver
 
 // How much an object matters to one player.
 pub data Priority { id: Int, level: u16 }
@@ -16,8 +27,8 @@ pub data Priority { id: Int, level: u16 }
 // An object whose creation, update or removal was left out of a packet.
 pub data Deferred {
   id: Int,
-  // How many packets in a row have left it out, along the chain of baselines. It stops at the
-  // largest u32.
+  // How many packets in a row have left it out, along the chain of baselines. Those that left
+  // it out as `in_flight` don't count. It stops at the largest u32.
   packets_missed: u32,
   reason: Reason,
 }
@@ -32,9 +43,9 @@ pub spec fn is_in_order(deferred: [Deferred]) -> Bool {
 
 pub data Encoded {
   packet: List<u8>,
-  // The objects in which `state` differs from the world, in order of id.
+  // The objects whose copy at the player could still differ from the world's, in order of id.
   deferred: List<Deferred>,
-  // What the player will hold once the packet has arrived.
+  // What the player will hold once the packet has arrived, after any that a sender has in flight.
   state: Snapshot,
 }
 
@@ -155,7 +166,7 @@ fn divide(changes: [Change], left_out: [Reason?], missed: [u32]) -> (List<Change
   var sent = List<Change>(), deferred = List<Deferred>()
   for i, change in changes {
     if left_out[i] is some(reason) {
-      packets_missed = missed[i].saturating_add(1)
+      packets_missed = delay_after(missed[i], reason)
       deferred.push(Deferred { id: change.object.id, packets_missed, reason })
     } else {
       sent.push(change)
@@ -186,14 +197,18 @@ fn levels_of(changes: [Change], priorities: [Priority]) -> List<u16> {
 // Returns how many packets have left out each change. Both lists are in order of id.
 fn packets_missed_by(changes: [Change], waiting: [Deferred]) -> List<u32> {
   var next = 0
-  changes.map(change => {
-    while next < waiting.size and waiting[next].id < change.object.id { next += 1 }
-    if next < waiting.size and waiting[next].id == change.object.id {
-      waiting[next].packets_missed
-    } else {
-      0
-    }
-  })
+  changes.map(change => next_delay(waiting, edit next, change.object.id))
+}
+
+// Returns an object's delay. The search starts at `next` and moves it on, so ask in order of id.
+inline fn next_delay(waiting: [Deferred], edit next: Int, id: Int) -> u32 {
+  while next < waiting.size and waiting[next].id < id { next += 1 }
+  if next < waiting.size and waiting[next].id == id { waiting[next].packets_missed } else { 0 }
+}
+
+// Returns a delay once another packet has left the object out.
+fn delay_after(packets_missed: u32, reason: Reason) -> u32 {
+  if reason == :in_flight { packets_missed } else { packets_missed.saturating_add(1) }
 }
 
 // The message for each failure, since C can't show one by itself.
@@ -201,3 +216,5 @@ export fn describe_bad_width(failure: BadWidth) -> Text { "{failure}" }
 export fn describe_bad_world(failure: BadWorld) -> Text { "{failure}" }
 export fn describe_cannot_encode(failure: CannotEncode) -> Text { "{failure}" }
 export fn describe_bad_packet(failure: BadPacket) -> Text { "{failure}" }
+export fn describe_cannot_send(failure: CannotSend) -> Text { "{failure}" }
+export fn describe_bad_acknowledgment(failure: BadAcknowledgment) -> Text { "{failure}" }

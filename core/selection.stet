@@ -24,6 +24,8 @@ pub type Reason =
   | too_large
   // It needs a change that's too large.
   | blocked
+  // The player will have it if everything in flight arrives. Only a sender gives this reason.
+  | in_flight
 
 // The space in a packet.
 pub data Room { frame_bits: Int, budget: Int }

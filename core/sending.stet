@@ -1,0 +1,169 @@
+// The server's side of a link to one player, which takes account of the packets in flight.
+
+part of snappack
+
+pub type Sender {
+  // What the player held at the latest tick that's acknowledged.
+  baseline: Snapshot,
+  // The delays at that tick.
+  waiting: List<Deferred> = [],
+  // The last packet up to that tick that was taken, and that let a change jump the queue.
+  last_jump: Int,
+  // The tracked packets since that tick, oldest first.
+  unsettled: List<Tracked> = [],
+  // What those packets carry.
+  in_flight: List<Version> = [],
+  last_sent: Int,
+}
+
+// Its delays are as if it arrived, along with each unsettled packet before it.
+data Tracked { tick: Int, has_changes: Bool, lead: Lead, deferred: List<Deferred> }
+
+pub type CannotSend =
+  | different_schemas
+  | tick_not_later
+  // Even a packet with no changes takes this many bytes.
+  | budget_too_small(Int)
+
+CannotSend is Shown {
+  fn text(self) -> Text {
+    match self {
+      :different_schemas => "the sender and the world have different schemas"
+      :tick_not_later => "the world's tick isn't later than the last one sent"
+      :budget_too_small(needed) => "the budget is under the {needed} bytes of an empty packet"
+    }
+  }
+}
+
+// The receiver has to start from the same snapshot.
+export fn Sender.new(start: Snapshot) -> Sender {
+  Sender { baseline: start, last_jump: start.tick(), last_sent: start.tick() }
+}
+
+// Packs the most urgent changes that fit in `budget` bytes. The priorities are as for `encode`.
+// The state that it returns is what the player will hold if everything in flight arrives in order.
+export fn Sender.send(edit self, current: Snapshot, priorities: [Priority], budget: Int) -> Encoded
+    fails CannotSend {
+  tick = current.tick()
+  if @baseline.schema != current.schema { fail :different_schemas }
+  if tick <= @last_sent { fail :tick_not_later }
+
+  room = Room { frame_bits: packets.session_frame_bits(@baseline.tick(), tick), budget }
+  empty_size = packets.size_in_bytes(room.frame_bits, Tally {})
+  if budget < empty_size { fail :budget_too_small(empty_size) }
+
+  lead = @lead_at(tick)
+  Packed { packet, carried, deferred } = @pack(current, priorities, room, lead)
+  has_changes = not carried.is_empty()
+  if @tracks(has_changes) {
+    @unsettled.push(Tracked { tick, has_changes, lead, deferred })
+  }
+
+  @in_flight.append(carried)
+  @last_sent = tick
+
+  state = @baseline.after(tick, changes_from(@baseline, @in_flight)) catch _ {
+    panic("a change was sent without all that it needs")
+  }
+
+  Encoded { packet, deferred, state }
+}
+
+fn Sender.is_full(self) -> Bool { @unsettled.count(each => each.has_changes) >= max_in_flight }
+
+// Packets with no changes are only tracked for their delays, and a long silence has too many.
+fn Sender.tracks(self, has_changes: Bool) -> Bool {
+  has_changes or @unsettled.count(each => not each.has_changes) < max_tracked_empty
+}
+
+// A period's jump is offered again if it's lost, or else a regular loss could take them all.
+fn Sender.lead_at(self, tick: Int) -> Lead {
+  if @is_full() { return :most_urgent }
+  selection.lead_between(last_jump_among(@unsettled) else @last_jump, tick)
+}
+
+fn last_jump_among(tracked: [Tracked]) -> Int? {
+  tracked.last_where(each => each.lead == :longest_waiting)?.tick
+}
+
+data Packed { packet: List<u8>, carried: List<Version>, deferred: List<Deferred> }
+
+fn Sender.pack(self, current: Snapshot, priorities: [Priority], room: Room, lead: Lead) -> Packed {
+  changes = versions.open_changes(@baseline, @in_flight, current)
+  repeats = versions.repeats_among(changes, @in_flight)
+  levels = levels_of(changes, priorities)
+  waiting: [Deferred] = if @unsettled.last() is some(newest) { newest.deferred } else { @waiting }
+  missed = packets_missed_by(changes, waiting)
+  candidates = List.filled_by(changes.size, i => {
+    Candidate {
+      tally: Tally.in_session(@baseline, changes[i]),
+      urgency: selection.urgency(levels[i], missed[i]),
+      packets_missed: missed[i],
+      is_repeat: repeats[i],
+    }
+  })
+
+  needs = dependencies.needs(@baseline, changes, @in_flight)
+  selected = selection.select(candidates, needs, room, lead)
+  is_full = @is_full()
+  left_out = List.filled_by(changes.size, i => reason_to_defer(selected[i], repeats[i], is_full))
+  (sent, deferred) = divide(changes, left_out, missed)
+
+  frame = SessionFrame { tick: current.tick(), is_tracked: @tracks(not sent.is_empty()) }
+  packet = packets.write_session_packet(@baseline, frame, sent)
+  Packed { packet, carried: sent.map(change => Version.of(frame.tick, change)), deferred }
+}
+
+fn reason_to_defer(left_out: Reason?, is_repeat: Bool, is_full: Bool) -> Reason? {
+  if left_out is none and not is_full { return none }
+  if is_repeat { :in_flight } else { left_out else Reason.no_room }
+}
+
+// Settles every packet up to the acknowledgment's tick as taken or lost. Returns false for one
+// that's late or repeated.
+export fn Sender.acknowledge(edit self, bytes: [u8]) -> Bool fails BadAcknowledgment {
+  Acknowledgment { tick, mark, taken } = Acknowledgment.from_bytes(bytes)
+  if tick > @last_sent { fail :not_yet_sent(tick) }
+  if tick <= @baseline.tick() { return false }
+
+  arrived = taken.filter(listed => listed > @baseline.tick())
+  if not arrived.all(listed => @unsettled.any(each => each.tick == listed)) { fail :mismatched }
+
+  delivered = @in_flight.filter(version => arrived.has(version.tick))
+  held = @baseline.after(tick, changes_from(@baseline, delivered)) catch _ { fail :mismatched }
+  if seals.mark_of(held) != mark { fail :mismatched }
+
+  @baseline = held
+  @in_flight.retain(version => version.tick > tick)
+  @settle(tick, arrived)
+  true
+}
+
+// Forgets the packets up to a tick, and counts the delays again without those that were lost.
+fn Sender.settle(edit self, tick: Int, arrived: [Int]) {
+  tracked_count = @unsettled.size
+  @unsettled.retain(each => each.tick > tick or arrived.has(each.tick))
+  if @unsettled.size < tracked_count {
+    if edit @unsettled.first() is some(oldest) { recount(edit oldest.deferred, @waiting) }
+    for i in 1..@unsettled.size {
+      recount(edit @unsettled[i].deferred, @unsettled[i - 1].deferred)
+    }
+  }
+
+  later = @unsettled.split_off(@unsettled.count(each => each.tick <= tick))
+  var settled = replace(edit @unsettled, later)
+  @last_jump = last_jump_among(settled) else @last_jump
+  if settled.pop() is some(newest) { @waiting = newest.deferred }
+}
+
+// Makes a packet's delays follow from those of the packet before it. Both are in order of id.
+fn recount(edit deferred: [Deferred], earlier: [Deferred]) {
+  var next = 0
+  for edit each in deferred {
+    each.packets_missed = delay_after(next_delay(earlier, edit next, each.id), each.reason)
+  }
+}
+
+// Returns exactly what the player held at the latest tick that's acknowledged, or else at the
+// start.
+export fn Sender.acknowledged(self) -> Snapshot { @baseline }

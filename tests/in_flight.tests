@@ -1,0 +1,153 @@
+// Worked examples of a sender and a receiver.
+
+import /core/receivers { Receiver }
+import /core/samples { Thing, things_in }
+import /core/schemas { FieldType }
+import /core/snapshots { Snapshot }
+import /snappack { Deferred, Encoded, Priority, Sender }
+import ./games { Game }
+import ./sessions { Fate, Session, take_packet }
+
+const kinds: List<List<FieldType>> = [
+  [:signed_bits(20), :signed_bits(20), :signed_bits(20), :reference],
+  List.filled(20, :signed_bits(64)),
+]
+
+fn world(tick: Int, things: [Thing]) -> Snapshot { Game { kinds }.world(tick, things) }
+
+fn small(id: Int, value: Int, target: Int = 0) -> Thing {
+  Thing { id, kind: 0, values: [value, value, value, target] }
+}
+
+fn large(id: Int) -> Thing { Thing { id, kind: 1, values: List.filled(20, 1 << 61) } }
+
+fn nothing_dangles(held: Snapshot) -> Bool {
+  things_in(held).all(thing => thing.values[3] == 0 or held.has(thing.values[3]))
+}
+
+fn fate(tick: Int, is_lossy: Bool) -> Fate {
+  if is_lossy and tick % 10 == 0 { return :lost }
+  if is_lossy and tick % 7 == 0 { :unanswered } else { :acknowledged }
+}
+
+fn reasons(sent: Encoded) -> Text {
+  sent.deferred.map(each => "{each.id} {each.reason.name} {each.packets_missed}").join(", ")
+}
+
+test "joining takes about as many packets as it would with no lag" {
+  is_lossy = each(false, true)
+  things = List.filled_by(3000, i => small(i + 1, 100_000))
+  var session = Session.new(world(0, []))
+  for tick in 1..=(if is_lossy { 45 } else { 34 }) {
+    sent = session.send(world(tick, things), [], fate(tick, is_lossy))
+    expect is_lossy or session.held == sent.state
+  }
+
+  expect things_in(session.held) == things
+}
+
+fn match_at(tick: Int) -> Snapshot {
+  world(tick, List.filled_by(1000, i => small(i + 1, if i < 500 { 9 * tick } else { 0 })))
+}
+
+test "in a match, nothing steps back or falls far behind" {
+  (is_lossy, most_behind) = each((false, 4), (true, 10))
+  priorities = List.filled_by(20, i => Priority { id: i + 1, level: 9 })
+  var session = Session.new(match_at(0))
+  for tick in 1..=600 {
+    before = session.held
+    _ = session.send(match_at(tick), priorities, fate(tick, is_lossy))
+    if session.held.tick() < tick { continue }
+
+    for i in 0..500 {
+      value = session.held.object(i).values[0]
+      expect value >= before.object(i).values[0]
+      expect value >= 9 * (tick - if i < 20 { 0 } else { most_behind })
+    }
+  }
+}
+
+test "what came and went, or changed and changed back, is undone" {
+  start = world(0, [small(1, 0)])
+  var sender = Sender.new(start)
+  there = sender.send(world(1, [small(1, 5), small(2, 7, 1)]), [], 1200)
+  back = sender.send(world(2, [small(1, 0)]), [], 1200)
+  expect there.deferred.is_empty() and back.deferred.is_empty()
+
+  var in_order = Receiver.new(start)
+  expect take_packet(edit in_order, there.packet).changed == [1, 2]
+  last = take_packet(edit in_order, back.packet)
+  expect last.changed == [1, 2] and last.world == world(2, [small(1, 0)])
+
+  var reordered = Receiver.new(start)
+  first = take_packet(edit reordered, back.packet)
+  expect first.changed.is_empty() and first.world == last.world
+  expect reordered.receive(there.packet) is none
+  expect reordered.receive(back.packet) is none
+}
+
+// A packet holds just one of the three.
+fn send_three(edit sender: Sender, tick: Int, budget: Int = 250) -> Encoded {
+  priorities = [Priority { id: 1, level: 9 }, Priority { id: 2, level: 4 }]
+  sender.send(world(tick, [large(1), large(2), large(3)]), priorities, budget)
+}
+
+test "a lost change competes again, and the loss adds to no delay" {
+  var sender = Sender.new(world(0, [])), receiver = Receiver.new(world(0, []))
+  expect send_three(edit sender, 1).state == world(1, [large(1)])
+
+  second = send_three(edit sender, 2)
+  expect reasons(second) == "1 in_flight 0, 3 no_room 2"
+  expect second.state == world(2, [large(1), large(2)])
+  expect sender.acknowledge(take_packet(edit receiver, second.packet).acknowledgment)
+  expect sender.acknowledged() == world(2, [large(2)])
+
+  (third, fourth) = (send_three(edit sender, 3), send_three(edit sender, 4))
+  expect reasons(third) == "3 no_room 2" and reasons(fourth) == "1 in_flight 0"
+  expect take_packet(edit receiver, third.packet).changed == [1]
+  expect take_packet(edit receiver, fourth.packet).world == world(4, [large(1), large(2), large(3)])
+}
+
+test "any subset of the packets can be taken" {
+  worlds: List<List<Thing>> = [
+    [small(1, 0), small(2, 99_999, 1)],
+    [small(2, 9, 3), small(3, 99_999)],
+    [small(3, 9), small(4, 99_999, 3)],
+    [small(1, 0), small(5, 99_999, 1)],
+    [],
+  ]
+
+  (start, favorite) = (world(0, [small(1, 0)]), Priority { id: each(1..6), level: 9 })
+  for budget in List.filled_by(49, i => 32 + i) + [1200] {
+    var sender = Sender.new(start)
+    all_sent = List.filled_by(5, i => sender.send(world(i + 1, worlds[i]), [favorite], budget))
+    expect all_sent.all(sent => sent.packet.size <= budget)
+    expect budget < 1200 or all_sent.all(sent => sent.deferred.is_empty())
+
+    for subset in 0..32 {
+      var receiver = Receiver.new(start)
+      for i, sent in all_sent {
+        if ((subset >> i) & 1) == 0 { continue }
+        (held, current) = (take_packet(edit receiver, sent.packet).world, world(0, worlds[i]))
+        expect nothing_dangles(held)
+        for id in 1..=5 {
+          expect sent.deferred.any(each => each.id == id) or held.find(id) == current.find(id)
+        }
+      }
+    }
+  }
+}
+
+fn chain(first: Int) -> List<Thing> {
+  List.filled_by(1000, i => small(first + i, 5, if i == 0 { 0 } else { first + i - 1 }))
+}
+
+test "a long chain arrives on a lossy link, and so does its replacement" {
+  var session = Session.new(world(0, []))
+  for tick in 1..=299 {
+    current = world(tick, chain(if tick <= 150 { 1000 } else { 3000 }))
+    _ = session.send(current, [], fate(tick, true))
+    expect nothing_dangles(session.held)
+    expect tick % 150 != 149 or session.held == current
+  }
+}
