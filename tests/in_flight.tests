@@ -151,3 +151,98 @@ test "a long chain arrives on a lossy link, and so does its replacement" {
     expect tick % 150 != 149 or session.held == current
   }
 }
+
+test "a link recovers from a long silence" {
+  is_lossy = each(false, true)
+  var session = Session.new(world(0, []), round_trip: 1)
+  for tick in 1..10_000 {
+    _ = session.send(world(tick, [small(1, tick)]), [], if is_lossy { :lost } else { :unanswered })
+  }
+
+  expect reasons(session.send(world(10_000, [small(1, 10_000)]))) == "1 no_room 65"
+  expect session.held == world(10_000, if is_lossy { [] } else { [small(1, 64)] })
+
+  _ = session.send(world(10_001, [small(1, 10_001)]))
+  expect session.held == world(10_001, [small(1, 10_001)])
+}
+
+test "while 64 packets are in flight, only what could have gone is no_room" {
+  var sender = Sender.new(world(0, []))
+  for tick in 1..=64 {
+    expect sender.send(world(tick, [small(1, 5)]), [], 100).deferred.is_empty()
+  }
+
+  sent = sender.send(world(65, [small(1, 5), small(2, 5), large(3), small(4, 5, 3)]), [], 100)
+  expect reasons(sent) == "1 in_flight 0, 2 no_room 1, 3 too_large 1, 4 blocked 1"
+}
+
+fn damaged_copies(bytes: [u8]) -> List<List<u8>> {
+  flipped = List.filled_by(8 * bytes.size, bit => {
+    var damaged = copy bytes
+    damaged[bit / 8] ^= u8(1) << (bit % 8)
+    damaged
+  })
+
+  flipped + List.filled_by(bytes.size, size => copy bytes[..size]) + [bytes + [0]]
+}
+
+test "whatever is refused or ignored changes nothing" {
+  var sender = Sender.new(world(0, [])), receiver = Receiver.new(world(0, []))
+  _ = send_three(edit sender, 1)
+  var behind = copy sender
+  packet = send_three(edit sender, 2).packet
+  var undisturbed = copy sender
+
+  for damaged in damaged_copies(packet) { expect receiver.receive(damaged) fails :bad_checksum }
+  acknowledgment = take_packet(edit receiver, packet).acknowledgment
+  for damaged in damaged_copies(packet) { expect receiver.receive(damaged) fails :bad_checksum }
+  for damaged in damaged_copies(acknowledgment) {
+    expect sender.acknowledge(damaged) fails :damaged
+  }
+
+  expect send_three(edit sender, 2) fails :tick_not_later
+  expect send_three(edit sender, 3, budget: 1) fails :budget_too_small(12)
+  expect sender.send(Game { kinds: [] }.world(3, []), [], 250) fails :different_schemas
+  expect sender.acknowledge(acknowledgment)
+  expect not sender.acknowledge(acknowledgment)
+
+  expect undisturbed.acknowledge(acknowledgment)
+  for tick in 3..=4 {
+    expect send_three(edit sender, tick) == send_three(edit undisturbed, tick)
+  }
+
+  expect behind.acknowledge(acknowledgment) fails :not_yet_sent(2)
+}
+
+test "another player's acknowledgment is refused, if its packets or its world differ" {
+  var sender = Sender.new(world(0, [])), other = Session.new(world(0, []))
+  _ = sender.send(world(2, [small(1, 5)]), [], 100)
+  _ = other.send(each(world(1, []), world(2, [small(1, 6)])))
+  expect sender.acknowledge(other.replies[0].taken.acknowledgment) fails :mismatched
+}
+
+test "32 bytes are enough at any ticks" {
+  var session = Session.new(world(each(0, 1 << 62, Int.max_value() - 1), []), budget: 32)
+  _ = session.send(world(Int.max_value(), [large(1)]))
+  expect session.held.tick() == Int.max_value()
+}
+
+// Object 1 changes on every tick, at the highest level, so the others only go by jumping the queue.
+fn ticks_of_jumps(fate_at: fn(Int) -> Fate) -> List<Int> {
+  var session = Session.new(world(0, []), budget: 250), ticks = List<Int>()
+  for tick in 1..=300 {
+    var things = List.filled_by(20, i => large(i + 1))
+    things[0].values = List.filled(20, tick << 50)
+    sent = session.send(world(tick, things), [Priority { id: 1, level: 65_535 }], fate_at(tick))
+    if sent.packet.size > 32 and sent.deferred[0].id == 1 { ticks.push(tick) }
+  }
+
+  ticks
+}
+
+test "one change jumps the queue in each period, even if its first packet is lost or has no room" {
+  expect ticks_of_jumps(_ => :acknowledged) == [128, 256]
+  expect ticks_of_jumps(tick => if tick % 128 == 0 { :lost } else { :acknowledged })
+    == [128, 135, 256, 263]
+  expect ticks_of_jumps(tick => if tick < 140 { :unanswered } else { :acknowledged }) == [146, 256]
+}

@@ -6,7 +6,7 @@ import /snappack { Encoded, Priority, Sender }
 
 pub type Fate = acknowledged | unanswered | lost
 
-data Reply { due: Int, taken: Taken }
+pub data Reply { due: Int, taken: Taken }
 
 pub data Session {
   sender: Sender,
