@@ -50,7 +50,7 @@ pub fn Game.draw_worlds(self, edit rng: Rng) -> (List<Thing>, List<Thing>) {
 }
 
 // An object that's among the earlier ones tends to keep its kind and its values.
-fn Game.draw_things(self, edit rng: Rng, ids: [Int], earlier: [Thing]) -> List<Thing> {
+pub fn Game.draw_things(self, edit rng: Rng, ids: [Int], earlier: [Thing]) -> List<Thing> {
   ids.map(id => {
     was = if rng.chance(0.8) { earlier.first_where(thing => thing.id == id) } else { none }
     kind = was?.kind else rng.below(@kinds.size)

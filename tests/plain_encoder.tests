@@ -1,23 +1,35 @@
 // Compares the encoder with a slow one that's written from README.md, NOTES.md and FORMAT.md, and
-// that shares no code with it.
+// that shares no code with it. plain_sender.tests uses it too.
 
 import random { Rng }
 import /core/packets { decode }
 import /core/samples { Sketch, Thing, kinds, ship, things_from }
 import /core/selection { Reason }
-import /snappack { Deferred, Priority, encode }
+import /snappack { Deferred, Encoded, Priority, encode }
 import ./games { Game, draw_game, draw_number, one_of }
 
-data Worlds {
+// What a packet leaves under an id.
+pub data Update { id: Int, thing: Thing? }
+
+pub data Worlds {
   game: Game = Game { kinds },
   before: List<Thing>,
   now: List<Thing>,
   baseline_tick: Int = 0,
   tick: Int = 1,
+  // Only a sender has these.
+  in_flight: List<Update> = [],
+  mark: u32? = none,
+  unsettled_empty_packets: Int = 0,
 }
 
 fn Worlds.was(self, id: Int) -> Thing? { @before.first_where(thing => thing.id == id) }
-fn Worlds.becomes(self, id: Int) -> Thing? { @now.first_where(thing => thing.id == id) }
+pub fn Worlds.becomes(self, id: Int) -> Thing? { @now.first_where(thing => thing.id == id) }
+
+// All that the player could hold under an id, oldest first.
+fn Worlds.copies(self, id: Int) -> List<Thing?> {
+  [@was(id)] + @in_flight.filter(it => it.id == id).map(it => it.thing)
+}
 
 // ---- The format, as a text of 0s and 1s ----
 
@@ -63,7 +75,15 @@ fn Worlds.packet(self, ids: [Int]) -> Text {
   splits = List.filled_by(length(@before.size) + 1, split => @edits(ids, split))
   created = @now.filter(thing => ids.has(thing.id) and @was(thing.id) is none)
   creations = created.map(thing => natural(thing.id) + @new_object(thing))
-  ticks + splits.sorted_by(text => text.size)[0] + natural(created.size) + creations.join("")
+  edits = splits.sorted_by(text => text.size)[0]
+  ticks + @sender_parts(ids) + edits + natural(created.size) + creations.join("")
+}
+
+fn Worlds.sender_parts(self, ids: [Int]) -> Text {
+  mark = @mark else return ""
+  is_tracked = not ids.is_empty() or @unsettled_empty_packets < 64
+  withdrawn = Set.of(ids).keys().sorted().filter(id => @was(id) is none and @becomes(id) is none)
+  bits(mark, 32) + "{Int(is_tracked)}" + withdrawn.map(id => "1" + natural(id)).join("") + "0"
 }
 
 fn Worlds.edits(self, ids: [Int], split: Int) -> Text {
@@ -83,7 +103,7 @@ fn Worlds.edits(self, ids: [Int], split: Int) -> Text {
   if count == 0 { natural(0) } else { natural(count) + bits(split, 6) + text }
 }
 
-fn Worlds.packet_size(self, ids: [Int]) -> Int { @packet(ids).size.ceil_div(8) + 4 }
+pub fn Worlds.packet_size(self, ids: [Int]) -> Int { @packet(ids).size.ceil_div(8) + 4 }
 
 fn Worlds.fits(self, ids: [Int], budget: Int) -> Bool { @packet_size(ids) <= budget }
 
@@ -96,26 +116,34 @@ fn Worlds.references(self, thing: Thing?, target: Int) -> List<Int> {
   fields.filter(i => @game.kinds[kind][i] == :reference and values[i] == target)
 }
 
-fn Worlds.comes_or_goes(self, id: Int) -> Bool { @was(id)?.kind != @becomes(id)?.kind }
+// The copies that aren't of the object that has this id now.
+fn Worlds.strangers(self, id: Int) -> List<Thing?> {
+  @copies(id).filter(held => held?.kind != @becomes(id)?.kind)
+}
 
 fn Worlds.needs(self, id: Int, other: Int) -> Bool {
   refers = not @references(@becomes(id), other).is_empty()
-  (refers and @comes_or_goes(other)) or @needs_release(id, other)
+  (refers and not @strangers(other).is_empty()) or @needs_release(id, other)
 }
 
 // Whether an object leaves, and the other has to let go of it.
 fn Worlds.needs_release(self, id: Int, other: Int) -> Bool {
-  kept = if @comes_or_goes(other) { List<Int>() } else { @references(@becomes(other), id) }
-  @comes_or_goes(id) and @references(@was(other), id).any(field => not kept.has(field))
+  @strangers(id).any(held => held is not none) and @copies(other).any(held => {
+    is_same = held?.kind == @becomes(other)?.kind
+    kept = if is_same { @references(@becomes(other), id) } else { List<Int>() }
+    @references(held, id).any(field => not kept.has(field))
+  })
 }
 
-fn Worlds.changed(self) -> List<Int> {
+pub fn Worlds.changed(self) -> List<Int> {
   differing = @before.filter(it => not @now.has(it)) + @now.filter(it => not @before.has(it))
-  Set.of(differing.map(thing => thing.id)).keys().sorted()
+  outdated = @in_flight.filter(it => it.thing != @becomes(it.id))
+  Set.of(differing.map(it => it.id) + outdated.map(it => it.id)).keys().sorted()
 }
 
 // What the plain encoder knows of one change. The lists hold ids.
 data Plan {
+  is_repeat: Bool,
   missed: Int,
   urgency: Int,
   direct_needs: List<Int>,
@@ -142,11 +170,14 @@ fn Worlds.level(self, id: Int, priorities: [Priority]) -> Int {
 fn Worlds.plans(self, request: Request) -> Plans {
   ids = @changed()
   var plans = Map.of(ids, id => {
-    missed = Int(request.waiting.first_where(it => it.id == id)?.packets_missed else 0)
-    urgency = (@level(id, request.priorities) + 1) * (missed + 1)
+    is_repeat = @in_flight.last_where(it => it.id == id) == Update { id, thing: @becomes(id) }
+    var missed = request.missed(id), urgency = (@level(id, request.priorities) + 1) * (missed + 1)
+
+    // A repeat's urgency and delay only count against other repeats.
+    if is_repeat { (missed, urgency) = (0, urgency - (1 << 60)) }
     direct_needs = ids.filter(other => @needs(id, other))
     releases = ids.filter(other => @needs_release(id, other))
-    (id, Plan { missed, urgency, direct_needs, releases })
+    (id, Plan { is_repeat, missed, urgency, direct_needs, releases })
   })
 
   for id in ids { plans[id].needs = closure(plans, id) }
@@ -195,17 +226,19 @@ fn lenders(plans: Plans, id: Int) -> List<Int> {
   held.filter(it => held.all(other => plans[it].urgency >= plans[other].urgency))
 }
 
+fn only_repeats(plans: Plans, id: Int) -> Bool { plans[id].cycle.all(it => plans[it].is_repeat) }
+
 // Lower turns come first.
-fn turn(plans: Plans, id: Int) -> (Int, Bool) {
+fn turn(plans: Plans, id: Int) -> (Bool, Int, Bool) {
   plan = plans[id]
   is_lent = not plan.lenders.any(it => plan.cycle.has(it))
-  (-plans[plan.lenders[0]].urgency, is_lent)
+  (only_repeats(plans, id), -plans[plan.lenders[0]].urgency, is_lent)
 }
 
 // The changes that may jump the queue. There are several if they tie.
 fn Worlds.leaders(self, plans: Plans, budget: Int) -> List<Int> {
-  if @baseline_tick / 128 == @tick / 128 { return [] }
-  fitting = plans.keys().filter(id => @fits(plans[id].needs, budget))
+  fitting =
+    plans.keys().filter(id => not only_repeats(plans, id) and @fits(plans[id].needs, budget))
   oldest = fitting.filter(id => fitting.all(other => delay(plans, id) >= delay(plans, other)))
   oldest.filter(id => oldest.all(other => turn(plans, id) <= turn(plans, other)))
 }
@@ -221,31 +254,57 @@ fn Worlds.fill(self, plans: Plans, order: [Int], budget: Int) -> List<Int> {
 
 // ---- The comparison ----
 
-data Request { priorities: List<Priority>, waiting: List<Deferred>, budget: Int }
+pub data Request { priorities: List<Priority>, waiting: List<Deferred>, budget: Int }
+
+fn Request.missed(self, id: Int) -> Int {
+  @waiting.first_where(it => it.id == id)?.packets_missed else 0
+}
 
 fn bits_of(bytes: [u8]) -> Text { bytes.map(byte => bits(byte, 8)).join("") }
 
-fn Worlds.compare_encoders(self, request: Request) {
-  (baseline, current) = (@game.world(@baseline_tick, @before), @game.world(@tick, @now))
-  encoded = encode(baseline, request.waiting, current, request.priorities, request.budget)
+// Checks the packet and the deferred objects, and returns the ids that were sent.
+pub fn Worlds.check(
+  self,
+  request: Request,
+  may_jump: Bool,
+  encoded: Encoded,
+  is_full: Bool = false,
+) -> List<Int> {
   plans = @plans(request)
   sent = plans.keys().filter(id => not encoded.deferred.any(it => it.id == id))
 
   // Changes that share a turn may go in any order. If some order gives the encoder's choice, then
   // so does the one that has its choices first.
   order = plans.keys().sorted_by(id => (turn(plans, id), not sent.has(id)))
-  leaders = @leaders(plans, request.budget)
+  leaders = if may_jump { @leaders(plans, request.budget) } else { List<Int>() }
   orders = if leaders.is_empty() { [order] } else { leaders.map(id => [id] + order) }
-  expect orders.any(ids => @fill(plans, ids, request.budget) == sent)
+  if is_full {
+    expect sent.is_empty()
+  } else {
+    expect orders.any(ids => @fill(plans, ids, request.budget) == sent)
+  }
 
   left_out = plans.keys().filter(id => not sent.has(id))
   expect encoded.deferred == left_out.map(id => {
-    Deferred { id, packets_missed: u32(plans[id].missed + 1), reason: plans[id].reason }
+    (reason, added) = if plans[id].is_repeat {
+      (Reason.in_flight, 0)
+    } else {
+      (plans[id].reason, 1)
+    }
+
+    Deferred { id, packets_missed: u32(request.missed(id) + added), reason }
   })
 
   expected = @packet(sent)
   body = encoded.packet[..encoded.packet.size - 4]
   expect bits_of(body) == expected.pad_end(expected.size.round_up(8), '0')
+  sent
+}
+
+fn Worlds.compare_encoders(self, request: Request) {
+  (baseline, current) = (@game.world(@baseline_tick, @before), @game.world(@tick, @now))
+  encoded = encode(baseline, request.waiting, current, request.priorities, request.budget)
+  sent = @check(request, @baseline_tick / 128 != @tick / 128, encoded)
 
   held = @before.filter(it => not sent.has(it.id)) + @now.filter(it => sent.has(it.id))
   expect encoded.state == @game.world(@tick, held)

@@ -1,0 +1,178 @@
+// Plays drawn games on a link that loses, repeats and reorders. It compares both sides with a slow
+// model, which forgets nothing, and works out each packet from the whole history.
+
+import random { Rng }
+import /core/receivers { Receiver }
+import /core/samples { Thing }
+import /snappack { Deferred, Priority, Sender }
+import ./games { Game, draw_game, draw_number, one_of }
+import ./plain_encoder { Request, Update, Worlds }
+
+data Record {
+  tick: Int,
+  packet: List<u8>,
+  world: List<Thing>,
+  updates: List<Update>,
+  deferred: List<Deferred>,
+  is_tracked: Bool,
+  may_jump: Bool,
+  is_taken: Bool = false,
+}
+
+data Reply { tick: Int, bytes: List<u8>, held: List<Thing> }
+
+data Play {
+  game: Game,
+  ids: List<Int>,
+  sender: Sender,
+  receiver: Receiver,
+  start_tick: Int,
+  world: List<Thing>,
+  records: List<Record> = [],
+  // One for each packet that was taken.
+  replies: List<Reply> = [],
+  // The latest that the receiver has given, and that the sender has had.
+  newest: Reply,
+  acknowledged: Reply,
+}
+
+fn with_id(things: [Thing], id: Int) -> Thing? { things.first_where(thing => thing.id == id) }
+
+fn updated(take things: List<Thing>, updates: [Update]) -> List<Thing> {
+  for update in updates {
+    things.retain(thing => thing.id != update.id)
+    if update.thing is some(thing) { things.push(thing) }
+  }
+
+  things.sorted_by(thing => thing.id)
+}
+
+// Counts back to the last packet that didn't defer the object.
+fn delay_of(id: Int, records: [Record]) -> u32 {
+  var delay = u32(0)
+  for record in reverse records {
+    deferred = record.deferred.first_where(it => it.id == id) else break
+    if deferred.reason != :in_flight { delay += 1 }
+  }
+
+  delay
+}
+
+fn Play.send(edit self, edit rng: Rng) {
+  tick = (@records.last()?.tick else @start_tick) + 1 + draw_number(edit rng, 6)
+  settled = @acknowledged.tick
+  counted = @records.filter(it => it.is_tracked and (it.tick > settled or it.is_taken))
+  unsettled = counted.filter(it => it.tick > settled)
+  worlds = Worlds {
+    game: @game,
+    before: @acknowledged.held,
+    now: @world,
+    baseline_tick: settled,
+    tick,
+    in_flight: unsettled.flat_map(it => it.updates),
+    mark: u32.wrap(@game.world(settled, @acknowledged.held).fingerprint),
+    unsettled_empty_packets: unsettled.count(it => it.updates.is_empty()),
+  }
+
+  listed = @ids.filter(_ => rng.chance(0.5))
+  (least, most) = (worlds.packet_size([]), worlds.packet_size(worlds.changed()))
+  request = Request {
+    priorities: listed.map(id => Priority { id, level: u16(draw_number(edit rng, 5)) }),
+    waiting: @ids.map(id => Deferred {
+      id,
+      packets_missed: delay_of(id, counted),
+      reason: :no_room,
+    }),
+    budget: if rng.chance(0.2) { most } else { least + rng.below(most - least + 1) },
+  }
+
+  is_full = unsettled.count(it => not it.updates.is_empty()) == 64
+  jumps = [@start_tick] + counted.filter(it => it.may_jump).map(it => it.tick)
+  may_jump = not is_full and jumps.all(it => it / 128 != tick / 128)
+
+  sent = @sender.send(@game.world(tick, @world), request.priorities, request.budget)
+  ids = worlds.check(request, may_jump, sent, is_full)
+  updates = ids.map(id => Update { id, thing: worlds.becomes(id) })
+  expect sent.state == @game.world(tick, updated(worlds.before, worlds.in_flight + updates))
+  expect is_full or request.budget < most or sent.deferred.is_empty()
+
+  is_tracked = not ids.is_empty() or worlds.unsettled_empty_packets < 64
+  (packet, deferred) = (sent.packet, sent.deferred)
+  @records.push(Record { tick, packet, world: @world, updates, deferred, is_tracked, may_jump })
+}
+
+fn Play.deliver(edit self, number: Int) {
+  record = @records[number]
+  outcome = @receiver.receive(record.packet)
+  expect (outcome is none) == (record.tick <= @newest.tick)
+  taken = outcome else return
+
+  held = updated(@newest.held, record.updates)
+  expect taken.world == @game.world(record.tick, held)
+  expect taken.changed == @ids.filter(id => with_id(held, id) != with_id(@newest.held, id))
+  for id in @ids {
+    expect record.deferred.any(it => it.id == id) or with_id(held, id) == with_id(record.world, id)
+  }
+
+  @newest = Reply { tick: record.tick, bytes: taken.acknowledgment, held }
+  @replies.push(@newest)
+  @records[number].is_taken = true
+}
+
+fn Play.answer(edit self, number: Int) {
+  reply = @replies[number]
+  is_new = reply.tick > @acknowledged.tick
+  expect @sender.acknowledge(reply.bytes) == is_new
+  if is_new { @acknowledged = reply }
+  expect @sender.acknowledged() == @game.world(@acknowledged.tick, @acknowledged.held)
+}
+
+// The world may stay as it is, go back to how it lately was, or change in any way.
+fn Play.change_world(edit self, edit rng: Rng) {
+  if rng.chance(0.5) { return }
+  if rng.chance(0.3) and not @records.is_empty() {
+    @world = @records[draw_recent(edit rng, @records.size)].world
+    return
+  }
+
+  ids = @ids.filter(id => (with_id(@world, id) is none) == rng.chance(0.25))
+  @world = @game.draw_things(edit rng, ids, @world)
+}
+
+fn draw_recent(edit rng: Rng, count: Int) -> Int { max(0, count - 1 - draw_number(edit rng, 3)) }
+
+fn draw_play(edit rng: Rng, id_count: Size) -> Play {
+  game = draw_game(edit rng)
+  ids = Set.of(List.filled_by(id_count, _ => max(1, draw_number(edit rng, 63)))).keys().sorted()
+  world = game.draw_things(edit rng, ids.filter(_ => rng.chance(0.5)), [])
+  tick = draw_number(edit rng, 62)
+  (start, reply) = (game.world(tick, world), Reply { tick, bytes: [], held: world })
+  (sender, receiver) = (Sender.new(start), Receiver.new(start))
+  Play { game, ids, sender, receiver, start_tick: tick, world, newest: reply, acknowledged: reply }
+}
+
+// Each chance is that one more message arrives before the next packet is sent.
+fn Play.run(edit self, edit rng: Rng, steps: Int, packet_chance: F64, reply_chance: F64) {
+  for _ in 0..steps {
+    @change_world(edit rng)
+    @send(edit rng)
+    while rng.chance(packet_chance) { @deliver(draw_recent(edit rng, @records.size)) }
+    while rng.chance(reply_chance) and not @replies.is_empty() {
+      @answer(draw_recent(edit rng, @replies.size))
+    }
+  }
+}
+
+test "a sender and a receiver do what the plain versions do" (seed: Int) {
+  var rng = random.new(seed)
+  var play = draw_play(edit rng, 8)
+  play.run(edit rng, 40, 0.3 + 0.5 * rng.float(), 0.6 * rng.float())
+}
+
+test "they agree during a long silence, and after it" (seed: Int) {
+  var rng = random.new(seed)
+  var play = draw_play(edit rng, 3)
+  play.run(edit rng, one_of(edit rng, [100, 170]), 0.7, 0.0)
+  play.answer(rng.below(play.replies.size))
+  play.run(edit rng, 15, 0.7, 0.2)
+}
