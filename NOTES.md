@@ -1,6 +1,7 @@
 # Notes
 
 ## Open questions
+- **Should a change that's lost again and again be repeated sooner?** A lost change competes again one packet after a round trip, and usually goes at once. So if packets have no spare room, and losses keep exactly that step, the same change is lost every time, though acknowledgments keep coming. Losing every 7th packet with a round trip of 6 does it, as tests/limits.tests shows. Only a repeat in room that others could use would cure it, and the ticket rules that out. Any jitter breaks the step.
 - **Should every packet of a long silence add to a delay?** To leave out just the lost ones, both sides would have to remember them all, and their memory mustn't grow. So a packet with no changes counts like any other, unless 64 such packets are already unsettled. Then it neither adds to a later delay nor resets one, even if it's taken.
 - **While 64 packets are in flight, is a change that they already carry `no_room`?** It could have gone as a repeat, but it's reported as `in_flight`, so that its delay doesn't grow. `too_large` and `blocked` keep their reasons too.
 

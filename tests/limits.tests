@@ -5,7 +5,8 @@ import /core/schemas { FieldType }
 import /core/selection { Reason }
 import /snappack { Priority }
 import ./games { Game }
-import ./links { Link }
+import ./links { Link, Way }
+import ./sessions { Session }
 
 const fields: List<FieldType> = [
   :signed_bits(20),
@@ -30,15 +31,16 @@ fn pieces(first: Int, count: Size, linking: Linking, kind: Int = 0) -> List<Thin
 // What the player holds after the last tick, and why each deferred id waits.
 data Outcome { held: List<Thing>, deferred: List<(Int, Reason)> = [] }
 
-// No packet is lost.
+// No packet is lost. It tries both ways, unless it's given one.
 fn play(
   ticks: Int,
   things_at: fn(Int) -> List<Thing>,
   priorities: [Priority] = [],
   round_trip: Int = 1,
+  way: Way? = none,
 ) -> Outcome {
   game = Game { kinds: [fields, fields] }
-  var link = Link { round_trip, budget: 1200 }
+  var link = Link { way: way else each(Way.all), round_trip, budget: 1200 }
   for tick in 1..=ticks { _ = link.send(game.world(tick, things_at(tick)), priorities) }
 
   last = link.newest_in_flight()
@@ -61,15 +63,20 @@ fn growing_list(tick: Int, linking: Linking) -> List<Thing> {
   pieces(1000, min(tick, last_busy_tick), linking)
 }
 
-fn grow_behind_crowd(linking: Linking, listed: [Thing]) -> Outcome {
+fn grow_behind_crowd(linking: Linking, listed: [Thing], way: Way? = none) -> Outcome {
   priorities = listed.map(thing => Priority { id: thing.id, level: 9 })
-  play(400, tick => crowd(tick) + growing_list(tick, linking), priorities, round_trip: 6)
+  play(400, tick => crowd(tick) + growing_list(tick, linking), priorities, round_trip: 6, way: way)
 }
 
 test "a cycle of new objects that grows behind a crowd becomes too large" {
-  outcome = grow_behind_crowd(:both_ways, crowd(400))
+  outcome = grow_behind_crowd(:both_ways, crowd(400), :encode)
   expect outcome.held == crowd(400)
   expect outcome.deferred == deferred_as(:too_large, pieces(1000, 300, :both_ways))
+}
+
+test "a sender serves that crowd soon enough for the cycle to arrive" {
+  everything = crowd(400) + pieces(1000, 300, :both_ways)
+  expect grow_behind_crowd(:both_ways, crowd(400), :sender) == Outcome { held: everything }
 }
 
 test "a growing list arrives if it's listed at the crowd's level" {
@@ -133,4 +140,29 @@ test "an object whose needs keep being replaced holds up all that its old copy l
   held = play(100, queue_and_unit, all_members.map(id => Priority { id, level: 9 })).held
   expect held[0] == unit(101)
   expect held.map(thing => thing.id).filter(id => 100 < id < 1000) == all_members
+}
+
+// A packet has room for one object, and object 1 changes on every tick. A loss is known seven
+// packets later.
+fn door_arrives(loss_period: Int) -> Bool {
+  game = Game { kinds: [List.filled(20, :signed_bits(64))] }
+  door = Thing { id: 2, kind: 0, values: List.filled(20, 1 << 61) }
+  var session = Session.new(game.world(0, []), round_trip: 6, budget: 250)
+  for tick in 1..=300 {
+    current =
+      game.world(tick, [Thing { id: 1, kind: 0, values: List.filled(20, tick << 50) }, door])
+    is_lost = tick % loss_period == 1
+    _ = session.send(
+      current,
+      [Priority { id: 2, level: 1 }],
+      if is_lost { :lost } else { :acknowledged },
+    )
+  }
+
+  session.held.has(2)
+}
+
+test "losses that keep in step with the round trip can take the same change every time" {
+  expect not door_arrives(7)
+  expect door_arrives(each(2, 6, 8))
 }

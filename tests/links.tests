@@ -4,6 +4,9 @@ import random
 import /core/packets { decode, header }
 import /core/snapshots { Snapshot }
 import /snappack { Encoded, Priority, encode }
+import ./sessions { Fate, Session }
+
+pub type Way = encode | sender
 
 pub type Steps = Int where 0 <= it <= 2
 
@@ -20,11 +23,14 @@ data Acknowledgment { due: Int, encoded: Encoded }
 
 // Time is counted in steps, and the server sends one packet in each.
 pub data Link {
+  way: Way = :encode,
   round_trip: Int = 1,
   budget: Int = 1200,
   faults: Faults = Faults {},
   step: Int = 0,
   outage: Int = 0,
+  // A sender has this in place of the fields below.
+  session: Session? = none,
   // In the order that their packets were sent.
   in_flight: List<Acknowledgment> = [],
   acknowledged: Encoded? = none,
@@ -36,11 +42,29 @@ pub data Link {
 pub fn Link.longest_lag(self) -> Int { @round_trip + @faults.jitter + @faults.longest_outage }
 
 // The last packet whose acknowledgment is on its way.
-pub fn Link.newest_in_flight(self) -> Encoded { @in_flight[@in_flight.size - 1].encoded }
+pub fn Link.newest_in_flight(self) -> Encoded {
+  if @session is some(session) { return session.replies[session.replies.size - 1].sent }
+  @in_flight[@in_flight.size - 1].encoded
+}
 
-// Returns the state that the player decodes, or would if the packet weren't lost.
+pub fn Link.baseline(self) -> Snapshot? {
+  if @session is some(session) { session.sender.acknowledged() } else { @acknowledged?.state }
+}
+
+// Returns what a receiver holds, or else what the player decodes, or would if the packet weren't
+// lost.
 pub fn Link.send(edit self, world: Snapshot, priorities: [Priority]) -> Snapshot {
   @step += 1
+  (fate, extra_delay) = @draw_fault()
+  if @way == :sender {
+    var session = @session.take() else Session.new(Snapshot.empty(world.schema), @round_trip)
+    session.budget = @budget
+    _ = session.send(world, priorities, fate, extra_delay)
+    shown = copy session.held
+    @session = session
+    return shown
+  }
+
   if @in_flight.find_last_where(each => each.due <= @step) is some(newest) {
     @acknowledged = @in_flight[newest].encoded
     @in_flight.remove_range(0, newest + 1)
@@ -56,15 +80,18 @@ pub fn Link.send(edit self, world: Snapshot, priorities: [Priority]) -> Snapshot
   held = decode(if named == 0 { empty } else { @history[0] }, encoded.packet).snapshot
   expect held == encoded.state
 
-  var rng = random.stream(@faults.seed, @step)
-  is_unanswered = @outage < @faults.longest_outage and rng.chance(0.5)
-  is_lost = is_unanswered and rng.chance(0.5)
-  @outage = if is_unanswered { @outage + 1 } else { 0 }
-  if not is_lost { @history.push(held) }
-  if not is_unanswered {
-    due = @step + @round_trip + rng.below(@faults.jitter + 1)
-    @in_flight.push(Acknowledgment { due, encoded })
+  if fate != :lost { @history.push(held) }
+  if fate == :acknowledged {
+    @in_flight.push(Acknowledgment { due: @step + @round_trip + extra_delay, encoded })
   }
 
   held
+}
+
+fn Link.draw_fault(edit self) -> (Fate, Int) {
+  var rng = random.stream(@faults.seed, @step)
+  is_unanswered = @outage < @faults.longest_outage and rng.chance(0.5)
+  @outage = if is_unanswered { @outage + 1 } else { 0 }
+  if not is_unanswered { return (:acknowledged, rng.below(@faults.jitter + 1)) }
+  (if rng.chance(0.5) { :lost } else { :unanswered }, 0)
 }

@@ -6,7 +6,7 @@ import /snappack { Encoded, Priority, Sender }
 
 pub type Fate = acknowledged | unanswered | lost
 
-pub data Reply { due: Int, taken: Taken }
+pub data Reply { due: Int, sent: Encoded, taken: Taken }
 
 pub data Session {
   sender: Sender,
@@ -34,12 +34,13 @@ pub fn Session.send(
   world: Snapshot,
   priorities: [Priority] = [],
   fate: Fate = :acknowledged,
+  extra_delay: Int = 0,
 ) -> Encoded {
   @step += 1
-  if @replies.first()?.due == @step {
-    taken = @replies.remove(0).taken
-    expect @sender.acknowledge(taken.acknowledgment)
-    expect @sender.acknowledged() == taken.world
+  if @replies.find_last_where(reply => reply.due <= @step) is some(newest) {
+    expect @sender.acknowledge(@replies[newest].taken.acknowledgment)
+    expect @sender.acknowledged() == @replies[newest].taken.world
+    @replies.remove_range(0, newest + 1)
   }
 
   sent = @sender.send(world, priorities, @budget)
@@ -48,6 +49,9 @@ pub fn Session.send(
 
   taken = take_packet(edit @receiver, sent.packet)
   @held = taken.world
-  if fate == :acknowledged { @replies.push(Reply { due: @step + @round_trip, taken }) }
+  if fate == :acknowledged {
+    @replies.push(Reply { due: @step + @round_trip + extra_delay, sent, taken })
+  }
+
   sent
 }

@@ -4,7 +4,7 @@ import /core/samples { Thing }
 import /core/schemas { Kind, Schema }
 import /core/snapshots { Snapshot }
 import /snappack { Priority }
-import ./links { Faults, Link }
+import ./links { Faults, Link, Way }
 
 const door = 2
 
@@ -41,7 +41,7 @@ fn Scene.world(self) -> Snapshot {
 
 test "turrets whose shots last one tick all stay fresh, whatever their ids" {
   first_owner = each(10_000_000, 10)
-  var link = Link { round_trip: 6 }
+  var link = Link { way: each(Way.all), round_trip: 6 }
   for tick in 1..=900 {
     var scene = Scene { tick }
     for n in 0..200 { scene.add_chain(first_owner + n, 1000 + 200 * tick + n, 1) }
@@ -57,7 +57,7 @@ test "turrets whose shots last one tick all stay fresh, whatever their ids" {
 }
 
 test "a long path that keeps being replaced holds up nothing else" {
-  var link = Link {}
+  var link = Link { way: each(Way.all) }
   for tick in 1..=300 {
     var scene = Scene { tick }
     scene.add_chain(1, 1000 + 100 * tick, 100)
@@ -68,7 +68,7 @@ test "a long path that keeps being replaced holds up nothing else" {
 }
 
 test "a long path arrives once it stops being replaced" {
-  var link = Link {}
+  var link = Link { way: each(Way.all) }
   for tick in 1..=100 {
     var scene = Scene { tick }
     scene.add_chain(1, 1000 + 100 * min(tick, 50), 100)
@@ -78,7 +78,7 @@ test "a long path arrives once it stops being replaced" {
 }
 
 test "a trail on a slow link doesn't hold up the door" {
-  var link = Link { round_trip: 18, budget: 200 }
+  var link = Link { way: each(Way.all), round_trip: 18, budget: 200 }
   for tick in 1..=1200 {
     var scene = Scene { tick }
     scene.add_chain(1, 1000 + tick, 60)
@@ -88,7 +88,7 @@ test "a trail on a slow link doesn't hold up the door" {
 }
 
 test "a long path arrives through a crowd that keeps moving" {
-  var link = Link {}
+  var link = Link { way: each(Way.all) }
   for tick in 1..=200 {
     var scene = Scene { tick }
     scene.add_chain(1, 1000, 1000)
@@ -102,7 +102,8 @@ test "a long path arrives through a crowd that keeps moving" {
 }
 
 test "the door arrives though the world grows faster than packets can carry it" {
-  var link = Link { budget: 40 }
+  // The door only just fits, and a sender's packets have four more bytes of frame.
+  var link = each(Link { budget: 40 }, Link { way: :sender, budget: 44 })
   for tick in 1..=300 {
     var scene = Scene { tick }
     for id in 1000..1000 + 4 * tick { scene.add_listed(id, [100_000, 100_000, 100_000, 0]) }
@@ -134,7 +135,7 @@ test "whatever the others do, all that can arrive stays fresh, and the dead don'
   drawn_faults: Faults,
 ) {
   faults = each(Faults {}, drawn_faults)
-  var link = Link { round_trip: if is_slow { 2 } else { 1 }, budget, faults }
+  var link = Link { way: each(Way.all), round_trip: if is_slow { 2 } else { 1 }, budget, faults }
   longest_wait = patience * link.longest_lag()
   for tick in 1..=2 * longest_wait {
     var scene = Scene { tick }, owed = List<Int>()
@@ -166,7 +167,13 @@ test "the longest wait ends, whatever the others' number and level, and however 
   spacing: Few,
   drawn_faults: Faults,
 ) {
-  var link = Link { round_trip, budget: 44, faults: each(Faults {}, drawn_faults) }
+  var link = Link {
+    way: each(Way.all),
+    round_trip,
+    budget: 44,
+    faults: each(Faults {}, drawn_faults),
+  }
+
   lag = link.longest_lag()
 
   // The objects that are as old as the door go two to a packet. After that, it has waited longest.
