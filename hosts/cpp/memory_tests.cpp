@@ -53,6 +53,50 @@ static void a_long_game() {
   });
 }
 
+// Objects keep coming and going, and some packets and acknowledgments are lost.
+static void a_long_session() {
+  Schema schema = one_field();
+  Sender sender{Snapshot(schema)};
+  Receiver receiver{Snapshot(schema)};
+  repeat_without_growth(10'000, [&](int round) {
+    const Tick tick = (1 << 20) + round;  // These all take the same number of bits.
+    std::vector<Object> objects;
+    for (Id id = tick; id < tick + 100; ++id) objects.push_back({id, 0, {9}});
+    auto packet = sender.send(Snapshot(schema, tick, objects), {}, 40).packet;
+    if (round % 10 == 0) return;
+
+    auto acknowledgment = receiver.receive(packet).value().acknowledgment;
+    if (round % 7 == 0) CHECK(sender.acknowledge(acknowledgment));
+    CHECK(!receiver.receive(packet) && sender.acknowledged().tick() <= tick);
+    failure_of<CannotSend>([&] { sender.send(Snapshot(schema), {}, 1200); });
+    failure_of<BadPacket>([&] { receiver.receive(acknowledgment); });
+    failure_of<BadAcknowledgment>([&] { sender.acknowledge(packet); });
+  });
+}
+
+// The world's one object may keep its id, or have a new one on every tick.
+static void a_long_silence(bool packets_arrive, bool id_changes) {
+  Schema schema{{signed_bits(20), signed_bits(20), signed_bits(20), reference()}};
+  Sender sender{Snapshot(schema)};
+  Receiver receiver{Snapshot(schema)};
+  size_t kept_early = 0;
+  for (Tick tick = 1; tick <= 10'000; ++tick) {
+    {
+      Snapshot world(schema, tick, {{id_changes ? tick : 1, 0, {tick, tick, tick, no_object}}});
+      auto packet = sender.send(world, {}, 1200).packet;
+      if (packets_arrive) CHECK(receiver.receive(packet).has_value());
+    }
+    if (tick == 1000) kept_early = counted_memory::in_use;
+    CHECK(tick < 1000 || counted_memory::in_use == kept_early);
+  }
+}
+
+static void long_silences() {
+  for (bool packets_arrive : {false, true}) {
+    for (bool id_changes : {false, true}) a_long_silence(packets_arrive, id_changes);
+  }
+}
+
 static void damaged_packets() {
   Schema schema = one_field();
   Snapshot empty(schema);
@@ -148,6 +192,31 @@ static void forged_packets() {
   CHECK(refusals > 0);
 }
 
+static void forged_messages_in_a_session() {
+  auto [schema, before, now] = Battle();
+  auto packet = Sender(before).send(now, {}, 1200).packet;
+  int malformed = 0, mismatched = 0;
+  for (size_t bit = 0; bit < 8 * (packet.size() - checksum_bytes); ++bit) {
+    try {
+      Receiver(before).receive(forged(packet, bit));
+    } catch (const BadPacket& failure) {
+      malformed += failure.cause.kind == snappack_BadPacket_malformed;
+    }
+  }
+
+  auto acknowledgment = Receiver(before).receive(packet).value().acknowledgment;
+  for (size_t bit = 0; bit < 8 * (acknowledgment.size() - checksum_bytes); ++bit) {
+    Sender sender(before);
+    sender.send(now, {}, 1200);
+    try {
+      sender.acknowledge(forged(acknowledgment, bit));
+    } catch (const BadAcknowledgment& failure) {
+      mismatched += failure.cause.kind == snappack_BadAcknowledgment_mismatched;
+    }
+  }
+  CHECK(malformed > 0 && mismatched > 0);
+}
+
 // Each `new` throws in turn, which would lose any result that didn't have its owner yet.
 static void calls_whose_new_throws() {
   for (int nth = 1; counted_memory::countdown_to_failure == 0; ++nth) {
@@ -159,6 +228,12 @@ static void calls_whose_new_throws() {
       auto [held, changed] = decode(empty, packet);
       CHECK(!state.deferred.empty() && !changed.empty());
       failure_of<BadPacket>([] { header({}); });
+
+      Sender sender(empty);
+      auto sent = sender.send(now, {}, 17);
+      auto taken = Receiver(empty).receive(sent.packet).value();
+      CHECK(!sent.deferred.empty() && !taken.changed.empty());
+      CHECK(sender.acknowledge(taken.acknowledgment) && sender.acknowledged().size() > 0);
     } catch (const std::bad_alloc&) {
       CHECK(counted_memory::in_use == 0);
     }
@@ -170,12 +245,15 @@ int main() {
   snappack_use_allocator(&counted_memory::allocator);
   RUN(library_memory_is_counted);
   RUN(a_long_game);
+  RUN(a_long_session);
+  RUN(long_silences);
   RUN(damaged_packets);
   RUN(refused_calls);
   RUN(new_schemas);
   RUN(every_bad_world);
   RUN(every_refusal_to_encode);
   RUN(forged_packets);
+  RUN(forged_messages_in_a_session);
   RUN(calls_whose_new_throws);
   std::puts("The memory tests passed.");
 }

@@ -1,6 +1,7 @@
 // A C++20 interface to snappack, over its generated C header. It frees what the library makes, and
 // throws its failures. Schemas and snapshots never change, so copies share their memory, and any
-// number of threads may use one at once.
+// number of threads may use one at once. A sender or a receiver can be moved but not copied, and is
+// for one thread at a time.
 #pragma once
 
 #include <cstdint>
@@ -27,6 +28,8 @@ inline void drop(snappack_IntList* value) { snappack_drop_IntList(value); }
 inline void drop(snappack_DeferredList* value) { snappack_drop_DeferredList(value); }
 inline void drop(snappack_Schema* value) { snappack_drop_Schema(value); }
 inline void drop(snappack_Snapshot* value) { snappack_drop_Snapshot(value); }
+inline void drop(snappack_Sender* value) { snappack_drop_Sender(value); }
+inline void drop(snappack_Receiver* value) { snappack_drop_Receiver(value); }
 
 // Owns a value that the library made.
 template <class T>
@@ -72,7 +75,9 @@ struct Failure : Error {
 using BadWidth = Failure<snappack_BadWidth>;
 using BadWorld = Failure<snappack_BadWorld>;
 using CannotEncode = Failure<snappack_CannotEncode>;
+using CannotSend = Failure<snappack_CannotSend>;
 using BadPacket = Failure<snappack_BadPacket>;
+using BadAcknowledgment = Failure<snappack_BadAcknowledgment>;
 
 // ---- Schemas ----
 
@@ -194,6 +199,59 @@ class Snapshot {
 using Priority = snappack_Priority;
 using Deferred = snappack_Deferred;
 
+struct Sent {
+  std::vector<uint8_t> packet;
+  // The objects whose copy at the player could still differ from the world's, in order of id.
+  std::vector<Deferred> deferred;
+  // What the player will hold if everything in flight arrives in order.
+  Snapshot state;
+};
+
+// Makes one player's packets, and takes account of those in flight.
+class Sender {
+ public:
+  // The receiver has to start from the same snapshot.
+  explicit Sender(const Snapshot& start) {
+    snappack_Sender made;
+    snappack_Sender_new(start.raw(), &made);
+    owner_ = std::make_unique<detail::Owner<snappack_Sender>>(detail::Owner(made));
+  }
+
+  // Packs the most urgent changes that fit in `budget` bytes. Throws CannotSend.
+  Sent send(const Snapshot& current, const std::vector<Priority>& priorities, int64_t budget) {
+    auto result = snappack_Sender_send(&owner_->value, current.raw(),
+                                       {priorities.data(), priorities.size()}, budget);
+    if (result.kind != snappack_EncodedOrCannotSend_ok) {
+      throw CannotSend(result.failed, snappack_describe_cannot_send(&result.failed));
+    }
+    auto packet = detail::Owner(result.ok.packet);
+    auto deferred = detail::Owner(result.ok.deferred);
+    Snapshot state(detail::Owner(result.ok.state));
+    return {detail::copy<std::vector<uint8_t>>(packet),
+            detail::copy<std::vector<Deferred>>(deferred), state};
+  }
+
+  // Settles every packet up to the acknowledgment's tick as taken or lost. Returns false for one
+  // that's late or repeated. Throws BadAcknowledgment.
+  bool acknowledge(std::span<const uint8_t> bytes) {
+    auto result = snappack_Sender_acknowledge(&owner_->value, {bytes.data(), bytes.size()});
+    if (result.kind != snappack_BoolOrBadAcknowledgment_ok) {
+      throw BadAcknowledgment(result.failed, snappack_describe_bad_acknowledgment(&result.failed));
+    }
+    return result.ok;
+  }
+
+  // Copies out what the player held at the latest tick that's acknowledged, or else at the start.
+  Snapshot acknowledged() const {
+    snappack_Snapshot made;
+    snappack_Sender_acknowledged(&owner_->value, &made);
+    return Snapshot(detail::Owner(made));
+  }
+
+ private:
+  std::unique_ptr<detail::Owner<snappack_Sender>> owner_;
+};
+
 // What a player holds once a packet has arrived, and what they're still owed.
 struct PlayerState {
   Snapshot snapshot;
@@ -223,6 +281,44 @@ inline Encoded encode(const PlayerState& acknowledged, const Snapshot& current,
 }
 
 // ---- The player's side ----
+
+struct Taken {
+  // What the player now holds.
+  Snapshot world;
+  // The ids at which that differs from what they held before, in order.
+  std::vector<Id> changed;
+  // Give this to the sender.
+  std::vector<uint8_t> acknowledgment;
+};
+
+// Takes one sender's packets, whichever of them are lost.
+class Receiver {
+ public:
+  // The sender has to start from the same snapshot.
+  explicit Receiver(const Snapshot& start) {
+    snappack_Receiver made;
+    snappack_Receiver_new(start.raw(), &made);
+    owner_ = std::make_unique<detail::Owner<snappack_Receiver>>(detail::Owner(made));
+  }
+
+  // Returns nothing for a packet that's late or repeated. Throws BadPacket.
+  std::optional<Taken> receive(std::span<const uint8_t> packet) {
+    auto result = snappack_Receiver_receive(&owner_->value, {packet.data(), packet.size()});
+    if (result.kind != snappack_TakenOrNoneOrBadPacket_ok) {
+      throw BadPacket(result.failed, snappack_describe_bad_packet(&result.failed));
+    }
+    if (!result.ok.is_some) return std::nullopt;
+
+    auto changed = detail::Owner(result.ok.value.changed);
+    auto acknowledgment = detail::Owner(result.ok.value.acknowledgment);
+    Snapshot world(detail::Owner(result.ok.value.world));
+    return Taken{world, detail::copy<std::vector<Id>>(changed),
+                 detail::copy<std::vector<uint8_t>>(acknowledgment)};
+  }
+
+ private:
+  std::unique_ptr<detail::Owner<snappack_Receiver>> owner_;
+};
 
 using Header = snappack_Header;
 

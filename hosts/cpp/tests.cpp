@@ -102,6 +102,63 @@ static void a_large_world_arrives_and_leaves() {
   }
 }
 
+// A packet has room for one rock, and the first is lost.
+static void a_sender_makes_up_for_a_loss() {
+  Sender sender{Snapshot(schema)};
+  Receiver receiver{Snapshot(schema)};
+  std::vector<Object> rocks{{1, rock, {INT64_MAX}}, {2, rock, {INT64_MAX}}};
+  auto send = [&](Tick tick) {
+    return sender.send(Snapshot(schema, tick, rocks), {{.id = 2, .level = 9}}, 25);
+  };
+
+  auto lost = send(1);
+  auto [packet, deferred, state] = send(2);
+  CHECK(packet.size() <= 25 && state.objects() == rocks && deferred.size() == 1);
+  CHECK(deferred[0].id == 2 && deferred[0].reason == snappack_Reason_in_flight);
+
+  auto [held, changed, acknowledgment] = receiver.receive(packet).value();
+  CHECK(held.objects() == std::vector{rocks[0]} && changed == std::vector<Id>{1});
+  CHECK(!receiver.receive(lost.packet) && !receiver.receive(packet));
+  CHECK(sender.acknowledge(acknowledgment) && !sender.acknowledge(acknowledgment));
+  CHECK(sender.acknowledged().tick() == 2 && sender.acknowledged().objects() == held.objects());
+  CHECK(receiver.receive(send(3).packet).value().world.objects() == rocks);
+
+  CHECK(failure_of<CannotSend>([&] { send(3); }).cause.kind == snappack_CannotSend_tick_not_later);
+  failure_of<BadPacket>([&] { receiver.receive({}); });
+  sender = Sender(Snapshot(schema));
+  auto early = failure_of<BadAcknowledgment>([&] { sender.acknowledge(acknowledgment); });
+  CHECK(std::string(early.what()) == "the acknowledgment is of tick 2, which hasn't been sent");
+}
+
+static void a_large_world_arrives_and_leaves_on_a_lossy_link() {
+  const size_t budget = 100'000;
+  Sender sender{Snapshot(schema)};
+  Receiver receiver{Snapshot(schema)};
+  Tick tick = 0;
+  for (const auto& objects : {ships_in_line(200'000), {}}) {
+    while (sender.acknowledged().size() != objects.size()) {
+      auto packet = sender.send(Snapshot(schema, ++tick, objects), {}, budget).packet;
+      CHECK(packet.size() <= budget && tick < 30);
+      if (tick % 3 != 0) sender.acknowledge(receiver.receive(packet).value().acknowledgment);
+    }
+    CHECK(sender.acknowledged().objects() == objects);
+  }
+}
+
+static void senders_on_threads_share_snapshots() {
+  const Snapshot empty(schema), world(schema, 1, ships_in_line(1000));
+  const auto expected = Sender(empty).send(world, {}, 1200);
+  std::vector<std::jthread> threads;
+  for (int i = 0; i < 4; ++i) {
+    threads.emplace_back([&] {
+      for (int round = 0; round < 200; ++round) {
+        auto taken = Receiver(empty).receive(Sender(empty).send(world, {}, 1200).packet);
+        CHECK(taken.value().world.objects() == expected.state.objects());
+      }
+    });
+  }
+}
+
 int main() {
   a_world_arrives();
   what_does_not_fit_is_deferred();
@@ -109,5 +166,8 @@ int main() {
   failures_have_causes_and_messages();
   threads_share_snapshots();
   a_large_world_arrives_and_leaves();
+  a_sender_makes_up_for_a_loss();
+  a_large_world_arrives_and_leaves_on_a_lossy_link();
+  senders_on_threads_share_snapshots();
   std::puts("The C++ tests passed.");
 }
