@@ -1,4 +1,5 @@
 // Times the library on worlds of several sizes. Each object has eight numbers and a reference.
+#include <algorithm>
 #include <chrono>
 #include <cstdio>
 #include <random>
@@ -7,9 +8,10 @@
 
 using namespace snappack;
 
+using Clock = std::chrono::steady_clock;
+
 // Returns the time of the fastest call in a fifth of a second.
 static double microseconds(auto call) {
-  using Clock = std::chrono::steady_clock;
   auto best = Clock::duration::max();
   const auto deadline = Clock::now() + std::chrono::milliseconds(200);
   do {
@@ -18,6 +20,46 @@ static double microseconds(auto call) {
     best = std::min(best, Clock::now() - start);
   } while (Clock::now() < deadline);
   return std::chrono::duration<double, std::micro>(best).count();
+}
+
+// Times calls that change state, and so can't be repeated.
+struct Stopwatch {
+  std::vector<double> microseconds;
+
+  auto time(auto call) {
+    const auto start = Clock::now();
+    auto result = call();
+    microseconds.push_back(std::chrono::duration<double, std::micro>(Clock::now() - start).count());
+    return result;
+  }
+
+  double median() {
+    std::ranges::sort(microseconds);
+    return microseconds[microseconds.size() / 2];
+  }
+};
+
+// A quarter of the objects keep moving, and acknowledgments take six ticks.
+static void measure_session(const Schema& schema, std::vector<Object> objects,
+                            const std::vector<Priority>& priorities, auto below) {
+  const Snapshot start(schema, 0, objects);
+  Sender sender(start);
+  Receiver receiver(start);
+  Stopwatch sending, receiving, acknowledging;
+  std::vector<std::vector<uint8_t>> replies;
+  for (Tick tick = 1; tick <= 40; ++tick) {
+    for (auto& object : objects) {
+      if (object.id % 4 != 0) continue;
+      for (size_t field = 0; field < 3; ++field) object.values[field] += below(64) - 32;
+    }
+    const Snapshot world(schema, tick, objects);
+
+    if (tick > 6) acknowledging.time([&] { return sender.acknowledge(replies[tick - 7]); });
+    const auto packet = sending.time([&] { return sender.send(world, priorities, 1200).packet; });
+    replies.push_back(receiving.time([&] { return receiver.receive(packet)->acknowledgment; }));
+  }
+  std::printf("  %9.1f  %9.1f  %11.1f\n", sending.median(), receiving.median(),
+              acknowledging.median());
 }
 
 static void measure(Id count) {
@@ -47,15 +89,17 @@ static void measure(Id count) {
   const Snapshot world(schema, 2, objects);
   const auto packet = encode(playing, world, priorities, 1200).packet;
 
-  std::printf("%7d  %4zu  %9.1f  %9.1f  %9.1f  %9.1f\n", static_cast<int>(count),
+  std::printf("%7d  %4zu  %9.1f  %9.1f  %9.1f  %9.1f", static_cast<int>(count),
               decode(playing.snapshot, packet).changed.size(),
               microseconds([&] { Snapshot(schema, 2, objects); }),
               microseconds([&] { encode(playing, world, priorities, 1200); }),
               microseconds([&] { encode(joining, world, priorities, 1200); }),
               microseconds([&] { decode(playing.snapshot, packet); }));
+  measure_session(schema, objects, priorities, below);
 }
 
 int main() {
-  std::puts("objects  sent   snapshot     encode       join     decode  (microseconds)");
+  std::puts("objects  sent   snapshot     encode       join     decode"
+            "       send    receive  acknowledge  (microseconds)");
   for (Id count : {100, 1'000, 10'000, 100'000, 1'000'000}) measure(count);
 }

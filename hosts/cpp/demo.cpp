@@ -1,4 +1,4 @@
-// A server and one player, joined by a simulated link that loses, delays and reorders packets.
+// A server and one player, joined by a simulated link that loses, repeats and reorders packets.
 // Ships fly and fire missiles for ten seconds, and then the world stops while the player catches up.
 #include <cstdio>
 #include <map>
@@ -49,47 +49,14 @@ struct Game {
   }
 };
 
-struct Server {
-  // What the player would hold after each packet. The first is the latest that was acknowledged.
-  std::map<Tick, PlayerState> history{{0, {Snapshot(schema)}}};
-
-  std::vector<uint8_t> send(const Snapshot& world, const std::vector<Priority>& priorities) {
-    auto [packet, state] = encode(history.begin()->second, world, priorities, budget);
-    history.emplace(world.tick(), std::move(state));
-    return packet;
-  }
-
-  void acknowledge(Tick tick) {
-    if (history.contains(tick)) history.erase(history.begin(), history.find(tick));
-  }
-};
-
-struct Player {
-  std::map<Tick, Snapshot> history{{0, Snapshot(schema)}};
-
-  const Snapshot& newest() const { return history.rbegin()->second; }
-
-  // Returns the tick to acknowledge, unless the packet is late or damaged.
-  std::optional<Tick> receive(std::span<const uint8_t> packet) try {
-    auto [tick, baseline_tick] = header(packet);
-    auto baseline = history.find(baseline_tick);
-    if (tick <= newest().tick() || baseline == history.end()) return std::nullopt;
-
-    history.emplace(tick, decode(baseline->second, packet).snapshot);
-    history.erase(history.begin(), baseline);  // The server never goes back to an older one.
-    return tick;
-  } catch (const BadPacket&) {
-    return std::nullopt;
-  }
-};
-
-// Loses one message in five, and delays the others by one to four ticks.
-template <class Message>
+// Loses one message in five, repeats one in five, and delays each copy by one to four ticks.
 struct Link {
-  std::multimap<Tick, Message> in_flight;
+  std::multimap<Tick, std::vector<uint8_t>> in_flight;
 
-  void send(Tick now, Message message) {
-    if (random_below(5) != 0) in_flight.emplace(now + 1 + random_below(4), std::move(message));
+  void send(Tick now, const std::vector<uint8_t>& message) {
+    const int64_t luck = random_below(5);
+    if (luck != 0) in_flight.emplace(now + 1 + random_below(4), message);
+    if (luck == 1) in_flight.emplace(now + 1 + random_below(4), message);
   }
 
   void deliver(Tick now, auto receive) {
@@ -97,22 +64,23 @@ struct Link {
   }
 };
 
-static void report(const Snapshot& world, size_t bytes, const PlayerState& state) {
+static void report(const Snapshot& world, const Sent& sent) {
   uint32_t near = 0, far = 0;
-  for (auto deferred : state.deferred) {
+  for (auto deferred : sent.deferred) {
     auto& longest = deferred.id <= near_ship_count ? near : far;
     longest = std::max(longest, deferred.packets_missed);
   }
   std::printf("%4d  %7zu  %5zu  %8zu  %17u  %3u\n", static_cast<int>(world.tick()), world.size(),
-              bytes, state.deferred.size(), near, far);
+              sent.packet.size(), sent.deferred.size(), near, far);
 }
 
 int main() {
   Game game;
-  Server server;
-  Player player;
-  Link<std::vector<uint8_t>> packets;
-  Link<Tick> acknowledgments;
+  const Snapshot start(schema);
+  Sender sender(start);
+  Receiver receiver(start);
+  Link packets, acknowledgments;
+  Snapshot shown = start;
 
   std::vector<Priority> priorities;
   for (Id id = 1; id <= near_ship_count; ++id) priorities.push_back({.id = id, .level = 9});
@@ -122,21 +90,27 @@ int main() {
     if (now <= last_moving_tick) game.step();
     Snapshot world(schema, now, game.objects);
 
-    auto sent = server.send(world, priorities);
-    require(sent.size() <= budget, "no packet exceeds the budget");
-    if (now % 100 == 0 || now == 1) report(world, sent.size(), server.history.at(now));
-    packets.send(now, sent);
+    Sent sent = sender.send(world, priorities, budget);
+    require(sent.packet.size() <= budget, "no packet exceeds the budget");
+    if (now % 100 == 0 || now == 1) report(world, sent);
+    packets.send(now, sent.packet);
 
+    // On a real network, catch BadPacket here and BadAcknowledgment below, and drop the bytes.
     packets.deliver(now, [&](auto& packet) {
-      auto tick = player.receive(packet);
-      if (!tick) return;
-      require(player.newest().objects() == server.history.at(*tick).snapshot.objects(),
-              "the player holds what the server predicted");
-      acknowledgments.send(now, *tick);
+      auto taken = receiver.receive(packet);
+      if (!taken) return;  // It's late or repeated.
+
+      for (Id id : taken->changed) {
+        auto before = shown.find(id), after = taken->world.find(id);
+        if (before && after) require(after->values[y] > before->values[y], "nothing steps back");
+      }
+      shown = taken->world;
+      acknowledgments.send(now, taken->acknowledgment);
     });
-    acknowledgments.deliver(now, [&](Tick tick) { server.acknowledge(tick); });
+    acknowledgments.deliver(now, [&](auto& bytes) { sender.acknowledge(bytes); });
   }
 
-  require(player.newest().objects() == game.objects, "the player catches up");
+  require(shown.objects() == game.objects, "the player catches up");
+  require(sender.acknowledged().objects() == game.objects, "the server knows that");
   std::puts("The player has caught up with the world.");
 }
