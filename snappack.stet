@@ -3,14 +3,14 @@
 // `Sender` is in core/sending.stet, and `Receiver` in core/receivers.stet. For a caller that keeps
 // its own history, this file has `encode`, and core/packet_reading.stet has `header` and `decode`.
 
-part core/sending, core/proofs/encoding
+part core/sending, core/proofs/encoding, core/proofs/sending
 
 import ./core/acknowledgments {
   Acknowledgment, BadAcknowledgment, max_in_flight, max_tracked_empty,
 }
 import ./core/dependencies
 import ./core/packets {
-  BadPacket, Header, SessionFrame, Tally, decode, header, total_of, total_of_all,
+  BadPacket, Header, SessionFrame, Tally, Total, decode, header, total_of, total_of_all,
 }
 import ./core/receivers
 import ./core/schemas { BadWidth }

@@ -35,13 +35,19 @@ pub BadAcknowledgment is Shown {
 }
 
 pub fn Acknowledgment.to_bytes(self) -> List<u8> {
+  proved require @tick >= 0 and every tick in @taken { 0 <= tick <= @tick }
+  proved require every i in 1..@taken.size { @taken[i - 1] >= @taken[i] }
+  claim never panics
+
   var writer = bit_streams.start_writing()
   codes.write_natural(edit writer, @tick)
   write_bits(edit writer, u64(@mark), seals.mark_bits)
   codes.write_natural(edit writer, @taken.size)
 
   var later = @tick
-  for tick in @taken {
+  for i, tick in @taken {
+    invariant later == if i == 0 { @tick } else { @taken[i - 1] }
+
     codes.write_natural(edit writer, later - tick)
     later = tick
   }

@@ -25,8 +25,13 @@ pub spec fn in_id_order(changes: [Change]) -> Bool {
   }
 }
 
-// The changes have to be in order of id.
 pub fn find_change(changes: [Change], id: Int) -> Size? {
+  proved require in_id_order(changes)
+  claim if result is some(i) { i < changes.size and changes[i].object.id == id }
+  claim every i, change in changes {
+    if change.object.id == id { result == i }
+  }
+
   at = changes.partition_point(change => change.object.id < id)
   if at < changes.size and changes[at].object.id == id { at } else { none }
 }
@@ -58,6 +63,10 @@ pub spec fn Snapshot.admits(self, change: Change) -> Bool {
     and objects[at].id == object.id
     and (objects[at].kind != object.kind) == (change.action == :replace)
     and (change.action != :remove or objects[at] == object)
+}
+
+pub spec fn Snapshot.admits_in_session(self, change: Change) -> Bool {
+  @admits(change) or @is_withdrawal(change)
 }
 
 // Whether a change is a real difference between this baseline and `current`.

@@ -21,12 +21,47 @@ spec fn refers_ahead(baseline: Snapshot, change: Change, creation: Change) -> Bo
 }
 
 spec fn leaves_too_soon(baseline: Snapshot, removal: Change, holder: Change) -> Bool {
-  (schema, id) = (baseline.schema, removal.object.id)
   removal.action == :remove
     and holder.action != :create
+    and not baseline.is_withdrawal(holder)
     and holder.position < baseline.count()
-    and baseline.objects()[holder.position].refers_to(schema, id)
-    and (holder.action == :remove or not holder.object.refers_to(schema, id))
+    and lets_go(baseline.schema, baseline.objects()[holder.position], holder, removal.object.id)
+}
+
+// The same, for a player who holds this version of the other object.
+pub spec fn dangles_with(schema: Schema, version: Version, change: Change, other: Change) -> Bool {
+  refers_to_removed(schema, version, change, other)
+    or leaves_while_held(schema, version, change, other)
+}
+
+spec fn refers_to_removed(
+  schema: Schema,
+  version: Version,
+  change: Change,
+  target: Change,
+) -> Bool {
+  version.id == target.object.id
+    and version.state is none
+    and change.action != :remove
+    and target.action != :remove
+    and change.object.refers_to(schema, version.id)
+}
+
+spec fn leaves_while_held(
+  schema: Schema,
+  version: Version,
+  removal: Change,
+  holder: Change,
+) -> Bool {
+  version.id == holder.object.id
+    and removal.action == :remove
+    and version.object() is some(before)
+    and lets_go(schema, before, holder, removal.object.id)
+}
+
+spec fn lets_go(schema: Schema, before: Object, change: Change, id: Int) -> Bool {
+  before.refers_to(schema, id)
+    and (change.action == :remove or not change.object.refers_to(schema, id))
 }
 
 // Both graphs have a node for each change.
@@ -40,7 +75,8 @@ pub data Needs {
 // The changes have to be all of those that are open, in order of id. The player may hold any of the
 // versions in flight, or none of them.
 pub fn needs(baseline: Snapshot, changes: [Change], in_flight: [Version] = []) -> Needs {
-  proved require in_id_order(changes) and every change in changes { baseline.admits(change) }
+  proved require in_id_order(changes)
+    and every change in changes { baseline.admits_in_session(change) }
   claim result.all.node_count == changes.size and result.releases.node_count == changes.size
   claim every i, change in changes {
     every j, other in changes {
@@ -48,11 +84,21 @@ pub fn needs(baseline: Snapshot, changes: [Change], in_flight: [Version] = []) -
     }
   }
 
+  claim every version in in_flight {
+    every i, change in changes {
+      every j, other in changes {
+        if dangles_with(baseline.schema, version, change, other) {
+          result.all.has_edge(i, u32.wrap(j))
+        }
+      }
+    }
+  }
+
   (arrivals, departures) = comings_and_goings(changes, in_flight)
   var edges = List<(Int, Int)>(), releases = List<(Int, Int)>()
   for node, change in changes {
     invariant every done in 0..node {
-      has_arrivals(edges, baseline, changes, done)
+      has_arrivals(edges, baseline.schema, changes[done], done, arrivals)
         and has_departures(edges, baseline, changes, done)
     }
 
@@ -73,7 +119,7 @@ pub fn needs(baseline: Snapshot, changes: [Change], in_flight: [Version] = []) -
       }
     }
 
-    prove has_arrivals(edges, baseline, changes, node)
+    prove has_arrivals(edges, baseline.schema, change, node, arrivals)
 
     // An object can't leave before the others have let go of it.
     if change.action != :create and not baseline.is_withdrawal(change) {
@@ -84,7 +130,13 @@ pub fn needs(baseline: Snapshot, changes: [Change], in_flight: [Version] = []) -
     prove has_departures(edges, baseline, changes, node)
   }
 
-  for version in in_flight {
+  spec from_baseline = edges
+  for seen, version in in_flight {
+    invariant from_baseline.is_prefix_of(edges)
+    invariant every done in in_flight[..seen] {
+      has_releases(edges, baseline.schema, changes, done)
+    }
+
     before = version.object() else continue
     node = snapshots.find_change(changes, version.id) else continue
     holder = Holder { node, before, change: changes[node] }
@@ -110,8 +162,27 @@ inline fn Holder.add_releases(
   schema: Schema,
   departures: Map<Int, Int>,
 ) {
+  proved require @change.action == :remove or @change.object.fits(schema)
+  claim (old edges).is_prefix_of(edges)
+  claim every id: Int {
+    if lets_go(schema, @before, @change, id) and departures.get(id) is some(departure) {
+      has_edge(edges, departure, @node)
+    }
+  }
+
+  proof if @before.fits(schema) { references_are_listed(@before, schema) }
+  proof if @change.action != :remove { references_are_listed(@change.object, schema) }
   is_updated = @change.action != :remove and @change.object.kind == @before.kind
-  for field in schema.references_of(@before.kind) {
+  references = schema.references_of(@before.kind)
+  for seen, field in references {
+    invariant (old edges).is_prefix_of(edges)
+    invariant every done in references[..seen] {
+      if done < @before.values.size and departures.get(@before.values[done]) is some(other) {
+        edges.has((other, @node))
+          or (is_updated and @change.object.values.get(done) == @before.values[done])
+      }
+    }
+
     target = @before.values[field]
     is_kept = is_updated and @change.object.values[field] == target
     if not is_kept and departures.get(target) is some(departure) {
@@ -126,6 +197,13 @@ inline fn Holder.add_releases(
 fn comings_and_goings(changes: [Change], in_flight: [Version]) -> (Map<Int, Int>, Map<Int, Int>) {
   proved require in_id_order(changes)
   claim has_nodes_of(result.0, changes, :create) and has_nodes_of(result.1, changes, :remove)
+  claim every version in in_flight {
+    every i, change in changes {
+      if version.id == change.object.id and version.state is none and change.action != :remove {
+        result.0.get(version.id) == i
+      }
+    }
+  }
 
   var arrivals = Map<Int, Int>(), departures = Map<Int, Int>()
   for node, change in changes {

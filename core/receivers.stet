@@ -18,6 +18,12 @@ pub type Receiver {
   // What those packets carried, from which any later baseline can be rebuilt.
   carried: List<Version> = [],
 }
+  claim every j, tick in @taken {
+    0 <= tick <= @world.tick() and every i in 0..j { @taken[i] > tick }
+  }
+
+  // It remembers only so many packets, whatever it's given.
+  claim @taken.size <= max_tracked and every version in @carried { @taken.has(version.tick) }
 
 pub data Taken {
   // What the player now holds.
@@ -34,6 +40,20 @@ export fn Receiver.new(start: Snapshot) -> Receiver { Receiver { world: start, b
 // Takes a packet that's newer than the last one taken. Returns none for one that's late or
 // repeated.
 export fn Receiver.receive(edit self, packet: [u8]) -> Taken? fails BadPacket {
+  // A panic would end the host's process.
+  claim never panics
+
+  // It only moves forward, and whatever is refused or ignored changes nothing.
+  claim if succeeds and result is some(outcome) {
+    outcome.world == @world
+      and @world.tick() == packets.header(packet).tick > (old self).world.tick()
+  } else {
+    identical(self, old self)
+  }
+
+  claim if succeeds { seals.unseal(:packet, packet) is not none }
+  claim if succeeds and result is none { packets.header(packet).tick <= @world.tick() }
+
   ticks = packets.session_header(packet)
   if ticks.tick <= @world.tick() { return none }
 

@@ -15,6 +15,11 @@ pub type Sender {
   in_flight: List<Version> = [],
   last_sent: Int,
 }
+  claim @baseline.tick() <= @last_sent
+
+  // It remembers only so many packets, however long the silence.
+  claim @unsettled.count(each => each.has_changes) <= max_in_flight
+  claim @unsettled.count(each => not each.has_changes) <= max_tracked_empty
 
 // Its delays are as if it arrived, along with each unsettled packet before it.
 data Tracked { tick: Int, has_changes: Bool, lead: Lead, deferred: List<Deferred> }
@@ -44,6 +49,15 @@ export fn Sender.new(start: Snapshot) -> Sender {
 // The state that it returns is what the player will hold if everything in flight arrives in order.
 export fn Sender.send(edit self, current: Snapshot, priorities: [Priority], budget: Int) -> Encoded
     fails CannotSend {
+  claim if succeeds {
+    result.packet.size <= budget and @last_sent == current.tick()
+  }
+
+  claim if fails { identical(self, old self) }
+
+  spec is_well_formed = (old @baseline).schema == current.schema and current.tick() > old @last_sent
+  claim if is_well_formed { succeeds or budget < 32 } else { fails }
+
   tick = current.tick()
   if @baseline.schema != current.schema { fail :different_schemas }
   if tick <= @last_sent { fail :tick_not_later }
@@ -89,6 +103,12 @@ fn last_jump_among(tracked: [Tracked]) -> Int? {
 data Packed { packet: List<u8>, carried: List<Version>, deferred: List<Deferred> }
 
 fn Sender.pack(self, current: Snapshot, priorities: [Priority], room: Room, lead: Lead) -> Packed {
+  proved require @baseline.schema == current.schema and room.fits(Total {})
+  proved require current.tick() > @baseline.tick()
+    and room.frame_bits == packets.session_frame_bits(@baseline.tick(), current.tick())
+  claim result.packet.size <= room.budget
+  claim if @is_full() { result.carried.is_empty() }
+
   changes = versions.open_changes(@baseline, @in_flight, current)
   repeats = versions.repeats_among(changes, @in_flight)
   levels = levels_of(changes, priorities)
@@ -108,6 +128,13 @@ fn Sender.pack(self, current: Snapshot, priorities: [Priority], room: Room, lead
   is_full = @is_full()
   left_out = List.filled_by(changes.size, i => reason_to_defer(selected[i], repeats[i], is_full))
   (sent, deferred) = divide(changes, left_out, missed)
+  proof session_tallies_add_up(@baseline, changes, candidates, left_out)
+  proof if not is_full {
+    session_tallies_add_up(@baseline, changes, candidates, selected)
+    same_changes_are_sent(changes, left_out, selected)
+  }
+
+  prove if is_full { sent.is_empty() }
 
   frame = SessionFrame { tick: current.tick(), is_tracked: @tracks(not sent.is_empty()) }
   packet = packets.write_session_packet(@baseline, frame, sent)
@@ -122,6 +149,18 @@ fn reason_to_defer(left_out: Reason?, is_repeat: Bool, is_full: Bool) -> Reason?
 // Settles every packet up to the acknowledgment's tick as taken or lost. Returns false for one
 // that's late or repeated.
 export fn Sender.acknowledge(edit self, bytes: [u8]) -> Bool fails BadAcknowledgment {
+  // A panic would end the host's process.
+  claim never panics
+
+  // It only moves forward, and whatever is refused or ignored changes nothing.
+  claim if succeeds and result {
+    (old self).baseline.tick() < @baseline.tick() <= old @last_sent
+  } else {
+    identical(self, old self)
+  }
+
+  claim if succeeds { seals.unseal(:acknowledgment, bytes) is not none }
+
   Acknowledgment { tick, mark, taken } = Acknowledgment.from_bytes(bytes)
   if tick > @last_sent { fail :not_yet_sent(tick) }
   if tick <= @baseline.tick() { return false }

@@ -12,6 +12,9 @@ pub fn session_frame_bits(baseline_tick: Int, tick: Int) -> Int {
 }
 
 pub fn Tally.in_session(baseline: Snapshot, change: Change) -> Tally {
+  proved require baseline.admits_in_session(change)
+  claim result.total() == session_total_of(baseline, change)
+
   if baseline.is_withdrawal(change) {
     Tally { own_bits: 1 + codes.natural_size(change.object.id) }
   } else {
@@ -26,6 +29,10 @@ pub fn write_session_packet(
   changes: [Change],
 ) -> List<u8> {
   require frame.tick > baseline.tick()
+  proved require in_id_order(changes)
+    and every change in changes { baseline.admits_in_session(change) }
+  claim result.size == session_total(baseline, changes)
+    .size_in_bytes(session_frame_bits(baseline.tick(), frame.tick))
 
   var writer = bit_streams.start_writing()
   codes.write_natural(edit writer, baseline.tick())
@@ -34,6 +41,12 @@ pub fn write_session_packet(
   write_flag(edit writer, frame.is_tracked)
 
   others = changes.filter(change => not baseline.is_withdrawal(change))
+  proof {
+    changes_divide(baseline, others)
+    total_gives_size(baseline, others)
+    session_total_has_parts(baseline, changes)
+  }
+
   write_withdrawals(edit writer, changes.filter(change => baseline.is_withdrawal(change)))
   write_edits(edit writer, baseline, others.filter(change => change.action != :create))
   write_creations(edit writer, baseline, others.filter(change => change.action == :create))
@@ -41,6 +54,8 @@ pub fn write_session_packet(
 }
 
 fn write_withdrawals(edit writer: Writer, withdrawals: [Change]) {
+  claim written(writer).size == written(old writer).size + withdrawal_bits(withdrawals) + 1
+
   for change in withdrawals {
     write_flag(edit writer, true)
     codes.write_natural(edit writer, change.object.id)
@@ -59,6 +74,10 @@ pub data Carried { is_tracked: Bool, versions: List<Version> }
 
 // Reads a packet that `session_header` has passed, against the baseline that it names.
 pub fn read_session_packet(baseline: Snapshot, packet: [u8]) -> Carried fails BadPacket {
+  claim if succeeds {
+    every version in result.versions { version.tick == header(packet).tick }
+  }
+
   var reader = bit_streams.start_reading(body_of(packet))
   ticks = read_header(edit reader) catch _ { fail :malformed }
   mark = read_bits(edit reader, seals.mark_bits) catch _ { fail :malformed }
@@ -67,6 +86,11 @@ pub fn read_session_packet(baseline: Snapshot, packet: [u8]) -> Carried fails Ba
 }
 
 fn read_carried(edit reader: Reader, baseline: Snapshot, tick: Int) -> Carried fails BadCode {
+  claim if succeeds { result.is_tracked or result.versions.is_empty() }
+  claim if succeeds {
+    every version in result.versions { version.tick == tick }
+  }
+
   is_tracked = read_flag(edit reader)
   var versions = List<Version>()
   while read_flag(edit reader) {

@@ -2,7 +2,7 @@
 // since. A list of versions is always in the order that they were sent.
 
 import ./objects { Object }
-import ./snapshots { Action, Change, Snapshot, in_id_order }
+import ./snapshots { Action, Change, Snapshot, has_change, in_id_order }
 
 pub data State { kind: Int, values: List<Int> }
 
@@ -20,8 +20,46 @@ pub fn Version.object(self) -> Object? {
   Object { id: @id, kind: state.kind, values: state.values }
 }
 
+// Whether some losses would leave the player's copy of an object different from the world's.
+pub spec fn could_differ(
+  baseline: Snapshot,
+  in_flight: [Version],
+  current: Snapshot,
+  id: Int,
+) -> Bool {
+  baseline.get(id) != current.get(id)
+    or any version in in_flight { version.id == id and version.object() != current.get(id) }
+}
+
+pub spec fn is_open(
+  baseline: Snapshot,
+  in_flight: [Version],
+  current: Snapshot,
+  change: Change,
+) -> Bool {
+  baseline.admits_in_session(change)
+    and change.outcome() == current.get(change.object.id)
+    and could_differ(baseline, in_flight, current, change.object.id)
+}
+
+// Whether these are all the open changes, and no others.
+pub spec fn are_open(
+  baseline: Snapshot,
+  in_flight: [Version],
+  current: Snapshot,
+  changes: [Change],
+) -> Bool {
+  in_id_order(changes)
+    and (every change in changes { is_open(baseline, in_flight, current, change) })
+    and every id: Int {
+      if could_differ(baseline, in_flight, current, id) { has_change(changes, id) }
+    }
+}
+
 // Returns the differences that these versions make to a snapshot, in order of id.
 pub fn changes_from(held: Snapshot, versions: [Version]) -> List<Change> {
+  claim in_id_order(result)
+
   var changes = versions.map(version => change_to(held, version.id, version.object()))
   changes.reverse()
   keep_first_of_each(edit changes)
@@ -33,6 +71,7 @@ pub fn changes_from(held: Snapshot, versions: [Version]) -> List<Change> {
 // that.
 pub fn open_changes(baseline: Snapshot, in_flight: [Version], current: Snapshot) -> List<Change> {
   proved require baseline.schema == current.schema
+  claim are_open(baseline, in_flight, current, result)
 
   var changes = baseline.changes_to(current)
   for version in in_flight {
@@ -48,6 +87,8 @@ pub fn open_changes(baseline: Snapshot, in_flight: [Version], current: Snapshot)
 
 // Says of each change whether the player will have it if everything in flight arrives.
 pub fn repeats_among(changes: [Change], in_flight: [Version]) -> List<Bool> {
+  proved require in_id_order(changes)
+
   var repeats = List.filled(changes.size, false)
   for version in in_flight {
     i = snapshots.find_change(changes, version.id) else continue
@@ -59,6 +100,9 @@ pub fn repeats_among(changes: [Change], in_flight: [Version]) -> List<Bool> {
 
 // Returns the change that leaves `outcome` under an id, even if that's there already.
 fn change_to(held: Snapshot, id: Int, outcome: Object?) -> Change {
+  claim result.object.id == (outcome?.id else id) and result.outcome() == outcome
+  claim if outcome == held.get(id) { held.admits_in_session(result) }
+
   (position, before) = (held.position_for(id), held.find(id))
   object = outcome else {
     last = before else Object { id, kind: 0, values: [] }
@@ -76,7 +120,8 @@ fn change_to(held: Snapshot, id: Int, outcome: Object?) -> Change {
 
 // Leaves one change for each id, in order of id.
 fn keep_first_of_each(edit changes: List<Change>) {
-  claim in_id_order(changes)
+  claim in_id_order(changes) and every change in changes { (old changes).has(change) }
+  claim every change in old changes { has_change(changes, change.object.id) }
 
   changes.sort_by_int(change => change.object.id)
   changes.dedup_by(change => change.object.id)

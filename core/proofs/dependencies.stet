@@ -8,14 +8,28 @@ spec fn has_edge(edges: [(Int, Int)], from: Int, to: Int) -> Bool {
 
 spec fn has_arrivals(
   edges: [(Int, Int)],
-  baseline: Snapshot,
-  changes: [Change],
+  schema: Schema,
+  change: Change,
   node: Int,
+  arrivals: Map<Int, Int>,
 ) -> Bool {
-  require 0 <= node < changes.size
+  change.action == :remove or every id: Int {
+    if change.object.refers_to(schema, id) and arrivals.get(id) is some(i) {
+      has_edge(edges, node, i)
+    }
+  }
+}
 
-  every i, other in changes {
-    if refers_ahead(baseline, changes[node], other) { has_edge(edges, node, i) }
+spec fn has_releases(
+  edges: [(Int, Int)],
+  schema: Schema,
+  changes: [Change],
+  version: Version,
+) -> Bool {
+  every i, removal in changes {
+    every j, holder in changes {
+      if leaves_while_held(schema, version, removal, holder) { has_edge(edges, i, j) }
+    }
   }
 }
 
