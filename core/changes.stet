@@ -66,7 +66,7 @@ pub spec fn Snapshot.admits(self, change: Change) -> Bool {
 }
 
 pub spec fn Snapshot.admits_in_session(self, change: Change) -> Bool {
-  @admits(change) or @is_withdrawal(change)
+  @admits(change) or (@is_withdrawal(change) and @get(change.object.id) is none)
 }
 
 // Whether a change is a real difference between this baseline and `current`.

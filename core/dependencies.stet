@@ -7,7 +7,7 @@ import ./object_lists { lookup_finds_each }
 import ./objects { Object, references_are_listed }
 import ./schemas { Schema }
 import ./snapshots { Action, Change, Snapshot, in_id_order }
-import ./versions { Version }
+import ./versions { Version, are_open, can_take, carries, copy_after, could_hold }
 
 // Whether a reference would dangle if `change` arrived without `other`.
 pub spec fn dangles_without(baseline: Snapshot, change: Change, other: Change) -> Bool {
@@ -247,6 +247,62 @@ pub proof fn needs_are_enough(
       if baseline.get_after(sent, id) is some(object)
           and object.refers_to(baseline.schema, target) {
         baseline.get_after(sent, target) is not none
+      }
+    }
+  }
+}
+
+pub spec fn has_all_needs(
+  baseline: Snapshot,
+  in_flight: [Version],
+  changes: [Change],
+  carried: [Version],
+) -> Bool {
+  every change in changes {
+    every other in changes {
+      if carries(carried, change.object.id) and not carries(carried, other.object.id) {
+        not dangles_without(baseline, change, other) and every version in in_flight {
+          not dangles_with(baseline.schema, version, change, other)
+        }
+      }
+    }
+  }
+}
+
+// The same, for a player who holds any mix of the baseline and the versions in flight.
+pub proof fn needs_cover_any_losses(
+  baseline: Snapshot,
+  in_flight: [Version],
+  current: Snapshot,
+  changes: [Change],
+  carried: [Version],
+  held: Snapshot,
+) {
+  require baseline.schema == current.schema, are_open(baseline, in_flight, current, changes)
+  require has_all_needs(baseline, in_flight, changes, carried),
+    could_hold(baseline, in_flight, held)
+  require every version in carried { snapshots.has_change(changes, version.id) }
+  claim can_take(held, carried, current)
+
+  lookup_finds_each(baseline.objects())
+  prove every id: Int {
+    every target: Int {
+      if carries(carried, id)
+          and not carries(carried, target)
+          and current.get(id) is some(object)
+          and object.refers_to(held.schema, target) {
+        held.get(target) is not none
+      }
+    }
+  }
+
+  prove every id: Int {
+    every target: Int {
+      if carries(carried, target)
+          and not carries(carried, id)
+          and held.get(id) is some(object)
+          and object.refers_to(held.schema, target) {
+        current.get(target) is not none
       }
     }
   }

@@ -55,6 +55,24 @@ export fn Sender.send(edit self, current: Snapshot, priorities: [Priority], budg
 
   claim if fails { identical(self, old self) }
 
+  // Each object that it carries is whole, and just the others that could differ are deferred.
+  claim if succeeds {
+    carried = @in_flight[(old @in_flight).size..]
+    (every version in carried { version.object() == current.get(version.id) }) and every id: Int {
+      is_listed(result.deferred, id)
+        == (could_differ(@baseline, old @in_flight, current, id) and not carries(carried, id))
+    }
+  }
+
+  // It leaves no reference dangling, whichever of the packets in flight have arrived.
+  claim if succeeds {
+    every held: Snapshot {
+      if could_hold(@baseline, old @in_flight, held) {
+        can_take(held, @in_flight[(old @in_flight).size..], current)
+      }
+    }
+  }
+
   spec is_well_formed = (old @baseline).schema == current.schema and current.tick() > old @last_sent
   claim if is_well_formed { succeeds or budget < 32 } else { fails }
 
@@ -108,6 +126,15 @@ fn Sender.pack(self, current: Snapshot, priorities: [Priority], room: Room, lead
     and room.frame_bits == packets.session_frame_bits(@baseline.tick(), current.tick())
   claim result.packet.size <= room.budget
   claim if @is_full() { result.carried.is_empty() }
+  claim every version in result.carried { version.object() == current.get(version.id) }
+  claim every id: Int {
+    is_listed(result.deferred, id)
+      == (could_differ(@baseline, @in_flight, current, id) and not carries(result.carried, id))
+  }
+
+  claim every held: Snapshot {
+    if could_hold(@baseline, @in_flight, held) { can_take(held, result.carried, current) }
+  }
 
   changes = versions.open_changes(@baseline, @in_flight, current)
   repeats = versions.repeats_among(changes, @in_flight)
@@ -138,7 +165,16 @@ fn Sender.pack(self, current: Snapshot, priorities: [Priority], room: Room, lead
 
   frame = SessionFrame { tick: current.tick(), is_tracked: @tracks(not sent.is_empty()) }
   packet = packets.write_session_packet(@baseline, frame, sent)
-  Packed { packet, carried: sent.map(change => Version.of(frame.tick, change)), deferred }
+  carried = sent.map(change => Version.of(frame.tick, change))
+  prove every id: Int { carries(carried, id) == has_change(sent, id) }
+  prove dependencies.has_all_needs(@baseline, @in_flight, changes, carried)
+  prove every held: Snapshot {
+    if could_hold(@baseline, @in_flight, held) { can_take(held, carried, current) }
+  } by {
+    dependencies.needs_cover_any_losses(@baseline, @in_flight, current, changes, carried, held)
+  }
+
+  Packed { packet, carried, deferred }
 }
 
 fn reason_to_defer(left_out: Reason?, is_repeat: Bool, is_full: Bool) -> Reason? {

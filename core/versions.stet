@@ -20,6 +20,36 @@ pub fn Version.object(self) -> Object? {
   Object { id: @id, kind: state.kind, values: state.values }
 }
 
+pub spec fn carries(versions: [Version], id: Int) -> Bool {
+  any version in versions { version.id == id }
+}
+
+// Whether each object in `held` is as the baseline or some packet in flight has it. That's true of
+// the player's world after any losses.
+pub spec fn could_hold(baseline: Snapshot, in_flight: [Version], held: Snapshot) -> Bool {
+  held.schema == baseline.schema and every id: Int {
+    held.get(id) == baseline.get(id)
+      or any version in in_flight { version.id == id and version.object() == held.get(id) }
+  }
+}
+
+// Whether no reference would dangle if the objects that are carried became as they are in
+// `current`.
+pub spec fn can_take(held: Snapshot, carried: [Version], current: Snapshot) -> Bool {
+  every id: Int {
+    every target: Int {
+      if copy_after(held, carried, current, id) is some(object)
+          and object.refers_to(held.schema, target) {
+        copy_after(held, carried, current, target) is not none
+      }
+    }
+  }
+}
+
+pub spec fn copy_after(held: Snapshot, carried: [Version], current: Snapshot, id: Int) -> Object? {
+  if carries(carried, id) { current.get(id) } else { held.get(id) }
+}
+
 // Whether some losses would leave the player's copy of an object different from the world's.
 pub spec fn could_differ(
   baseline: Snapshot,
