@@ -141,3 +141,45 @@ spec fn new_object_code(schema: Schema, object: Object) -> [Int] {
   binary(object.kind, kind_bits(schema))
     + values_code(schema.fields_of(object.kind), none, object.values)
 }
+
+// ---- A packet from a sender ----
+
+// Whether `packet` is the one that has these changes.
+pub spec fn is_session_packet_of(
+  packet: [u8],
+  baseline: Snapshot,
+  frame: SessionFrame,
+  changes: [Change],
+) -> Bool {
+  ticks = Header { tick: frame.tick, baseline_tick: baseline.tick() }
+  if not has_header(packet, ticks) { return false }
+
+  rest = bits_of(packet[..packet.size - checksum_bytes])[header_code(ticks).size..]
+  mark = binary(seals.mark_of(baseline), seals.mark_bits)
+  can_carry(baseline, frame.is_tracked, changes)
+    and ends_stream(mark + carried_code(baseline, frame.is_tracked, changes), rest)
+    and seals.unseal(:packet, packet) is not none
+}
+
+spec fn can_carry(baseline: Snapshot, is_tracked: Bool, changes: [Change]) -> Bool {
+  (is_tracked or changes.size == 0)
+    and can_send(baseline, others_among(baseline, changes))
+    and have_ids(withdrawals_among(baseline, changes))
+}
+
+spec fn have_ids(changes: [Change]) -> Bool {
+  every change in changes { change.object.id >= 0 }
+}
+
+spec fn carried_code(baseline: Snapshot, is_tracked: Bool, changes: [Change]) -> [Int] {
+  [Int(is_tracked)]
+    + withdrawals_from(withdrawals_among(baseline, changes), 0)
+    + changes_code(baseline, others_among(baseline, changes))
+}
+
+spec fn withdrawals_from(withdrawals: [Change], i: Int) -> [Int] {
+  decreases withdrawals.size - i
+
+  if not 0 <= i < withdrawals.size { return [0] }
+  [1] + natural_code(withdrawals[i].object.id) + withdrawals_from(withdrawals, i + 1)
+}

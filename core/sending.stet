@@ -45,6 +45,16 @@ export fn Sender.new(start: Snapshot) -> Sender {
   Sender { baseline: start, last_jump: start.tick(), last_sent: start.tick() }
 }
 
+// Whether a packet is sound and names this baseline, against which it gives just these versions.
+spec fn reads_as(packet: [u8], baseline: Snapshot, tick: Int, carried: [Version]) -> Bool {
+  packets.session_header(packet) returns ticks
+    and ticks.tick == tick
+    and ticks.baseline_tick == baseline.tick()
+    and packets.read_session_packet(baseline, packet) returns arrived
+    and (every version in carried { arrived.versions.has(version) })
+    and every version in arrived.versions { carried.has(version) }
+}
+
 // Packs the most urgent changes that fit in `budget` bytes. The priorities are as for `encode`.
 // The state that it returns is what the player will hold if everything in flight arrives in order.
 export fn Sender.send(edit self, current: Snapshot, priorities: [Priority], budget: Int) -> Encoded
@@ -54,6 +64,10 @@ export fn Sender.send(edit self, current: Snapshot, priorities: [Priority], budg
   }
 
   claim if fails { identical(self, old self) }
+
+  claim if succeeds {
+    reads_as(result.packet, @baseline, current.tick(), @in_flight[(old @in_flight).size..])
+  }
 
   // Each object that it carries is whole, and just the others that could differ are deferred.
   claim if succeeds {
@@ -125,6 +139,7 @@ fn Sender.pack(self, current: Snapshot, priorities: [Priority], room: Room, lead
   proved require current.tick() > @baseline.tick()
     and room.frame_bits == packets.session_frame_bits(@baseline.tick(), current.tick())
   claim result.packet.size <= room.budget
+  claim reads_as(result.packet, @baseline, current.tick(), result.carried)
   claim if @is_full() { result.carried.is_empty() }
   claim every version in result.carried { version.object() == current.get(version.id) }
   claim every id: Int {

@@ -31,6 +31,10 @@ pub fn write_session_packet(
   require frame.tick > baseline.tick()
   proved require in_id_order(changes)
     and every change in changes { baseline.admits_in_session(change) }
+  claim if frame.is_tracked or changes.is_empty() {
+    is_session_packet_of(result, baseline, frame, changes)
+  }
+
   claim result.size == session_total(baseline, changes)
     .size_in_bytes(session_frame_bits(baseline.tick(), frame.tick))
 
@@ -54,9 +58,13 @@ pub fn write_session_packet(
 }
 
 fn write_withdrawals(edit writer: Writer, withdrawals: [Change]) {
+  spec whole = written(old writer) + withdrawals_from(withdrawals, 0)
   claim written(writer).size == written(old writer).size + withdrawal_bits(withdrawals) + 1
+  claim written(writer) == whole and have_ids(withdrawals)
 
-  for change in withdrawals {
+  for i, change in withdrawals {
+    invariant written(writer) + withdrawals_from(withdrawals, i) == whole
+
     write_flag(edit writer, true)
     codes.write_natural(edit writer, change.object.id)
   }
@@ -72,10 +80,31 @@ pub fn session_header(packet: [u8]) -> Header fails BadPacket {
 
 pub data Carried { is_tracked: Bool, versions: List<Version> }
 
+// Whether these are just the versions that the changes leave, in any order.
+pub spec fn are_versions_of(versions: [Version], tick: Int, changes: [Change]) -> Bool {
+  (every change in changes {
+    any version in versions { version.is_of(tick, change) }
+  })
+    and every version in versions {
+      any change in changes { version.is_of(tick, change) }
+    }
+}
+
 // Reads a packet that `session_header` has passed, against the baseline that it names.
 pub fn read_session_packet(baseline: Snapshot, packet: [u8]) -> Carried fails BadPacket {
   claim if succeeds {
     every version in result.versions { version.tick == header(packet).tick }
+  }
+
+  // Whatever was written is read back.
+  claim every frame: SessionFrame {
+    every sent: List<Change> {
+      if is_session_packet_of(packet, baseline, frame, sent) {
+        succeeds
+          and result.is_tracked == frame.is_tracked
+          and are_versions_of(result.versions, frame.tick, sent)
+      }
+    }
   }
 
   var reader = bit_streams.start_reading(body_of(packet))
@@ -91,15 +120,66 @@ fn read_carried(edit reader: Reader, baseline: Snapshot, tick: Int) -> Carried f
     every version in result.versions { version.tick == tick }
   }
 
-  is_tracked = read_flag(edit reader)
-  var versions = List<Version>()
-  while read_flag(edit reader) {
-    versions.push(Version { tick, id: codes.read_natural(edit reader), state: none })
+  claim every flag: Bool {
+    every sent: List<Change> {
+      if can_carry(baseline, flag, sent)
+          and ends_stream(carried_code(baseline, flag, sent), unread(old reader)) {
+        succeeds and result.is_tracked == flag and are_versions_of(result.versions, tick, sent)
+      }
+    }
   }
 
-  for each in read_changes(edit reader, baseline) { versions.push(Version.of(tick, each.change())) }
+  is_tracked = read_flag(edit reader)
+  withdrawn = read_withdrawals(edit reader, tick)
+  others = read_changes(edit reader, baseline).map(each => Version.of(tick, each.change()))
+  prove every sent: List<Change> {
+    if withdraw(withdrawn, tick, withdrawals_among(baseline, sent))
+        and line_up(others, tick, as_written(others_among(baseline, sent))) {
+      are_versions_of(withdrawn + others, tick, sent)
+    }
+  } by {
+    both_parts_cover(baseline, sent, tick, withdrawn, others)
+  }
+
+  versions = withdrawn + others
 
   // Changes have to be remembered, and only tracked packets count toward the limit on that.
   if not is_tracked and not versions.is_empty() { fail BadCode {} }
   Carried { is_tracked, versions }
+}
+
+spec fn withdraw(versions: [Version], tick: Int, changes: [Change]) -> Bool {
+  versions.size == changes.size and every i, version in versions {
+    version.tick == tick and version.id == changes[i].object.id and version.state is none
+  }
+}
+
+fn read_withdrawals(edit reader: Reader, tick: Int) -> List<Version> fails BadCode {
+  claim if succeeds {
+    every version in result { version.tick == tick }
+  }
+
+  claim every sent: List<Change> {
+    if have_ids(sent) and withdrawals_from(sent, 0).is_prefix_of(unread(old reader)) {
+      succeeds
+        and withdraw(result, tick, sent)
+        and unread(old reader) == withdrawals_from(sent, 0) + unread(reader)
+    }
+  }
+
+  var versions = List<Version>()
+  loop {
+    invariant every sent: List<Change> {
+      code = withdrawals_from(sent, 0)
+      if have_ids(sent) and code.is_prefix_of(unread(old reader)) {
+        versions.size <= sent.size
+          and withdraw(versions, tick, sent[..versions.size])
+          and unread(reader)
+            == withdrawals_from(sent, versions.size) + unread(old reader)[code.size..]
+      }
+    }
+
+    if not read_flag(edit reader) { return versions }
+    versions.push(Version { tick, id: codes.read_natural(edit reader), state: none })
+  }
 }

@@ -9,7 +9,13 @@ pub data State { kind: Int, values: List<Int> }
 // What the packet of one tick left under an id. A removal leaves no state.
 pub data Version { tick: Int, id: Int, state: State? }
 
+pub spec fn Version.is_of(self, tick: Int, change: Change) -> Bool {
+  @tick == tick and @id == change.object.id and @object() == change.outcome()
+}
+
 pub fn Version.of(tick: Int, change: Change) -> Version {
+  claim result.is_of(tick, change)
+
   Object { id, kind, values } = change.object
   if change.action == :remove { return Version { tick, id, state: none } }
   Version { tick, id, state: State { kind, values } }

@@ -1,4 +1,4 @@
-// Ties the bits of a sender's packet to its tally.
+// Ties the bits of a sender's packet to its tally, and to what's read back.
 
 part of packets
 
@@ -48,4 +48,30 @@ proof fn session_total_has_parts(baseline: Snapshot, changes: [Change]) {
         and others_among(baseline, changes) == others_among(baseline, earlier) + [last]
     }
   }
+}
+
+spec fn as_written(changes: [Change]) -> [Change] {
+  edits_among(changes) + creations_among(changes)
+}
+
+spec fn line_up(versions: [Version], tick: Int, changes: [Change]) -> Bool {
+  versions.size == changes.size
+    and every i in 0..changes.size { versions[i].is_of(tick, changes[i]) }
+}
+
+proof fn both_parts_cover(
+  baseline: Snapshot,
+  sent: [Change],
+  tick: Int,
+  withdrawn: [Version],
+  others: [Version],
+) {
+  require withdraw(withdrawn, tick, withdrawals_among(baseline, sent))
+  require line_up(others, tick, as_written(others_among(baseline, sent)))
+  claim are_versions_of(withdrawn + others, tick, sent)
+
+  prove line_up(withdrawn, tick, withdrawals_among(baseline, sent))
+  prove are_versions_of(withdrawn, tick, withdrawals_among(baseline, sent))
+  prove are_versions_of(others, tick, as_written(others_among(baseline, sent)))
+  prove are_versions_of(others, tick, others_among(baseline, sent))
 }
