@@ -4,7 +4,7 @@ import ./acknowledgments { Acknowledgment, max_in_flight, max_tracked_empty }
 import ./packets { BadPacket }
 import ./seals
 import ./snapshots { Snapshot }
-import ./versions { Version, changes_from }
+import ./versions { Version, carries, changes_from, gives }
 
 const max_tracked = max_in_flight + max_tracked_empty
 
@@ -49,6 +49,16 @@ export fn Receiver.receive(edit self, packet: [u8]) -> Taken? fails BadPacket {
       and @world.tick() == packets.header(packet).tick > (old self).world.tick()
   } else {
     identical(self, old self)
+  }
+
+  // The objects that the packet carries become as it has them, and all others stay as they were.
+  claim if succeeds and result is some(outcome) {
+    news = packets.read_session_packet(@baseline, packet).versions
+    every id: Int {
+      (before, after) = ((old self).world.get(id), @world.get(id))
+      outcome.changed.has(id) == (after != before)
+        and if carries(news, id) { gives(news, id, after) } else { after == before }
+    }
   }
 
   claim if succeeds { seals.unseal(:packet, packet) is not none }

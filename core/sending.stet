@@ -181,6 +181,7 @@ fn Sender.pack(self, current: Snapshot, priorities: [Priority], room: Room, lead
   frame = SessionFrame { tick: current.tick(), is_tracked: @tracks(not sent.is_empty()) }
   packet = packets.write_session_packet(@baseline, frame, sent)
   carried = sent.map(change => Version.of(frame.tick, change))
+  prove packets.are_versions_of(carried, frame.tick, sent)
   prove every id: Int { carries(carried, id) == has_change(sent, id) }
   prove dependencies.has_all_needs(@baseline, @in_flight, changes, carried)
   prove every held: Snapshot {

@@ -30,12 +30,15 @@ pub spec fn carries(versions: [Version], id: Int) -> Bool {
   any version in versions { version.id == id }
 }
 
+pub spec fn gives(versions: [Version], id: Int, object: Object?) -> Bool {
+  any version in versions { version.id == id and version.object() == object }
+}
+
 // Whether each object in `held` is as the baseline or some packet in flight has it. That's true of
 // the player's world after any losses.
 pub spec fn could_hold(baseline: Snapshot, in_flight: [Version], held: Snapshot) -> Bool {
   held.schema == baseline.schema and every id: Int {
-    held.get(id) == baseline.get(id)
-      or any version in in_flight { version.id == id and version.object() == held.get(id) }
+    held.get(id) == baseline.get(id) or gives(in_flight, id, held.get(id))
   }
 }
 
@@ -95,6 +98,14 @@ pub spec fn are_open(
 // Returns the differences that these versions make to a snapshot, in order of id.
 pub fn changes_from(held: Snapshot, versions: [Version]) -> List<Change> {
   claim in_id_order(result)
+  claim every change in result {
+    change.outcome() != held.get(change.object.id)
+      and gives(versions, change.object.id, change.outcome())
+  }
+
+  claim every version in versions {
+    has_change(result, version.id) or gives(versions, version.id, held.get(version.id))
+  }
 
   var changes = versions.map(version => change_to(held, version.id, version.object()))
   changes.reverse()
