@@ -45,9 +45,7 @@ pub fn Acknowledgment.to_bytes(self) -> List<u8> {
   codes.write_natural(edit writer, @taken.size)
 
   var later = @tick
-  for i, tick in @taken {
-    invariant later == if i == 0 { @tick } else { @taken[i - 1] }
-
+  for tick in @taken {
     codes.write_natural(edit writer, later - tick)
     later = tick
   }

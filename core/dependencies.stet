@@ -126,8 +126,6 @@ pub fn needs(baseline: Snapshot, changes: [Change], in_flight: [Version] = []) -
       holder = Holder { node, before: baseline.object(change.position), change }
       holder.add_releases(edit edges, edit releases, baseline.schema, departures)
     }
-
-    prove has_departures(edges, baseline, changes, node)
   }
 
   spec from_baseline = edges
@@ -170,12 +168,10 @@ inline fn Holder.add_releases(
     }
   }
 
-  proof if @before.fits(schema) { references_are_listed(@before, schema) }
   proof if @change.action != :remove { references_are_listed(@change.object, schema) }
   is_updated = @change.action != :remove and @change.object.kind == @before.kind
   references = schema.references_of(@before.kind)
   for seen, field in references {
-    invariant (old edges).is_prefix_of(edges)
     invariant every done in references[..seen] {
       if done < @before.values.size and departures.get(@before.values[done]) is some(other) {
         edges.has((other, @node))

@@ -39,7 +39,6 @@ proof fn session_total_has_parts(baseline: Snapshot, changes: [Change]) {
   if changes.last() is some(last) {
     earlier = changes[..changes.size - 1]
     session_total_has_parts(baseline, earlier)
-    prove changes == earlier + [last]
     if baseline.is_withdrawal(last) {
       prove withdrawals_among(baseline, changes) == withdrawals_among(baseline, earlier) + [last]
         and others_among(baseline, changes) == others_among(baseline, earlier)
@@ -71,7 +70,6 @@ proof fn both_parts_cover(
   claim are_versions_of(withdrawn + others, tick, sent)
 
   prove line_up(withdrawn, tick, withdrawals_among(baseline, sent))
-  prove are_versions_of(withdrawn, tick, withdrawals_among(baseline, sent))
   prove are_versions_of(others, tick, as_written(others_among(baseline, sent)))
   prove are_versions_of(others, tick, others_among(baseline, sent))
 }
