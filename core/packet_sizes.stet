@@ -61,7 +61,7 @@ spec fn positions_size(count: Int, last_position: Size, split: Split) -> Int {
 
 pub spec fn Total.size_in_bytes(self, frame: Int) -> Int { (frame + @bits() + 7) / 8 }
 
-pub fn Tally.of(baseline: Snapshot, change: Change) -> Tally {
+pub inline fn Tally.of(baseline: Snapshot, change: Change) -> Tally {
   proved require baseline.admits(change)
   claim result.total() == total_of(baseline, change)
 
