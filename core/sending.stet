@@ -20,9 +20,14 @@ pub type Sender {
   // It remembers only so many packets, however long the silence.
   claim @unsettled.count(each => each.has_changes) <= max_in_flight
   claim @unsettled.count(each => not each.has_changes) <= max_tracked_empty
+  claim every version in @in_flight { is_in_flight(@unsettled, version.tick) }
 
 // Its delays are as if it arrived, along with each unsettled packet before it.
 data Tracked { tick: Int, has_changes: Bool, lead: Lead, deferred: List<Deferred> }
+
+spec fn is_in_flight(unsettled: [Tracked], tick: Int) -> Bool {
+  any each in unsettled { each.has_changes and each.tick == tick }
+}
 
 pub type CannotSend =
   | different_schemas
@@ -51,8 +56,11 @@ spec fn reads_as(packet: [u8], baseline: Snapshot, tick: Int, carried: [Version]
     and ticks.tick == tick
     and ticks.baseline_tick == baseline.tick()
     and packets.read_session_packet(baseline, packet) returns arrived
-    and (every version in carried { arrived.versions.has(version) })
-    and every version in arrived.versions { carried.has(version) }
+    and are_same_versions(arrived.versions, carried)
+}
+
+spec fn are_same_versions(these: [Version], those: [Version]) -> Bool {
+  (every version in these { those.has(version) }) and every version in those { these.has(version) }
 }
 
 // Packs the most urgent changes that fit in `budget` bytes. The priorities are as for `encode`.
@@ -140,6 +148,7 @@ fn Sender.pack(self, current: Snapshot, priorities: [Priority], room: Room, lead
     and room.frame_bits == packets.session_frame_bits(@baseline.tick(), current.tick())
   claim result.packet.size <= room.budget
   claim reads_as(result.packet, @baseline, current.tick(), result.carried)
+  claim every version in result.carried { version.tick == current.tick() }
   claim if @is_full() { result.carried.is_empty() }
   claim every version in result.carried { version.object() == current.get(version.id) }
   claim every id: Int {
@@ -181,7 +190,12 @@ fn Sender.pack(self, current: Snapshot, priorities: [Priority], room: Room, lead
   frame = SessionFrame { tick: current.tick(), is_tracked: @tracks(not sent.is_empty()) }
   packet = packets.write_session_packet(@baseline, frame, sent)
   carried = sent.map(change => Version.of(frame.tick, change))
-  prove packets.are_versions_of(carried, frame.tick, sent)
+  prove every arrived: List<Version> {
+    if packets.are_versions_of(arrived, frame.tick, sent) { are_same_versions(arrived, carried) }
+  } by {
+    versions_are_unique(arrived, carried, frame.tick, sent)
+  }
+
   prove every id: Int { carries(carried, id) == has_change(sent, id) }
   prove dependencies.has_all_needs(@baseline, @in_flight, changes, carried)
   prove every held: Snapshot {
@@ -225,13 +239,14 @@ export fn Sender.acknowledge(edit self, bytes: [u8]) -> Bool fails BadAcknowledg
   if seals.mark_of(held) != mark { fail :mismatched }
 
   @baseline = held
-  @in_flight.retain(version => version.tick > tick)
   @settle(tick, arrived)
   true
 }
 
 // Forgets the packets up to a tick, and counts the delays again without those that were lost.
 fn Sender.settle(edit self, tick: Int, arrived: [Int]) {
+  @in_flight.retain(version => version.tick > tick)
+
   tracked_count = @unsettled.size
   @unsettled.retain(each => each.tick > tick or arrived.has(each.tick))
   if @unsettled.size < tracked_count {
@@ -241,10 +256,10 @@ fn Sender.settle(edit self, tick: Int, arrived: [Int]) {
     }
   }
 
-  later = @unsettled.split_off(@unsettled.count(each => each.tick <= tick))
-  var settled = replace(edit @unsettled, later)
+  settled = @unsettled[..@unsettled.count(each => each.tick <= tick)]
   @last_jump = last_jump_among(settled) else @last_jump
-  if settled.pop() is some(newest) { @waiting = newest.deferred }
+  if settled.last() is some(newest) { @waiting = newest.deferred }
+  @unsettled.retain(each => each.tick > tick)
 }
 
 // Makes a packet's delays follow from those of the packet before it. Both are in order of id.
