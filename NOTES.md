@@ -1,7 +1,7 @@
 # Notes
 
 ## Open questions
-- **Should a change that's lost again and again be repeated sooner?** A lost change competes again one packet after a round trip, and usually goes at once. So if packets have no spare room, and losses keep exactly that step, the same change is lost every time, though acknowledgments keep coming. Losing every 7th packet with a round trip of 6 does it, as tests/limits.tests shows. Only a repeat in room that others could use would cure it, and the ticket rules that out. Any jitter breaks the step.
+- **Should a change that's lost again and again be repeated sooner?** A lost change competes again one packet after a round trip, and usually goes at once. So if packets have no spare room, and losses keep exactly that step, the same change is lost every time, though acknowledgments keep coming. Losing every 7th packet with a round trip of 6 does it, as tests/limits.tests shows. Only a repeat in room that others could use would cure it, and the ticket rules that out. Jitter in the round trip breaks the step.
 - **Should every packet of a long silence add to a delay?** To leave out just the lost ones, both sides would have to remember them all, and their memory mustn't grow. So a packet with no changes counts like any other, unless 64 such packets are already unsettled. Then it neither adds to a later delay nor resets one, even if it's taken.
 - **While 64 packets are in flight, is a change that they already carry `no_room`?** It could have gone as a repeat, but it's reported as `in_flight`, so that its delay doesn't grow. `too_large` and `blocked` keep their reasons too.
 
@@ -31,7 +31,7 @@
 - A budget that's too small for a packet with no changes is refused, and the failure gives the size that's needed. A world that hasn't changed still gives a packet, so that the baseline can advance.
 - An id that comes back with another kind is a new object, which replaces the old one in one change. Objects that refer to the new one wait for it, and it waits for those that are letting go of the old one. An id that comes back with the same kind is an update.
 - If an id has several priorities, the highest counts. Listing an id that isn't in the world is no error.
-- Delays are counted along acknowledged baselines, so a lost packet neither adds to one nor resets it.
+- With `encode`, delays are counted along acknowledged baselines, so a lost packet neither adds to one nor resets it.
 - A cycle of changes is as urgent as its most urgent member, and can be lent urgency if any member has waited long enough.
 - A large cycle is hurried only if the player holds at least two of its members. Its size is that of a whole packet with nothing else in it, and it lends as its longest-waiting member would.
 - A change that's `too_large` or `blocked` lends no urgency to the changes that it needs.
