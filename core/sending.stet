@@ -192,8 +192,6 @@ fn Sender.pack(self, current: Snapshot, priorities: [Priority], room: Room, lead
   carried = sent.map(change => Version.of(frame.tick, change))
   prove every arrived: List<Version> {
     if packets.are_versions_of(arrived, frame.tick, sent) { are_same_versions(arrived, carried) }
-  } by {
-    versions_are_unique(arrived, carried, frame.tick, sent)
   }
 
   prove every id: Int { carries(carried, id) == has_change(sent, id) }

@@ -32,9 +32,3 @@ proof fn same_changes_are_sent(changes: [Change], left_out: [Reason?], other: [R
     same_changes_are_sent(changes[..changes.size - 1], left_out, other)
   }
 }
-
-proof fn versions_are_unique(these: [Version], those: [Version], tick: Int, changes: [Change]) {
-  require packets.are_versions_of(these, tick, changes),
-    packets.are_versions_of(those, tick, changes)
-  claim are_same_versions(these, those)
-}

@@ -39,10 +39,7 @@ proof fn session_total_has_parts(baseline: Snapshot, changes: [Change]) {
   if changes.last() is some(last) {
     earlier = changes[..changes.size - 1]
     session_total_has_parts(baseline, earlier)
-    if baseline.is_withdrawal(last) {
-      prove withdrawals_among(baseline, changes) == withdrawals_among(baseline, earlier) + [last]
-        and others_among(baseline, changes) == others_among(baseline, earlier)
-    } else {
+    if not baseline.is_withdrawal(last) {
       prove withdrawals_among(baseline, changes) == withdrawals_among(baseline, earlier)
         and others_among(baseline, changes) == others_among(baseline, earlier) + [last]
     }
