@@ -1,25 +1,25 @@
 # Notes
 
 ## Open questions
-- **Should a change that's lost again and again be repeated sooner?** A lost change competes again one packet after a round trip, and usually goes at once. So if packets have no spare room, and losses keep exactly that step, the same change is lost every time, though acknowledgments keep coming. Losing every 7th packet with a round trip of 6 does it, as tests/limits.tests shows. Only a repeat in room that others could use would cure it, and the ticket rules that out. Jitter in the round trip breaks the step.
-- **Should every packet of a long silence add to a delay?** To leave out just the lost ones, both sides would have to remember them all, and their memory mustn't grow. So a packet with no changes counts like any other, unless 64 such packets are already unsettled. Then it neither adds to a later delay nor resets one, even if it's taken.
-- **While 64 packets are in flight, is a change that they already carry `no_room`?** It could have gone as a repeat, but it's reported as `in_flight`, so that its delay doesn't grow. `too_large` and `blocked` keep their reasons too.
+None.
 
 ## Rules that must always hold
 1. A player who decodes a packet against the baseline that it names holds exactly the state that the server predicted. So does a receiver that has taken every packet in flight. Whichever packets arrive, a sender's account of an acknowledged tick is exactly what the player held.
 2. An object's update arrives whole or not at all, and each one that's left out is reported as deferred. A deferred object keeps its acknowledged state with `decode`, and its latest state with a receiver, so a player never holds a state of an object that the world never had.
 3. A player never holds a reference to an object that they don't have.
 4. No packet is larger than its budget.
-5. Important and long-delayed objects go first. No change that fits in a packet with all that it needs waits forever, whatever the other objects do, and nor does one that needs several packets, if its needs stay the same. The exceptions are a change that's `too_large`, alone or with its cycle, one that needs more than a packet while those needs keep being replaced or added to, and any change that needs one of these. So each of the following may wait for good:
+5. Important and long-delayed objects go first. No change that fits in a packet with all that it needs waits forever, whatever the other objects do, and nor does one that needs several packets, if its needs stay the same. The exceptions are a change that's `too_large`, alone or with its cycle, one that needs more than a packet while those needs keep being replaced or added to, one that's lost every time, and any change that needs one of these. So each of the following may wait for good:
    - The removal of what an object's old copy refers to, while that object's needs keep being replaced.
    - The removal of dead objects whose cycle is larger than a packet, and of all that they lead to.
    - A growing cycle of new objects. It isn't hurried, so it may become `too_large` though it once fitted.
    - Linked objects that change kind. They go together, so they're `too_large` if one packet can't hold them all, even where neither world has a cycle.
+   - A change that a sender has no spare room to repeat, while losses keep exactly in step with the round trip. They may take it every time.
 6. A damaged packet, or one for another baseline, is refused. So is a damaged acknowledgment, or one of a tick later than the last one sent. No bytes crash either side, and whatever is refused or ignored changes nothing.
 7. While the world's size stays bounded and the budget can carry its removals, dead objects don't pile up without limit at the player, except behind a change that rule 5 lets wait for good. Rules 2 and 3 come first, so these dead objects stay, and may grow in number:
    - Those that an object's old copy leads to, while that object's needs keep being replaced or added to.
    - Those whose cycle is larger than a packet, and all that they lead to.
    - Those that the old copy of any other `too_large` or `blocked` object leads to. It may need a cycle of new objects that has outgrown a packet, or be one of too many linked objects that change kind.
+   - Those whose removal, or a change that it needs, is taken every time by losses that keep in step with the round trip.
 8. Whatever the library makes is freed once the caller has let go of it, whether the call succeeded or threw.
 9. A server or a player that keeps a bounded history uses bounded memory for a bounded state, however many calls it makes, and however many of them are refused. Neither a sender's memory nor a receiver's grows, however long the silence.
 10. Nothing goes back in time for a player who has a receiver: no object returns to an older state, and none vanishes or reappears unless it did so in the world.
@@ -42,4 +42,6 @@
 - With a sender, one packet in each period of 128 ticks lets a change jump the queue, and another does if that one is known to be lost. A packet that's empty because 64 are in flight doesn't use up the jump.
 - With a sender, the members of a cycle that "the player holds" are those that they've acknowledged.
 - A packet that only repeats changes is in flight like any other.
+- A packet with no changes counts toward delays like any other, unless 64 such packets are already unsettled. Then it neither adds to a later delay nor resets one, even if it's taken.
+- While 64 packets are in flight, a change that they already carry stays `in_flight`. `too_large` and `blocked` keep their reasons too.
 - An acknowledgment is also refused if it lists a packet that wasn't sent, or if the player's world isn't what the listed packets lead to. Damage is refused even in a packet or an acknowledgment that's late.
