@@ -1,14 +1,16 @@
 # Notes
 
 ## Open questions
-None.
+- **What should happen when a visible object refers to a hidden one,** as a missile does to a cloaked ship? The ticket doesn't say, and rules 2 and 3 come first. So a change that would give the player such a reference waits as `blocked`. If the player already has the reference, the missile goes on being updated, and it's the ship's removal that's `blocked`. The player then keeps their last copy of the ship, and can tell that it hasn't died. Hiding the missile too removes both. The alternatives are to send the reference as 0, which breaks rule 2, to hide whatever refers to a hidden object, which breaks rule 10 and could take the player's own ship, or to refuse the call, which stops everything else.
 
 ## Rules that must always hold
+With a sender, "the world" leaves out the objects that are hidden from that player in that packet.
+
 1. A player who decodes a packet against the baseline that it names holds exactly the state that the server predicted. So does a receiver that has taken every packet in flight. Whichever packets arrive, a sender's account of an acknowledged tick is exactly what the player held.
 2. An object's update arrives whole or not at all, and each one that's left out is reported as deferred. A deferred object keeps its acknowledged state with `decode`, and its latest state with a receiver, so a player never holds a state of an object that the world never had.
 3. A player never holds a reference to an object that they don't have.
 4. No packet is larger than its budget.
-5. Important and long-delayed objects go first. No change that fits in a packet with all that it needs waits forever, whatever the other objects do, and nor does one that needs several packets, if its needs stay the same. The exceptions are a change that's `too_large`, alone or with its cycle, one that needs more than a packet while those needs keep being replaced or added to, one that's lost every time, and any change that needs one of these. So each of the following may wait for good:
+5. Important and long-delayed objects go first. No change that fits in a packet with all that it needs waits forever, whatever the other objects do, and nor does one that needs several packets, if its needs stay the same. The exceptions are a change that's `too_large`, alone or with its cycle, one that needs more than a packet while those needs keep being replaced or added to, one that's lost every time, one that a reference to a hidden object blocks, and any change that needs one of these. So each of the following may wait for good:
    - The removal of what an object's old copy refers to, while that object's needs keep being replaced.
    - The removal of dead objects whose cycle is larger than a packet, and of all that they lead to.
    - A growing cycle of new objects. It isn't hurried, so it may become `too_large` though it once fitted.
@@ -20,11 +22,13 @@ None.
    - Those whose cycle is larger than a packet, and all that they lead to.
    - Those that the old copy of any other `too_large` or `blocked` object leads to. It may need a cycle of new objects that has outgrown a packet, or be one of too many linked objects that change kind.
    - Those whose removal, or a change that it needs, is taken every time by losses that keep in step with the round trip.
+   - A hidden object that a visible one still refers to, and all that the player's copy of it leads to.
 8. Whatever the library makes is freed once the caller has let go of it, whether the call succeeded or threw.
 9. A server or a player that keeps a bounded history uses bounded memory for a bounded state, however many calls it makes, and however many of them are refused. Neither a sender's memory nor a receiver's grows, however long the silence.
 10. Nothing goes back in time for a player who has a receiver: no object returns to an older state, and none vanishes or reappears unless it did so in the world.
 11. A receiver takes any sound packet that's newer than the last one taken, whichever others were lost.
-12. A sender defers an object exactly when, after this packet and any losses, the player's copy could differ from the world's. If everything fits, and fewer than 64 packets are in flight, nothing is deferred.
+12. A sender defers an object exactly when, after this packet and any losses, the player's copy could differ from the world's. If everything fits, fewer than 64 packets are in flight, and no visible object refers to a hidden one, nothing is deferred.
+13. No packet depends on the kind or the values that an object has while it's hidden.
 
 ## Other rules
 - Ticks don't wrap, and a world's tick has to be later than its baseline's. Tick 0 is the empty baseline's, so the first world to send is at tick 1.
@@ -44,4 +48,6 @@ None.
 - A packet that only repeats changes is in flight like any other.
 - A packet with no changes counts toward delays like any other, unless 64 such packets are already unsettled. Then it neither adds to a later delay nor resets one, even if it's taken.
 - While 64 packets are in flight, a change that they already carry stays `in_flight`. `too_large` and `blocked` keep their reasons too.
+- A reference from a visible object to a hidden one blocks the visible one's change if any copy that the player could hold lacks it, and the hidden one's removal if any has it. It doesn't matter which field it's in. A change that's also too large is `too_large`, and one that's in flight is `in_flight`.
+- The priority of a hidden id counts as a dead one's does. It sets the level of its removal, and counts toward the highest level in the list.
 - An acknowledgment is also refused if it lists a packet that wasn't sent, or if the player's world isn't what the listed packets lead to. Damage is refused even in a packet or an acknowledgment that's late.
