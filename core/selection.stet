@@ -12,6 +12,8 @@ pub data Candidate {
   packets_missed: u32,
   // Whether the player will have this change anyway, if everything in flight arrives.
   is_repeat: Bool = false,
+  // Whether it has to wait, however much room there is.
+  is_blocked: Bool = false,
 }
 
 // Why a change was left out of a packet.
@@ -22,7 +24,7 @@ pub type Reason =
   // It wouldn't fit even in an empty packet, together with any changes that are in a cycle of
   // references with it. Only a larger budget helps.
   | too_large
-  // It needs a change that's too large.
+  // A reference to a hidden object holds it up, or it needs a change that's too large or blocked.
   | blocked
   // The player will have it if everything in flight arrives. Only a sender gives this reason.
   | in_flight
@@ -76,6 +78,7 @@ data Group {
   packets_missed: u32 = 0,
   rank: Rank = Rank {},
   only_repeats: Bool = true,
+  is_blocked: Bool = false,
   is_packed: Bool = false,
   left_out: Reason? = none,
 }
@@ -118,8 +121,11 @@ pub fn select(candidates: [Candidate], needs: Needs, room: Room, lead: Lead) -> 
     }
   }
 
-  // Nothing waits if everything fits.
-  claim if room.fits(sent_total(candidates, nothing_left_out(candidates.size))) {
+  claim every node, candidate in candidates { not (candidate.is_blocked and is_sent(result, node)) }
+
+  // Nothing waits if everything fits, and nothing is blocked.
+  claim if room.fits(sent_total(candidates, nothing_left_out(candidates.size)))
+      and (every candidate in candidates { not candidate.is_blocked }) {
     result == nothing_left_out(candidates.size)
   }
 
@@ -169,6 +175,7 @@ fn groups_of(candidates: [Candidate], cycles: Components) -> List<Group> {
 
     edit group = groups[cycles.labels[node]]
     group.tally = group.tally.plus(candidate.tally)
+    if candidate.is_blocked { group.is_blocked = true }
     if candidate.is_repeat {
       // This is below the urgency of any other change, so it can't hurry one.
       group.rank.raise(Rank { urgency: candidate.urgency - top_urgency })
@@ -218,7 +225,8 @@ fn leave_out_impossible(edit groups: [Group], needs: Graph, room: Room) {
     proof each_is_within_sum(all_totals(groups), i)
     if not room.holds(groups[i].tally) {
       groups[i].left_out = :too_large
-    } else if needs.successors(i).any(needed => groups[needed].left_out is not none) {
+    } else if groups[i].is_blocked
+        or needs.successors(i).any(needed => groups[needed].left_out is not none) {
       groups[i].left_out = :blocked
     }
   }

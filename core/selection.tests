@@ -6,6 +6,7 @@ fn choose(
   lead: Lead = :most_urgent,
   releases: [(Int, Int)] = [],
   repeats: [Int] = [],
+  blocked: [Int] = [],
 ) -> Text {
   var candidates = changes.map(((bytes, urgency)) => {
     Candidate { tally: Tally { own_bits: 8 * bytes }, urgency, packets_missed: 0 }
@@ -13,6 +14,7 @@ fn choose(
 
   for i, count in missed { candidates[i].packets_missed = count }
   for i in repeats { candidates[i].is_repeat = true }
+  for i in blocked { candidates[i].is_blocked = true }
 
   needs = Needs {
     all: Graph.from_edges(changes.size, edges + releases) else panic("an edge names no change"),
@@ -122,4 +124,16 @@ test "a repeat hurries neither its needs nor its cycle" {
 
 test "a repeat doesn't jump the queue" {
   expect choose([(60, 9), (60, 1)], [], [9, 0], :longest_waiting, repeats: [0]) == "no_room sent"
+}
+
+test "a blocked change holds up its cycle and what needs it, but not its own needs" {
+  edges = [(0, 1), (1, 0), (2, 1), (0, 3)]
+  expect choose([(1, 1), (1, 1), (1, 1), (1, 1)], edges, blocked: [each(0, 1)])
+    == "blocked blocked blocked sent"
+  expect choose([(101, 1)], blocked: [0]) == "too_large"
+}
+
+test "a blocked change neither lends urgency nor jumps the queue" {
+  expect choose([(1, 9), (60, 1), (60, 2)], [(0, 1)], [9, 8, 8], each(Lead.all), blocked: [0])
+    == "blocked no_room sent"
 }
