@@ -18,6 +18,7 @@ import ./core/seals
 import ./core/selection { Candidate, Lead, Reason, Room, is_sent, nothing_left_out, sent_total }
 import ./core/snapshots { BadWorld, Change, Snapshot, has_change, in_id_order }
 import ./core/versions { Version, can_take, carries, changes_from, could_differ, could_hold }
+import ./core/views { View }
 
 pub type Receiver = receivers.Receiver
 

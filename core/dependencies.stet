@@ -8,6 +8,7 @@ import ./objects { Object, references_are_listed }
 import ./schemas { Schema }
 import ./snapshots { Action, Change, Snapshot, in_id_order }
 import ./versions { Version, are_open, can_take, carries, copy_after, could_hold }
+import ./views { View }
 
 // Whether a reference would dangle if `change` arrived without `other`.
 pub spec fn dangles_without(baseline: Snapshot, change: Change, other: Change) -> Bool {
@@ -269,12 +270,12 @@ pub spec fn has_all_needs(
 pub proof fn needs_cover_any_losses(
   baseline: Snapshot,
   in_flight: [Version],
-  current: Snapshot,
+  current: View,
   changes: [Change],
   carried: [Version],
   held: Snapshot,
 ) {
-  require baseline.schema == current.schema, are_open(baseline, in_flight, current, changes)
+  require baseline.schema == current.schema(), are_open(baseline, in_flight, current, changes)
   require has_all_needs(baseline, in_flight, changes, carried),
     could_hold(baseline, in_flight, held)
   require every version in carried { snapshots.has_change(changes, version.id) }

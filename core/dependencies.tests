@@ -3,7 +3,7 @@ import ./samples { Thing, gone, marker, rock, sent, ship, world }
 // Returns each edge as the id of an object, and the id of one whose change it needs.
 fn needed(before: [Thing], now: [Thing], in_flight: [Version] = []) -> List<(Int, Int)> {
   (baseline, current) = (world(1, before), world(2, now))
-  changes = versions.open_changes(baseline, in_flight, current)
+  changes = versions.open_changes(baseline, in_flight, View.new(current))
   var pairs = List<(Int, Int)>()
   for node, others in needs(baseline, changes, in_flight).all.to_lists() {
     for other in others {

@@ -1,6 +1,7 @@
 import codec
 import sim
 import ./samples { Sketch, marker, planet, rock, sent, ship, things_from, world }
+import ./views { View }
 
 fn packet_between(baseline: Snapshot, current: Snapshot) -> List<u8> {
   write(baseline, current.tick(), baseline.changes_to(current))
@@ -180,7 +181,7 @@ test "a forged packet that removes a wide object again and again is refused chea
 test "a session's packet is the one that the format gives" {
   still = rock(7, x: -3, is_lit: 1)
   (baseline, current) = (world(1, [still]), world(3, [still, marker(9)]))
-  changes = versions.open_changes(baseline, [sent(rock(2)), sent(rock(7))], current)
+  changes = versions.open_changes(baseline, [sent(rock(2)), sent(rock(7))], View.new(current))
   packet = write_session_packet(baseline, SessionFrame { tick: 3, is_tracked: true }, changes)
   expect codec.hex(packet) == "81c08707e8c74101600283040970a908"
 }
@@ -191,7 +192,7 @@ test "a session's packet reads back, and its size is predicted to the bit" (
   now: List<Sketch>,
 ) {
   (baseline, current) = (world(0, things_from(before)), world(1, things_from(now)))
-  changes = versions.open_changes(baseline, things_from(between).map(sent), current)
+  changes = versions.open_changes(baseline, things_from(between).map(sent), View.new(current))
   var tally = Tally {}
   for change in changes { tally = tally.plus(Tally.in_session(baseline, change)) }
 

@@ -82,7 +82,8 @@ export fn Sender.send(edit self, current: Snapshot, priorities: [Priority], budg
     carried = @in_flight[(old @in_flight).size..]
     (every version in carried { version.object() == current.get(version.id) }) and every id: Int {
       is_listed(result.deferred, id)
-        == (could_differ(@baseline, old @in_flight, current, id) and not carries(carried, id))
+        == (could_differ(@baseline, old @in_flight, View.new(current), id)
+          and not carries(carried, id))
     }
   }
 
@@ -90,7 +91,7 @@ export fn Sender.send(edit self, current: Snapshot, priorities: [Priority], budg
   claim if succeeds {
     every held: Snapshot {
       if could_hold(@baseline, old @in_flight, held) {
-        can_take(held, @in_flight[(old @in_flight).size..], current)
+        can_take(held, @in_flight[(old @in_flight).size..], View.new(current))
       }
     }
   }
@@ -107,7 +108,7 @@ export fn Sender.send(edit self, current: Snapshot, priorities: [Priority], budg
   if budget < empty_size { fail :budget_too_small(empty_size) }
 
   lead = @lead_at(tick)
-  Packed { packet, carried, deferred } = @pack(current, priorities, room, lead)
+  Packed { packet, carried, deferred } = @pack(View.new(current), priorities, room, lead)
   has_changes = not carried.is_empty()
   if @tracks(has_changes) {
     @unsettled.push(Tracked { tick, has_changes, lead, deferred })
@@ -142,8 +143,8 @@ fn last_jump_among(tracked: [Tracked]) -> Int? {
 
 data Packed { packet: List<u8>, carried: List<Version>, deferred: List<Deferred> }
 
-fn Sender.pack(self, current: Snapshot, priorities: [Priority], room: Room, lead: Lead) -> Packed {
-  proved require @baseline.schema == current.schema and room.fits(Total {})
+fn Sender.pack(self, current: View, priorities: [Priority], room: Room, lead: Lead) -> Packed {
+  proved require @baseline.schema == current.schema() and room.fits(Total {})
   proved require current.tick() > @baseline.tick()
     and room.frame_bits == packets.session_frame_bits(@baseline.tick(), current.tick())
   claim result.packet.size <= room.budget

@@ -3,6 +3,7 @@
 
 import ./objects { Object }
 import ./snapshots { Action, Change, Snapshot, has_change, in_id_order }
+import ./views { View }
 
 pub data State { kind: Int, values: List<Int> }
 
@@ -44,7 +45,7 @@ pub spec fn could_hold(baseline: Snapshot, in_flight: [Version], held: Snapshot)
 
 // Whether no reference would dangle if the objects that are carried became as they are in
 // `current`.
-pub spec fn can_take(held: Snapshot, carried: [Version], current: Snapshot) -> Bool {
+pub spec fn can_take(held: Snapshot, carried: [Version], current: View) -> Bool {
   every id: Int {
     every target: Int {
       if copy_after(held, carried, current, id) is some(object)
@@ -55,17 +56,12 @@ pub spec fn can_take(held: Snapshot, carried: [Version], current: Snapshot) -> B
   }
 }
 
-pub spec fn copy_after(held: Snapshot, carried: [Version], current: Snapshot, id: Int) -> Object? {
+pub spec fn copy_after(held: Snapshot, carried: [Version], current: View, id: Int) -> Object? {
   if carries(carried, id) { current.get(id) } else { held.get(id) }
 }
 
 // Whether some losses would leave the player's copy of an object different from the world's.
-pub spec fn could_differ(
-  baseline: Snapshot,
-  in_flight: [Version],
-  current: Snapshot,
-  id: Int,
-) -> Bool {
+pub spec fn could_differ(baseline: Snapshot, in_flight: [Version], current: View, id: Int) -> Bool {
   baseline.get(id) != current.get(id)
     or any version in in_flight { version.id == id and version.object() != current.get(id) }
 }
@@ -73,7 +69,7 @@ pub spec fn could_differ(
 pub spec fn is_open(
   baseline: Snapshot,
   in_flight: [Version],
-  current: Snapshot,
+  current: View,
   change: Change,
 ) -> Bool {
   baseline.admits_in_session(change)
@@ -85,7 +81,7 @@ pub spec fn is_open(
 pub spec fn are_open(
   baseline: Snapshot,
   in_flight: [Version],
-  current: Snapshot,
+  current: View,
   changes: [Change],
 ) -> Bool {
   in_id_order(changes)
@@ -116,11 +112,11 @@ pub fn changes_from(held: Snapshot, versions: [Version]) -> List<Change> {
 // Returns a change for each object whose copy at the player could differ from the world's, in order
 // of id. Each is relative to the baseline, so one that only undoes a version makes no difference to
 // that.
-pub fn open_changes(baseline: Snapshot, in_flight: [Version], current: Snapshot) -> List<Change> {
-  proved require baseline.schema == current.schema
+pub fn open_changes(baseline: Snapshot, in_flight: [Version], current: View) -> List<Change> {
+  proved require baseline.schema == current.schema()
   claim are_open(baseline, in_flight, current, result)
 
-  var changes = baseline.changes_to(current)
+  var changes = current.changes_since(baseline)
   for version in in_flight {
     object = current.find(version.id)
     if version.object() != object and baseline.find(version.id) == object {

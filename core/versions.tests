@@ -17,7 +17,17 @@ test "the last version of each object counts, and only if it makes a difference"
 test "a change is open if any copy differs from the world's, even one that came and went" {
   (baseline, current) = (world(0, [rock(2), rock(4)]), world(3, [rock(2), rock(3), rock(4)]))
   in_flight = [sent(rock(1)), sent(rock(2, x: 1)), sent(rock(3)), sent(rock(4)), gone(1)]
-  changes = open_changes(baseline, in_flight, current)
+  changes = open_changes(baseline, in_flight, View.new(current))
   expect summary(changes) == "remove 1, update 2, create 3"
   expect repeats_among(changes, in_flight) == [true, false, true]
+}
+
+test "a hidden object has the change that a dead one would" {
+  baseline = world(0, [rock(1), rock(2), rock(3), rock(4), rock(7)])
+  current = world(3, [rock(1), rock(2, x: 1), marker(3), rock(5), rock(6), rock(7, x: 1)])
+  (dead, in_flight) = (world(3, [rock(7, x: 1)]), [sent(rock(5))])
+
+  changes = open_changes(baseline, in_flight, View.new(current, [6, 5, 4, 3, 2, 1, 1]))
+  expect summary(changes) == "remove 1, remove 2, remove 3, remove 4, remove 5, update 7"
+  expect changes == open_changes(baseline, in_flight, View.new(dead))
 }
