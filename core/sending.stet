@@ -163,6 +163,7 @@ fn Sender.pack(self, current: View, priorities: [Priority], room: Room, lead: Le
 
   changes = versions.open_changes(@baseline, @in_flight, current)
   repeats = versions.repeats_among(changes, @in_flight)
+  blocked = current.blocked_ids(@baseline, @in_flight)
   levels = levels_of(changes, priorities)
   waiting: [Deferred] = if @unsettled.last() is some(newest) { newest.deferred } else { @waiting }
   missed = packets_missed_by(changes, waiting)
@@ -172,6 +173,7 @@ fn Sender.pack(self, current: View, priorities: [Priority], room: Room, lead: Le
       urgency: selection.urgency(levels[i], missed[i]),
       packets_missed: missed[i],
       is_repeat: repeats[i],
+      is_blocked: blocked.has(changes[i].object.id),
     }
   })
 

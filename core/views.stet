@@ -1,8 +1,10 @@
 // A world as one player may see it. Other modules can't read a hidden object through a view.
 
+import ./fields { no_object }
 import ./objects { Object }
 import ./schemas { Schema }
 import ./snapshots { Change, Snapshot }
+import ./versions { Version }
 
 // It isn't a snapshot, since a visible object may refer to a hidden one.
 pub type View { world: read Snapshot, hidden: Set<Int> }
@@ -42,4 +44,45 @@ pub fn View.changes_since(self, baseline: Snapshot) -> List<Change> {
   }
 
   changes
+}
+
+// Returns the ids whose changes have to wait, since a visible object refers to a hidden one.
+pub fn View.blocked_ids(self, baseline: Snapshot, in_flight: [Version]) -> Set<Int> {
+  var blocked = Set<Int>()
+  if @hidden.is_empty() { return blocked }
+
+  for position in 0..@world.count() {
+    object = @world.object(position)
+    if @hidden.has(object.id) { continue }
+    for target in @hidden_targets(object) {
+      blocked.add(@which_waits(object.id, target, baseline.find(object.id)))
+    }
+  }
+
+  for version in in_flight {
+    object = @find(version.id) else continue
+    for target in @hidden_targets(object) {
+      blocked.add(@which_waits(object.id, target, version.object()))
+    }
+  }
+
+  blocked
+}
+
+inline fn View.hidden_targets(self, object: Object) -> List<Int> {
+  var targets = List<Int>()
+  for field in @world.schema.references_of(object.kind) {
+    target = object.values[field]
+    if target != no_object and @hidden.has(target) { targets.push(target) }
+  }
+
+  targets
+}
+
+// If the player's copy of the holder has the reference too, its hidden target can't leave.
+// Otherwise the holder can't be sent, since the player may not have the target.
+fn View.which_waits(self, holder: Int, target: Int, held: Object?) -> Int {
+  object = held else return holder
+  references = @world.schema.references_of(object.kind)
+  if references.any(field => object.values[field] == target) { target } else { holder }
 }
