@@ -67,6 +67,23 @@ spec fn are_same_versions(these: [Version], those: [Version]) -> Bool {
 // The state that it returns is what the player will hold if everything in flight arrives in order.
 export fn Sender.send(edit self, current: Snapshot, priorities: [Priority], budget: Int) -> Encoded
     fails CannotSend {
+  @send_hiding(current, priorities, budget, [])
+}
+
+// The same, as if the objects with these ids had left the world, for this packet alone. They may be
+// in any order, repeated or not in the world. It's a call of its own since C has no defaults.
+//
+// A reference from a visible object to a hidden one makes a change `blocked`: the hidden one's
+// removal if the player has that reference, and the visible one's change if they don't.
+export fn Sender.send_hiding(
+  edit self,
+  current: Snapshot,
+  priorities: [Priority],
+  budget: Int,
+  hidden: [Int],
+) -> Encoded fails CannotSend {
+  spec visible = View.new(current, hidden)
+
   claim if succeeds {
     result.packet.size <= budget and @last_sent == current.tick()
   }
@@ -80,10 +97,9 @@ export fn Sender.send(edit self, current: Snapshot, priorities: [Priority], budg
   // Each object that it carries is whole, and just the others that could differ are deferred.
   claim if succeeds {
     carried = @in_flight[(old @in_flight).size..]
-    (every version in carried { version.object() == current.get(version.id) }) and every id: Int {
+    (every version in carried { version.object() == visible.get(version.id) }) and every id: Int {
       is_listed(result.deferred, id)
-        == (could_differ(@baseline, old @in_flight, View.new(current), id)
-          and not carries(carried, id))
+        == (could_differ(@baseline, old @in_flight, visible, id) and not carries(carried, id))
     }
   }
 
@@ -91,7 +107,7 @@ export fn Sender.send(edit self, current: Snapshot, priorities: [Priority], budg
   claim if succeeds {
     every held: Snapshot {
       if could_hold(@baseline, old @in_flight, held) {
-        can_take(held, @in_flight[(old @in_flight).size..], View.new(current))
+        can_take(held, @in_flight[(old @in_flight).size..], visible)
       }
     }
   }
@@ -108,7 +124,7 @@ export fn Sender.send(edit self, current: Snapshot, priorities: [Priority], budg
   if budget < empty_size { fail :budget_too_small(empty_size) }
 
   lead = @lead_at(tick)
-  Packed { packet, carried, deferred } = @pack(View.new(current), priorities, room, lead)
+  Packed { packet, carried, deferred } = @pack(View.new(current, hidden), priorities, room, lead)
   has_changes = not carried.is_empty()
   if @tracks(has_changes) {
     @unsettled.push(Tracked { tick, has_changes, lead, deferred })

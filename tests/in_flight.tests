@@ -13,13 +13,13 @@ const kinds: List<List<FieldType>> = [
   List.filled(20, :signed_bits(64)),
 ]
 
-fn world(tick: Int, things: [Thing]) -> Snapshot { Game { kinds }.world(tick, things) }
+pub fn world(tick: Int, things: [Thing]) -> Snapshot { Game { kinds }.world(tick, things) }
 
-fn small(id: Int, value: Int, target: Int = 0) -> Thing {
+pub fn small(id: Int, value: Int, target: Int = 0) -> Thing {
   Thing { id, kind: 0, values: [value, value, value, target] }
 }
 
-fn large(id: Int) -> Thing { Thing { id, kind: 1, values: List.filled(20, 1 << 61) } }
+pub fn large(id: Int) -> Thing { Thing { id, kind: 1, values: List.filled(20, 1 << 61) } }
 
 fn nothing_dangles(held: Snapshot) -> Bool {
   things_in(held).all(thing => thing.values[3] == 0 or held.has(thing.values[3]))
@@ -30,7 +30,7 @@ fn fate(tick: Int, is_lossy: Bool) -> Fate {
   if is_lossy and tick % 7 == 0 { :unanswered } else { :acknowledged }
 }
 
-fn reasons(sent: Encoded) -> Text {
+pub fn reasons(sent: Encoded) -> Text {
   sent.deferred.map(each => "{each.id} {each.reason.name} {each.packets_missed}").join(", ")
 }
 

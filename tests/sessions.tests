@@ -35,6 +35,7 @@ pub fn Session.send(
   priorities: [Priority] = [],
   fate: Fate = :acknowledged,
   extra_delay: Int = 0,
+  hidden: [Int] = [],
 ) -> Encoded {
   @step += 1
   if @replies.find_last_where(reply => reply.due <= @step) is some(newest) {
@@ -43,7 +44,7 @@ pub fn Session.send(
     @replies.remove_range(0, newest + 1)
   }
 
-  sent = @sender.send(world, priorities, @budget)
+  sent = @sender.send_hiding(world, priorities, @budget, hidden)
   expect sent.packet.size <= @budget
   if fate == :lost { return sent }
 
