@@ -21,6 +21,8 @@ pub data Worlds {
   in_flight: List<Update> = [],
   mark: u32? = none,
   unsettled_empty_packets: Int = 0,
+  // These are left out of `now`, whose objects may still refer to them.
+  hidden: List<Int> = [],
 }
 
 fn Worlds.was(self, id: Int) -> Thing? { @before.first_where(thing => thing.id == id) }
@@ -116,14 +118,18 @@ fn Worlds.references(self, thing: Thing?, target: Int) -> List<Int> {
   fields.filter(i => @game.kinds[kind][i] == :reference and values[i] == target)
 }
 
+fn Worlds.refers(self, thing: Thing?, target: Int) -> Bool {
+  not @references(thing, target).is_empty()
+}
+
 // The copies that aren't of the object that has this id now.
 fn Worlds.strangers(self, id: Int) -> List<Thing?> {
   @copies(id).filter(held => held?.kind != @becomes(id)?.kind)
 }
 
 fn Worlds.needs(self, id: Int, other: Int) -> Bool {
-  refers = not @references(@becomes(id), other).is_empty()
-  (refers and not @strangers(other).is_empty()) or @needs_release(id, other)
+  arrives = @becomes(other) is not none and not @strangers(other).is_empty()
+  (@refers(@becomes(id), other) and arrives) or @needs_release(id, other)
 }
 
 // Whether an object leaves, and the other has to let go of it.
@@ -133,6 +139,17 @@ fn Worlds.needs_release(self, id: Int, other: Int) -> Bool {
     kept = if is_same { @references(@becomes(other), id) } else { List<Int>() }
     @references(held, id).any(field => not kept.has(field))
   })
+}
+
+// Whether a change could give the player a reference to a hidden object, or take away its target.
+pub fn Worlds.is_blocked(self, id: Int) -> Bool {
+  adds_reference = @hidden.any(target => {
+    @refers(@becomes(id), target) and @copies(id).any(held => not @refers(held, target))
+  })
+
+  is_target = @hidden.has(id)
+    and @now.any(it => @refers(it, id) and @copies(it.id).any(held => @refers(held, id)))
+  adds_reference or is_target
 }
 
 pub fn Worlds.changed(self) -> List<Int> {
@@ -186,8 +203,9 @@ fn Worlds.plans(self, request: Request) -> Plans {
   }
 
   too_large = ids.filter(id => not @fits(plans[id].cycle, request.budget))
+  impossible = too_large + ids.filter(id => @is_blocked(id))
   for id in ids {
-    if plans[id].needs.any(it => too_large.has(it)) { plans[id].reason = :blocked }
+    if plans[id].needs.any(it => impossible.has(it)) { plans[id].reason = :blocked }
     if too_large.has(id) { plans[id].reason = :too_large }
   }
 
@@ -237,8 +255,8 @@ fn turn(plans: Plans, id: Int) -> (Bool, Int, Bool) {
 
 // The changes that may jump the queue. There are several if they tie.
 fn Worlds.leaders(self, plans: Plans, budget: Int) -> List<Int> {
-  fitting =
-    plans.keys().filter(id => not only_repeats(plans, id) and @fits(plans[id].needs, budget))
+  possible = plans.keys().filter(id => plans[id].reason != :blocked)
+  fitting = possible.filter(id => not only_repeats(plans, id) and @fits(plans[id].needs, budget))
   oldest = fitting.filter(id => fitting.all(other => delay(plans, id) >= delay(plans, other)))
   oldest.filter(id => oldest.all(other => turn(plans, id) <= turn(plans, other)))
 }
@@ -246,6 +264,7 @@ fn Worlds.leaders(self, plans: Plans, budget: Int) -> List<Int> {
 fn Worlds.fill(self, plans: Plans, order: [Int], budget: Int) -> List<Int> {
   var packed = Set<Int>()
   for id in order {
+    if plans[id].reason == :blocked { continue }
     if @fits(packed.keys() + plans[id].needs, budget) { packed.extend(plans[id].needs) }
   }
 

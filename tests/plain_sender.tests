@@ -4,7 +4,7 @@
 import random { Rng }
 import /core/receivers { Receiver }
 import /core/samples { Thing }
-import /snappack { Deferred, Priority, Sender }
+import /snappack { Deferred, Encoded, Priority, Sender }
 import ./games { Game, draw_game, draw_number, one_of }
 import ./plain_encoder { Request, Update, Worlds }
 
@@ -12,6 +12,7 @@ data Record {
   tick: Int,
   packet: List<u8>,
   world: List<Thing>,
+  visible: List<Thing>,
   updates: List<Update>,
   deferred: List<Deferred>,
   is_tracked: Bool,
@@ -28,6 +29,9 @@ data Play {
   receiver: Receiver,
   start_tick: Int,
   world: List<Thing>,
+  // How likely each step is to hide other ids.
+  hiding_chance: F64 = 0.0,
+  hidden: List<Int> = [],
   records: List<Record> = [],
   // One for each packet that was taken.
   replies: List<Reply> = [],
@@ -63,15 +67,17 @@ fn Play.send(edit self, edit rng: Rng) {
   settled = @acknowledged.tick
   counted = @records.filter(it => it.is_tracked and (it.tick > settled or it.is_taken))
   unsettled = counted.filter(it => it.tick > settled)
+  visible = @world.filter(it => not @hidden.has(it.id))
   worlds = Worlds {
     game: @game,
     before: @acknowledged.held,
-    now: @world,
+    now: visible,
     baseline_tick: settled,
     tick,
     in_flight: unsettled.flat_map(it => it.updates),
     mark: u32.wrap(@game.world(settled, @acknowledged.held).fingerprint),
     unsettled_empty_packets: unsettled.count(it => it.updates.is_empty()),
+    hidden: @hidden,
   }
 
   listed = @ids.filter(_ => rng.chance(0.5))
@@ -90,15 +96,40 @@ fn Play.send(edit self, edit rng: Rng) {
   jumps = [@start_tick] + counted.filter(it => it.may_jump).map(it => it.tick)
   may_jump = not is_full and jumps.all(it => it / 128 != tick / 128)
 
-  sent = @sender.send(@game.world(tick, @world), request.priorities, request.budget)
+  sent = @send_without_leaks(edit rng, tick, request)
   ids = worlds.check(request, may_jump, sent, is_full)
   updates = ids.map(id => Update { id, thing: worlds.becomes(id) })
   expect sent.state == @game.world(tick, updated(worlds.before, worlds.in_flight + updates))
-  expect is_full or request.budget < most or sent.deferred.is_empty()
+  has_blocked = @ids.any(id => worlds.is_blocked(id))
+  expect is_full or request.budget < most or has_blocked or sent.deferred.is_empty()
 
   is_tracked = not ids.is_empty() or worlds.unsettled_empty_packets < 64
   (packet, deferred) = (sent.packet, sent.deferred)
-  @records.push(Record { tick, packet, world: @world, updates, deferred, is_tracked, may_jump })
+  @records.push(Record {
+    tick,
+    packet,
+    world: @world,
+    visible,
+    updates,
+    deferred,
+    is_tracked,
+    may_jump,
+  })
+}
+
+// It checks that other kinds and values for the hidden objects would have made no difference.
+fn Play.send_without_leaks(edit self, edit rng: Rng, tick: Int, request: Request) -> Encoded {
+  Request { priorities, budget, .. } = request
+  if @hidden.is_empty() {
+    return @sender.send(@game.world(tick, @world), priorities, budget)
+  }
+
+  drawn = @game.draw_things(edit rng, @world.map(it => it.id), [])
+  other = drawn.filter(it => @hidden.has(it.id)) + @world.filter(it => not @hidden.has(it.id))
+  var twin = copy @sender
+  sent = @sender.send_hiding(@game.world(tick, @world), priorities, budget, @hidden)
+  expect sent == twin.send_hiding(@game.world(tick, other), priorities, budget, @hidden)
+  sent
 }
 
 fn Play.deliver(edit self, number: Int) {
@@ -111,7 +142,8 @@ fn Play.deliver(edit self, number: Int) {
   expect taken.world == @game.world(record.tick, held)
   expect taken.changed == @ids.filter(id => with_id(held, id) != with_id(@newest.held, id))
   for id in @ids {
-    expect record.deferred.any(it => it.id == id) or with_id(held, id) == with_id(record.world, id)
+    expect record.deferred.any(it => it.id == id)
+      or with_id(held, id) == with_id(record.visible, id)
   }
 
   @newest = Reply { tick: record.tick, bytes: taken.acknowledgment, held }
@@ -155,6 +187,7 @@ fn draw_play(edit rng: Rng, id_count: Size) -> Play {
 fn Play.run(edit self, edit rng: Rng, steps: Int, packet_chance: F64, reply_chance: F64) {
   for _ in 0..steps {
     @change_world(edit rng)
+    if rng.chance(@hiding_chance) { @hidden = @ids.filter(_ => rng.chance(0.3)) }
     @send(edit rng)
     while rng.chance(packet_chance) { @deliver(draw_recent(edit rng, @records.size)) }
     while rng.chance(reply_chance) and not @replies.is_empty() {
@@ -175,4 +208,12 @@ test "they agree during a long silence, and after it" (seed: Int) {
   play.run(edit rng, one_of(edit rng, [100, 170]), 0.7, 0.0)
   play.answer(rng.below(play.replies.size))
   play.run(edit rng, 15, 0.7, 0.2)
+}
+
+test "they agree while objects are hidden and shown, which leaks nothing" (seed: Int) {
+  var rng = random.new(seed)
+  var play = draw_play(edit rng, 6)
+  play.hiding_chance = 0.1 + 0.5 * rng.float()
+  if rng.chance(0.1) { play.run(edit rng, 100, 0.7, 0.0) }
+  play.run(edit rng, 40, 0.3 + 0.5 * rng.float(), 0.6 * rng.float())
 }
