@@ -97,6 +97,20 @@ static void long_silences() {
   }
 }
 
+// Other ids are hidden on every tick, and an object that's visible refers to one of them.
+static void a_long_session_with_hiding() {
+  Schema schema{{reference()}};
+  Sender sender{Snapshot(schema)};
+  Receiver receiver{Snapshot(schema)};
+  repeat_without_growth(10'000, [&](int round) {
+    const Tick tick = (1 << 20) + round;
+    Snapshot world(schema, tick, {{1, 0, {tick}}, {tick, 0, {0}}, {tick + 1, 0, {0}}});
+    auto sent = sender.send(world, {}, 1200, {tick, -tick});
+    CHECK(sent.deferred.size() == 1 && sent.state.size() == 1);
+    CHECK(sender.acknowledge(receiver.receive(sent.packet).value().acknowledgment));
+  });
+}
+
 static void damaged_packets() {
   Schema schema = one_field();
   Snapshot empty(schema);
@@ -247,6 +261,7 @@ int main() {
   RUN(a_long_game);
   RUN(a_long_session);
   RUN(long_silences);
+  RUN(a_long_session_with_hiding);
   RUN(damaged_packets);
   RUN(refused_calls);
   RUN(new_schemas);

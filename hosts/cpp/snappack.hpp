@@ -218,9 +218,14 @@ class Sender {
   }
 
   // Packs the most urgent changes that fit in `budget` bytes. Throws CannotSend.
-  Sent send(const Snapshot& current, const std::vector<Priority>& priorities, int64_t budget) {
-    auto result = snappack_Sender_send(&owner_->value, current.raw(),
-                                       {priorities.data(), priorities.size()}, budget);
+  //
+  // The `hidden` objects have left this player's world, for this packet alone. If a visible object
+  // refers to one of them, its change or the hidden one's removal is deferred as `blocked`.
+  Sent send(const Snapshot& current, const std::vector<Priority>& priorities, int64_t budget,
+            const std::vector<Id>& hidden = {}) {
+    auto result = snappack_Sender_send_hiding(&owner_->value, current.raw(),
+                                              {priorities.data(), priorities.size()}, budget,
+                                              {hidden.data(), hidden.size()});
     if (result.kind != snappack_EncodedOrCannotSend_ok) {
       throw CannotSend(result.failed, snappack_describe_cannot_send(&result.failed));
     }

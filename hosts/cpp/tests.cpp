@@ -159,6 +159,52 @@ static void senders_on_threads_share_snapshots() {
   }
 }
 
+static void senders_on_threads_hide_different_objects() {
+  const auto ships = ships_in_line(100);
+  const Snapshot empty(schema), world(schema, 1, ships);
+  std::vector<std::jthread> threads;
+  std::vector<Id> hidden{999, 0, -1, 999};
+  for (Id count = 0; count < 4; hidden.push_back(++count)) {
+    threads.emplace_back([&, hidden, count] {
+      const Snapshot seen(schema, 1, {ships.begin() + count, ships.end()});
+      const auto expected = Sender(empty).send(seen, {}, 1200).packet;
+      for (int round = 0; round < 200; ++round) {
+        auto sent = Sender(empty).send(world, {}, 1200, hidden);
+        CHECK(sent.packet == expected && sent.deferred.empty());
+      }
+    });
+  }
+}
+
+// Hiding just the last ship leaves it in place, since the one before refers to it.
+static void a_large_world_is_hidden() {
+  const Id count = 200'000;
+  const auto ships = ships_in_line(count);
+  const Snapshot start(schema, 0, ships);
+  Sender sender(start);
+  Receiver receiver(start);
+  auto deferred = sender.send(Snapshot(schema, 1, ships), {}, 1200, {count}).deferred;
+  CHECK(deferred.size() == 1 && deferred[0].reason == snappack_Reason_blocked);
+
+  std::vector<Id> hidden;
+  for (Id id = count; id > 0; --id) hidden.push_back(id);
+  for (Tick tick = 2; sender.acknowledged().size() > 0; ++tick) {
+    auto packet = sender.send(Snapshot(schema, tick, ships), {}, 30'000, hidden).packet;
+    CHECK(sender.acknowledge(receiver.receive(packet).value().acknowledgment) && tick < 10);
+  }
+}
+
+static void c_callers_can_send_without_a_hidden_list() {
+  const Snapshot empty(schema), world(schema, 1, ships_in_line(3));
+  snappack_Sender made;
+  snappack_Sender_new(empty.raw(), &made);
+  detail::Owner sender(made);
+  auto result = snappack_Sender_send(&sender.value, world.raw(), {nullptr, 0}, 1200);
+  CHECK(result.kind == snappack_EncodedOrCannotSend_ok);
+  CHECK(snappack_Snapshot_count(&result.ok.state) == 3);
+  snappack_drop_Encoded(&result.ok);
+}
+
 int main() {
   a_world_arrives();
   what_does_not_fit_is_deferred();
@@ -169,5 +215,8 @@ int main() {
   a_sender_makes_up_for_a_loss();
   a_large_world_arrives_and_leaves_on_a_lossy_link();
   senders_on_threads_share_snapshots();
+  senders_on_threads_hide_different_objects();
+  a_large_world_is_hidden();
+  c_callers_can_send_without_a_hidden_list();
   std::puts("The C++ tests passed.");
 }
