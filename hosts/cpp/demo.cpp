@@ -1,5 +1,6 @@
 // A server and one player, joined by a simulated link that loses, repeats and reorders packets.
 // Ships fly and fire missiles for ten seconds, and then the world stops while the player catches up.
+// Some ships cloak now and then, and are hidden from the player.
 #include <cstdio>
 #include <map>
 #include <random>
@@ -12,9 +13,10 @@ constexpr Id ship_count = 300;
 constexpr Id near_ship_count = 20;
 constexpr size_t budget = 500;
 constexpr Tick last_moving_tick = 600;
+constexpr Tick last_tick = 700;
 
 enum Kind { ship, missile };
-enum FieldName { x, y };
+enum FieldName { x, y, target };
 static const Schema schema{
     {signed_bits(20), signed_bits(20)},
     {signed_bits(20), signed_bits(20), reference()},
@@ -49,6 +51,13 @@ struct Game {
   }
 };
 
+// Every tenth ship is cloaked half the time. The missiles that chase it are hidden too, or else
+// their references would keep its last copy at the player.
+static bool is_hidden(const Object& object, Tick now) {
+  const Id ship_id = object.kind == ship ? object.id : object.values[target];
+  return ship_id % 10 == 0 && now % 300 < 150;
+}
+
 // Loses one message in five, repeats one in five, and delays each copy by one to four ticks.
 struct Link {
   std::multimap<Tick, std::vector<uint8_t>> in_flight;
@@ -64,14 +73,14 @@ struct Link {
   }
 };
 
-static void report(const Snapshot& world, const Sent& sent) {
+static void report(const Snapshot& world, size_t hidden_count, const Sent& sent) {
   uint32_t near = 0, far = 0;
   for (auto deferred : sent.deferred) {
     auto& longest = deferred.id <= near_ship_count ? near : far;
     longest = std::max(longest, deferred.packets_missed);
   }
-  std::printf("%4d  %7zu  %5zu  %8zu  %17u  %3u\n", static_cast<int>(world.tick()), world.size(),
-              sent.packet.size(), sent.deferred.size(), near, far);
+  std::printf("%4d  %7zu  %6zu  %5zu  %8zu  %17u  %3u\n", static_cast<int>(world.tick()),
+              world.size(), hidden_count, sent.packet.size(), sent.deferred.size(), near, far);
 }
 
 int main() {
@@ -85,14 +94,19 @@ int main() {
   std::vector<Priority> priorities;
   for (Id id = 1; id <= near_ship_count; ++id) priorities.push_back({.id = id, .level = 9});
 
-  std::puts("tick  objects  bytes  deferred  most missed: near  far");
-  for (Tick now = 1; now <= last_moving_tick + 100; ++now) {
+  std::puts("tick  objects  hidden  bytes  deferred  most missed: near  far");
+  for (Tick now = 1; now <= last_tick; ++now) {
     if (now <= last_moving_tick) game.step();
     Snapshot world(schema, now, game.objects);
 
-    Sent sent = sender.send(world, priorities, budget);
+    std::vector<Id> hidden;
+    for (const auto& object : game.objects) {
+      if (is_hidden(object, now)) hidden.push_back(object.id);
+    }
+
+    Sent sent = sender.send(world, priorities, budget, hidden);
     require(sent.packet.size() <= budget, "no packet exceeds the budget");
-    if (now % 100 == 0 || now == 1) report(world, sent);
+    if (now % 100 == 0 || now == 1) report(world, hidden.size(), sent);
     packets.send(now, sent.packet);
 
     // On a real network, catch BadPacket here and BadAcknowledgment below, and drop the bytes.
@@ -110,7 +124,9 @@ int main() {
     acknowledgments.deliver(now, [&](auto& bytes) { sender.acknowledge(bytes); });
   }
 
-  require(shown.objects() == game.objects, "the player catches up");
-  require(sender.acknowledged().objects() == game.objects, "the server knows that");
-  std::puts("The player has caught up with the world.");
+  auto visible = game.objects;
+  std::erase_if(visible, [](auto& each) { return is_hidden(each, last_tick); });
+  require(shown.objects() == visible, "the player catches up, and holds nothing that's hidden");
+  require(sender.acknowledged().objects() == visible, "the server knows that");
+  std::puts("The player has caught up with all that they may see.");
 }
