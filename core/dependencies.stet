@@ -8,7 +8,7 @@ import ./objects { Object, references_are_listed }
 import ./schemas { Schema }
 import ./snapshots { Action, Change, Snapshot, in_id_order }
 import ./versions { Version, are_open, can_take, carries, copy_after, could_hold }
-import ./views { View }
+import ./views { View, has_reference }
 
 // Whether a reference would dangle if `change` arrived without `other`.
 pub spec fn dangles_without(baseline: Snapshot, change: Change, other: Change) -> Bool {
@@ -279,6 +279,7 @@ pub proof fn needs_cover_any_losses(
   require has_all_needs(baseline, in_flight, changes, carried),
     could_hold(baseline, in_flight, held)
   require every version in carried { snapshots.has_change(changes, version.id) }
+  require every version in carried { not current.is_blocked(baseline, in_flight, version.id) }
   claim can_take(held, carried, current)
 
   lookup_finds_each(baseline.objects())
@@ -291,6 +292,11 @@ pub proof fn needs_cover_any_losses(
         held.get(target) is not none
       }
     }
+  } by {
+    views.targets_are_in_the_world(current, id, target)
+    if current.has_hidden_target(id, target) {
+      one_end_is_blocked(baseline, in_flight, current, held, id, target)
+    }
   }
 
   prove every id: Int {
@@ -301,6 +307,11 @@ pub proof fn needs_cover_any_losses(
           and object.refers_to(held.schema, target) {
         current.get(target) is not none
       }
+    }
+  } by {
+    views.targets_are_in_the_world(current, id, target)
+    if current.has_hidden_target(id, target) {
+      one_end_is_blocked(baseline, in_flight, current, held, id, target)
     }
   }
 }

@@ -165,6 +165,10 @@ fn groups_of(candidates: [Candidate], cycles: Components) -> List<Group> {
   require cycles.labels.size == candidates.size
   claim result.size == cycles.count and every group in result { not group.is_decided() }
   claim every i, group in result { group.tally.total() == share(candidates, cycles.labels, i) }
+  claim every i, group in result {
+    group.is_blocked
+      == any node, each in candidates { each.is_blocked and cycles.labels[node] == i }
+  }
 
   var groups = List.filled(cycles.count, Group {})
   for node, candidate in candidates {
@@ -219,7 +223,13 @@ fn between_groups(needs: Graph, cycles: Components) -> Graph {
 fn leave_out_impossible(edit groups: [Group], needs: Graph, room: Room) {
   proved require none_packed(groups)
   claim follows(groups, old groups) and none_packed(groups)
-  claim if all_can_go(old groups, room) { all_can_go(groups, room) }
+  claim every i, group in old groups {
+    if group.is_blocked { groups[i].left_out is not none }
+  }
+
+  claim if all_can_go(old groups, room) and (every group in old groups { not group.is_blocked }) {
+    all_can_go(groups, room)
+  }
 
   for i in 0..groups.size {
     proof each_is_within_sum(all_totals(groups), i)

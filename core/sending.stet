@@ -103,6 +103,13 @@ export fn Sender.send_hiding(
     }
   }
 
+  // It never carries a hidden object's state.
+  claim if succeeds {
+    every version in @in_flight[(old @in_flight).size..] {
+      if hidden.has(version.id) { version.state is none }
+    }
+  }
+
   // It leaves no reference dangling, whichever of the packets in flight have arrived.
   claim if succeeds {
     every held: Snapshot {
@@ -179,7 +186,7 @@ fn Sender.pack(self, current: View, priorities: [Priority], room: Room, lead: Le
 
   changes = versions.open_changes(@baseline, @in_flight, current)
   repeats = versions.repeats_among(changes, @in_flight)
-  blocked = current.blocked_ids(@baseline, @in_flight)
+  blocked = current.blocked_among(changes, @baseline, @in_flight)
   levels = levels_of(changes, priorities)
   waiting: [Deferred] = if @unsettled.last() is some(newest) { newest.deferred } else { @waiting }
   missed = packets_missed_by(changes, waiting)
@@ -189,7 +196,7 @@ fn Sender.pack(self, current: View, priorities: [Priority], room: Room, lead: Le
       urgency: selection.urgency(levels[i], missed[i]),
       packets_missed: missed[i],
       is_repeat: repeats[i],
-      is_blocked: blocked.has(changes[i].object.id),
+      is_blocked: blocked[i],
     }
   })
 
@@ -214,6 +221,11 @@ fn Sender.pack(self, current: View, priorities: [Priority], room: Room, lead: Le
   }
 
   prove every id: Int { carries(carried, id) == has_change(sent, id) }
+  prove every i, change in changes {
+    carries(carried, change.object.id) == (is_sent(selected, i) and not is_full)
+  }
+
+  prove every version in carried { not current.is_blocked(@baseline, @in_flight, version.id) }
   prove dependencies.has_all_needs(@baseline, @in_flight, changes, carried)
   prove every held: Snapshot {
     if could_hold(@baseline, @in_flight, held) { can_take(held, carried, current) }

@@ -91,6 +91,15 @@ pub spec fn are_open(
     }
 }
 
+pub spec fn is_bare_withdrawal(baseline: Snapshot, change: Change) -> Bool {
+  Object { id, kind, values } = change.object
+  change.action == :remove
+    and baseline.get(id) is none
+    and change.position == baseline.position_for(id)
+    and kind == 0
+    and values.is_empty()
+}
+
 // Returns the differences that these versions make to a snapshot, in order of id.
 pub fn changes_from(held: Snapshot, versions: [Version]) -> List<Change> {
   claim in_id_order(result)
@@ -115,6 +124,9 @@ pub fn changes_from(held: Snapshot, versions: [Version]) -> List<Change> {
 pub fn open_changes(baseline: Snapshot, in_flight: [Version], current: View) -> List<Change> {
   proved require baseline.schema == current.schema()
   claim are_open(baseline, in_flight, current, result)
+  claim every change in result {
+    baseline.admits(change) or is_bare_withdrawal(baseline, change)
+  }
 
   var changes = current.changes_since(baseline)
   for version in in_flight {

@@ -1,4 +1,4 @@
-// What's true of the edges while `needs` collects them.
+// What's true of the edges while `needs` collects them, and of the references that have none.
 
 part of dependencies
 
@@ -50,4 +50,33 @@ spec fn has_nodes_of(nodes: Map<Int, Int>, changes: [Change], action: Action) ->
   every i, change in changes {
     if change.action == action { nodes.get(change.object.id) == i }
   }
+}
+
+// A reference to a hidden object blocks one end or the other, whichever copies the player holds.
+proof fn one_end_is_blocked(
+  baseline: Snapshot,
+  in_flight: [Version],
+  current: View,
+  held: Snapshot,
+  holder: Int,
+  target: Int,
+) {
+  require baseline.schema == current.schema(), could_hold(baseline, in_flight, held)
+  require current.has_hidden_target(holder, target)
+  claim if held.get(holder) is some(object) and object.refers_to(held.schema, target) {
+    current.is_blocked(baseline, in_flight, target) and held.get(target) is not none
+  } else {
+    current.is_blocked(baseline, in_flight, holder)
+  }
+
+  if held.get(holder) is some(object) {
+    references_are_listed(object, held.schema)
+    prove has_reference(held.schema, object, target) == object.refers_to(held.schema, target)
+  }
+
+  prove current.blocks(
+    holder,
+    held.get(holder),
+    if has_reference(held.schema, held.get(holder), target) { target } else { holder },
+  )
 }

@@ -15,7 +15,9 @@ spec fn packed_totals(groups: [Group]) -> [Total] {
 // Whether these are the same groups later on, with no decision taken back.
 spec fn follows(groups: [Group], earlier: [Group]) -> Bool {
   groups.size == earlier.size and every i, group in groups {
-    group.tally == earlier[i].tally and (group.is_decided() or not earlier[i].is_decided())
+    group.tally == earlier[i].tally
+      and (group.is_decided() or not earlier[i].is_decided())
+      and (group.left_out is not none or earlier[i].left_out is none)
   }
 }
 
