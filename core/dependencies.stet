@@ -309,7 +309,6 @@ pub proof fn needs_cover_any_losses(
       }
     }
   } by {
-    views.targets_are_in_the_world(current, id, target)
     if current.has_hidden_target(id, target) {
       one_end_is_blocked(baseline, in_flight, current, held, id, target)
     }

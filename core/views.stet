@@ -1,7 +1,6 @@
 // A world as one player may see it. Other modules can't read a hidden object through a view.
 
 import ./fields { no_object }
-import ./object_lists { lookup_finds_each }
 import ./objects { Object, references_are_listed }
 import ./schemas { Schema }
 import ./snapshots { Change, Snapshot, has_change }
@@ -53,9 +52,7 @@ pub fn View.changes_since(self, baseline: Snapshot) -> List<Change> {
   if @hidden.is_empty() { return changes }
 
   changes.retain(change => not @hidden.has(change.object.id))
-  proof lookup_finds_each(baseline.objects())
   for position in 0..baseline.count() {
-    invariant every change in changes { @differs_by(baseline, change) }
     invariant every id: Int {
       @hidden.has(id) or baseline.get(id) == @get(id) or has_change(changes, id)
     }
@@ -124,7 +121,6 @@ fn View.blocked_ids(self, baseline: Snapshot, in_flight: [Version]) -> Set<Int> 
   var blocked = Set<Int>()
   if @hidden.is_empty() { return blocked }
 
-  proof lookup_finds_each(@world.objects())
   for position in 0..@world.count() {
     invariant every id: Int {
       blocked.has(id)
@@ -151,7 +147,6 @@ inline fn View.refers_to_hidden(self, holder: Object) -> Bool {
   proved require @get(holder.id) == holder
   claim result or every target: Int { not @has_hidden_target(holder.id, target) }
 
-  proof references_are_listed(holder, @schema())
   @world.schema.references_of(holder.kind).any(field => @hides(holder.values[field]))
 }
 

@@ -69,11 +69,6 @@ proof fn one_end_is_blocked(
     current.is_blocked(baseline, in_flight, holder)
   }
 
-  if held.get(holder) is some(object) {
-    references_are_listed(object, held.schema)
-    prove has_reference(held.schema, object, target) == object.refers_to(held.schema, target)
-  }
-
   prove current.blocks(
     holder,
     held.get(holder),

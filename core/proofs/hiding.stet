@@ -86,8 +86,6 @@ proof fn same_changes_are_open(baseline: Snapshot, in_flight: [Version], view: V
     }
   }
 
-  prove every change in these { those.has(change) }
-  prove every change in those { these.has(change) }
   same_members_sorted(these, those, (a, b) => a.object.id < b.object.id)
 }
 
@@ -102,15 +100,5 @@ proof fn same_changes_are_blocked(
   claim if view.blocked_among(changes, baseline, in_flight) returns first
       and other.blocked_among(changes, baseline, in_flight) returns second {
     first == second
-  }
-
-  prove every holder: Int {
-    every target: Int {
-      view.has_hidden_target(holder, target) == other.has_hidden_target(holder, target)
-    }
-  }
-
-  prove every id: Int {
-    view.is_blocked(baseline, in_flight, id) == other.is_blocked(baseline, in_flight, id)
   }
 }
