@@ -91,6 +91,7 @@ pub spec fn are_open(
     }
 }
 
+// Whether a change is a withdrawal that depends only on its id and the baseline.
 pub spec fn is_bare_withdrawal(baseline: Snapshot, change: Change) -> Bool {
   Object { id, kind, values } = change.object
   change.action == :remove

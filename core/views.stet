@@ -11,6 +11,9 @@ pub type View { world: read Snapshot, hidden: Set<Int> }
 
 pub fn View.new(world: Snapshot, hidden: [Int] = []) -> View {
   from world
+  claim every id: Int {
+    result.get(id) == if hidden.has(id) { none } else { world.get(id) }
+  }
 
   View { world, hidden: Set.of(hidden) }
 }
