@@ -1,5 +1,6 @@
 // What a receiver tells its sender. FORMAT.md describes the bytes.
 
+import cost
 import ./bit_streams { BadCode, read_bits, write_bits }
 import ./codes
 import ./seals
@@ -7,6 +8,7 @@ import ./seals
 // How many tracked packets may be unsettled, of those with changes and of those without.
 pub const max_in_flight = 64
 pub const max_tracked_empty = 64
+pub const max_tracked = max_in_flight + max_tracked_empty
 
 pub data Acknowledgment {
   // The last packet that was taken.
@@ -15,6 +17,14 @@ pub data Acknowledgment {
   mark: u32,
   // Each tracked packet that was taken since that packet's baseline, newest first.
   taken: List<Int>,
+}
+
+// Whether a receiver could list these ticks. A sender's work grows with the list.
+spec fn Acknowledgment.is_well_formed(self) -> Bool {
+  @tick >= 0
+    and @taken.size <= max_tracked
+    and (every tick in @taken { 0 <= tick <= @tick })
+    and every i in 1..@taken.size { @taken[i - 1] > @taken[i] }
 }
 
 pub type BadAcknowledgment =
@@ -35,8 +45,7 @@ pub BadAcknowledgment is Shown {
 }
 
 pub fn Acknowledgment.to_bytes(self) -> List<u8> {
-  proved require @tick >= 0 and every tick in @taken { 0 <= tick <= @tick }
-  proved require every i in 1..@taken.size { @taken[i - 1] >= @taken[i] }
+  proved require @is_well_formed()
   claim never panics
 
   var writer = bit_streams.start_writing()
@@ -54,11 +63,18 @@ pub fn Acknowledgment.to_bytes(self) -> List<u8> {
 }
 
 pub fn Acknowledgment.from_bytes(bytes: [u8]) -> Acknowledgment fails BadAcknowledgment {
+  claim if succeeds { result.is_well_formed() }
+
   body = seals.unseal(:acknowledgment, bytes) else fail :damaged
   read_body(body) catch _ { fail :damaged }
 }
 
 fn read_body(body: [u8]) -> Acknowledgment fails BadCode {
+  claim if succeeds { result.is_well_formed() }
+
+  // Once the checksum has passed, more bytes take no more time.
+  claim cost.steps() <= 20 * max_tracked
+
   var reader = bit_streams.start_reading(body)
   tick = codes.read_natural(edit reader)
   mark = u32(read_bits(edit reader, seals.mark_bits))

@@ -6,8 +6,9 @@ test "an acknowledgment is the one that the format gives" {
   expect codec.hex(acknowledgment.to_bytes()) == "83f0ac682404808000f9511135"
 }
 
-test "any acknowledgment reads back" (numbers: List<Int>, mark: u32) {
-  taken = numbers.map(number => number & Int.max_value()).sorted().reversed()
+test "any acknowledgment that a receiver could give reads back" (numbers: List<Int>, mark: u32) {
+  ticks = Set.of(numbers.first_items(max_tracked).map(number => number & Int.max_value()))
+  taken = ticks.keys().sorted().reversed()
   acknowledgment = Acknowledgment { tick: each(taken.first() else 0, Int.max_value()), mark, taken }
   expect Acknowledgment.from_bytes(acknowledgment.to_bytes()) == acknowledgment
 }

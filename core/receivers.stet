@@ -1,12 +1,10 @@
 // The player's side of a link that loses, repeats and reorders packets.
 
-import ./acknowledgments { Acknowledgment, max_in_flight, max_tracked_empty }
+import ./acknowledgments { Acknowledgment, max_tracked }
 import ./packets { BadPacket }
 import ./seals
 import ./snapshots { Snapshot }
 import ./versions { Version, carries, changes_from, gives }
-
-const max_tracked = max_in_flight + max_tracked_empty
 
 pub type Receiver {
   // What the player holds, at the tick of the last packet that was taken.
