@@ -52,6 +52,8 @@ Bits fill each byte from its lowest, and a number's lowest bit comes first.
 | Padding to a whole byte | zeros |
 | The CRC-32C of the letter `A`, followed by the rest of the acknowledgment | 32 bits |
 
+One that lists a tick twice, or more than 128 ticks, is damaged.
+
 ## A snapshot's fingerprint
 It's the sum of the schema's hash and each object's, in 64 bits that wrap. A hash starts at 0, and each number n takes it from h to `mix((h + 0x9e3779b97f4a7c15) ^ n)`, where `mix` is SplitMix64's.
 - An object's numbers are its id, its kind and its values.

@@ -29,6 +29,7 @@ With a sender, "the world" leaves out the objects that are hidden from that play
 11. A receiver takes any sound packet that's newer than the last one taken, whichever others were lost.
 12. A sender defers an object exactly when, after this packet and any losses, the player's copy could differ from the world's. If everything fits, fewer than 64 packets are in flight, and no visible object refers to a hidden one, nothing is deferred.
 13. No packet depends on the kind or the values that an object has while it's hidden.
+14. No acknowledgment takes much longer than a true one, beyond the time to read its bytes once. One that lists a tick twice, or more than 128 ticks, is damaged.
 
 ## Other rules
 - Ticks don't wrap, and a world's tick has to be later than its baseline's. Tick 0 is the empty baseline's, so the first world to send is at tick 1.

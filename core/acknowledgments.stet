@@ -79,11 +79,15 @@ fn read_body(body: [u8]) -> Acknowledgment fails BadCode {
   tick = codes.read_natural(edit reader)
   mark = u32(read_bits(edit reader, seals.mark_bits))
   count = codes.read_natural(edit reader)
+  if count > max_tracked { fail BadCode {} }
 
   var taken = List<Int>(), later = tick
   for _ in 0..count {
+    invariant later == (taken.last() else tick)
+
     gap = codes.read_natural(edit reader)
-    if gap > later { fail BadCode {} }
+    is_repeated = gap == 0 and not taken.is_empty()
+    if is_repeated or gap > later { fail BadCode {} }
     later -= gap
     taken.push(later)
   }
