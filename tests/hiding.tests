@@ -2,7 +2,7 @@
 
 import /core/receivers { Receiver }
 import /core/samples { Thing, things_in }
-import /snappack { Deferred, Priority, Sender }
+import /snappack { Deferred, Priority, Sender, encode }
 import ./in_flight { large, reasons, small, world }
 import ./sessions { Fate, Session, take_packet }
 
@@ -133,4 +133,18 @@ test "a hidden object stays as it was last seen, until the objects that refer to
 
   _ = session.send(world(4, [small(1, 4), small(2, 4)]), hidden: [1])
   expect session.held == world(4, [small(2, 4)])
+}
+
+test "the level of an object that was never seen makes no difference" {
+  start = world(0, List.filled_by(100, i => small(i + 1, 0)))
+  living = List.filled_by(50, i => small(i + 1, 9))
+  unlisted = living.map(thing => Priority { id: thing.id, level: 1 })
+  listed = unlisted + [Priority { id: 200, level: each(0, 9, 65_535) }]
+
+  var plain = Sender.new(start), hiding = Sender.new(start), absent = Sender.new(start)
+  expected = plain.send(world(1, living), unlisted, 32)
+  expect hiding.send_hiding(world(1, living + [small(200, 5)]), listed, 32, [200]) == expected
+  expect absent.send(world(1, living), listed, 32) == expected
+  expect encode(start, [], world(1, living), listed, 32)
+    == encode(start, [], world(1, living), unlisted, 32)
 }
