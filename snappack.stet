@@ -3,7 +3,7 @@
 // `Sender` is in core/sending.stet, and `Receiver` in core/receivers.stet. For a caller that keeps
 // its own history, this file has `encode`, and core/packet_reading.stet has `header` and `decode`.
 
-part core/sending, core/proofs/encoding, core/proofs/hiding, core/proofs/sending
+part core/sending, core/proofs/encoding, core/proofs/hiding, core/proofs/levels, core/proofs/sending
 
 import ./core/acknowledgments {
   Acknowledgment, BadAcknowledgment, max_in_flight, max_tracked_empty,

@@ -178,8 +178,13 @@ data Plan {
 
 type Plans = Map<Int, Plan>
 
+// Whether the player sees an object, or could be holding it.
+pub fn Worlds.could_know(self, id: Int) -> Bool {
+  @becomes(id) is not none or @copies(id).any(held => held is not none)
+}
+
 fn Worlds.level(self, id: Int, priorities: [Priority]) -> Int {
-  highest = priorities.map(it => it.level).max() else 0
+  highest = priorities.filter(it => @could_know(it.id)).map(it => it.level).max() else 0
   listed = priorities.filter(it => it.id == id).map(it => it.level).max()
   listed else if @becomes(id) is none { highest } else { 0 }
 }

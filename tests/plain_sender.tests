@@ -96,7 +96,7 @@ fn Play.send(edit self, edit rng: Rng) {
   jumps = [@start_tick] + counted.filter(it => it.may_jump).map(it => it.tick)
   may_jump = not is_full and jumps.all(it => it / 128 != tick / 128)
 
-  sent = @send_without_leaks(edit rng, tick, request)
+  sent = @send_without_leaks(edit rng, worlds, request)
   ids = worlds.check(request, may_jump, sent, is_full)
   updates = ids.map(id => Update { id, thing: worlds.becomes(id) })
   expect sent.state == @game.world(tick, updated(worlds.before, worlds.in_flight + updates))
@@ -117,18 +117,21 @@ fn Play.send(edit self, edit rng: Rng) {
   })
 }
 
-// It checks that other kinds and values for the hidden objects would have made no difference.
-fn Play.send_without_leaks(edit self, edit rng: Rng, tick: Int, request: Request) -> Encoded {
+// It checks that other kinds and values for the hidden objects would have made no difference, and
+// nor would leaving out the priorities of those that the player can't be holding.
+fn Play.send_without_leaks(edit self, edit rng: Rng, worlds: Worlds, request: Request) -> Encoded {
   Request { priorities, budget, .. } = request
+  tick = worlds.tick
   if @hidden.is_empty() {
     return @sender.send(@game.world(tick, @world), priorities, budget)
   }
 
   drawn = @game.draw_things(edit rng, @world.map(it => it.id), [])
   other = drawn.filter(it => @hidden.has(it.id)) + @world.filter(it => not @hidden.has(it.id))
+  known = priorities.filter(it => worlds.could_know(it.id))
   var twin = copy @sender
   sent = @sender.send_hiding(@game.world(tick, @world), priorities, budget, @hidden)
-  expect sent == twin.send_hiding(@game.world(tick, other), priorities, budget, @hidden)
+  expect sent == twin.send_hiding(@game.world(tick, other), known, budget, @hidden)
   sent
 }
 
