@@ -30,6 +30,7 @@ With a sender, "the world" leaves out the objects that are hidden from that play
 12. A sender defers an object exactly when, after this packet and any losses, the player's copy could differ from the world's. If everything fits, fewer than 64 packets are in flight, and no visible object refers to a hidden one, nothing is deferred.
 13. No packet depends on the kind or the values that an object has while it's hidden.
 14. No acknowledgment takes much longer than a true one, beyond the time to read its bytes once. One that lists a tick twice, or more than 128 ticks, is damaged.
+15. No packet depends on the priority of an id that's hidden or not in the world, if the player can't be holding it.
 
 ## Other rules
 - Ticks don't wrap, and a world's tick has to be later than its baseline's. Tick 0 is the empty baseline's, so the first world to send is at tick 1.
@@ -50,5 +51,5 @@ With a sender, "the world" leaves out the objects that are hidden from that play
 - A packet with no changes counts toward delays like any other, unless 64 such packets are already unsettled. Then it neither adds to a later delay nor resets one, even if it's taken.
 - While 64 packets are in flight, a change that they already carry stays `in_flight`. `too_large` and `blocked` keep their reasons too.
 - A reference from a visible object to a hidden one blocks the visible one's change if any copy that the player could hold lacks it, and the hidden one's removal if any has it. It doesn't matter which field it's in. A change that's also too large is `too_large`, and one that's in flight is `in_flight`.
-- The priority of a hidden id counts as a dead one's does. It sets the level of its removal, and counts toward the highest level in the list.
+- The priority of a hidden or dead id counts for as long as the player could be holding it, whether acknowledged or in flight. It sets the level of its removal, and counts toward the highest level in the list.
 - An acknowledgment is also refused if it lists a packet that wasn't sent, or if the player's world isn't what the listed packets lead to. Damage is refused even in a packet or an acknowledgment that's late.

@@ -74,7 +74,8 @@ CannotEncode is Shown {
 // the player has acknowledged their tick. That way a packet that's lost resets no delay.
 //
 // The priorities may be in any order, and if an id has several, the highest counts. An object that
-// isn't listed has level 0, but a removal that isn't listed has the highest level in the list.
+// isn't listed has level 0, but a removal that isn't listed has the highest level in the list. An
+// id that's in neither snapshot is ignored.
 export fn encode(
   baseline: Snapshot,
   waiting: [Deferred],
@@ -125,16 +126,14 @@ export fn encode(
 
   if baseline.schema != current.schema { fail :different_schemas }
   if current.tick() <= baseline.tick() { fail :tick_not_later }
-  for i in 1..waiting.size {
-    if waiting[i - 1].id >= waiting[i].id { fail :waiting_out_of_order }
-  }
+  if not has_rising_ids(waiting) { fail :waiting_out_of_order }
 
   room = Room { frame_bits: packets.frame_bits(baseline.tick(), current.tick()), budget }
   empty_size = packets.size_in_bytes(room.frame_bits, Tally {})
   if budget < empty_size { fail :budget_too_small(empty_size) }
 
   changes = baseline.changes_to(current)
-  levels = levels_of(changes, priorities)
+  levels = levels_of(changes, View.new(current), priorities)
   missed = packets_missed_by(changes, waiting)
   candidates = List.filled_by(changes.size, i => {
     Candidate {
@@ -158,6 +157,16 @@ export fn encode(
   Encoded { packet, deferred, state }
 }
 
+fn has_rising_ids(deferred: [Deferred]) -> Bool {
+  claim result == is_in_order(deferred)
+
+  for i in 1..deferred.size {
+    if deferred[i - 1].id >= deferred[i].id { return false }
+  }
+
+  true
+}
+
 // Returns the changes to send, and a report on each of the others.
 fn divide(changes: [Change], left_out: [Reason?], missed: [u32]) -> (List<Change>, List<Deferred>) {
   proved require in_id_order(changes)
@@ -177,22 +186,59 @@ fn divide(changes: [Change], left_out: [Reason?], missed: [u32]) -> (List<Change
   (sent, deferred)
 }
 
-// Returns the priority of each change. The changes are in order of id.
-fn levels_of(changes: [Change], priorities: [Priority]) -> List<u16> {
-  highest = priorities.max_by(priority => priority.level)?.level else 0
+// Returns the priority of each change. The changes have to be all of those that are open.
+fn levels_of(changes: [Change], current: View, priorities: [Priority]) -> List<u16> {
+  proved require in_id_order(changes)
+  claim result.size == changes.size and every i, change in changes {
+    is_level_of(change, priorities, highest_level(changes, current, priorities), result[i])
+  }
+
+  highest = highest_level(changes, current, priorities)
   var listed = copy priorities
   listed.sort_by_int(priority => priority.id)
 
   var next = 0
-  changes.map(change => {
+  List.filled_by(changes.size, i => {
+    invariant 0 <= next <= listed.size
+    invariant every passed in listed[..next] { i > 0 and passed.id <= changes[i - 1].object.id }
+
+    change = changes[i]
     var level: u16? = none
     while next < listed.size and listed[next].id <= change.object.id {
+      invariant 0 <= next <= listed.size
+      invariant every passed in listed[..next] { passed.id <= change.object.id }
+      invariant is_highest_for(change.object.id, listed[..next], level)
+
       if listed[next].id == change.object.id { level = max(level else 0, listed[next].level) }
       next += 1
     }
 
+    prove is_highest_for(change.object.id, listed, level)
+    prove is_highest_for(change.object.id, priorities, level)
     level else if change.action == :remove { highest } else { 0 }
   })
+}
+
+// An id that's neither visible nor being removed doesn't count, or its level would show in packets.
+fn highest_level(changes: [Change], current: View, priorities: [Priority]) -> u16 {
+  proved require in_id_order(changes)
+  claim every each in priorities {
+    each.level <= result or not counts(changes, current, each.id)
+  }
+
+  claim result == 0
+    or any each in priorities { each.level == result and counts(changes, current, each.id) }
+
+  var highest = u16(0)
+  for priority in priorities {
+    Priority { id, level } = priority
+    if level <= highest { continue }
+    if current.find(id) is not none or snapshots.find_change(changes, id) is not none {
+      highest = level
+    }
+  }
+
+  highest
 }
 
 // Returns how many packets have left out each change. Both lists are in order of id.

@@ -187,7 +187,7 @@ fn Sender.pack(self, current: View, priorities: [Priority], room: Room, lead: Le
   changes = versions.open_changes(@baseline, @in_flight, current)
   repeats = versions.repeats_among(changes, @in_flight)
   blocked = current.blocked_among(changes, @baseline, @in_flight)
-  levels = levels_of(changes, priorities)
+  levels = levels_of(changes, current, priorities)
   waiting: [Deferred] = if @unsettled.last() is some(newest) { newest.deferred } else { @waiting }
   missed = packets_missed_by(changes, waiting)
   candidates = List.filled_by(changes.size, i => {

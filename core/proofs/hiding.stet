@@ -70,6 +70,7 @@ proof fn same_packets(
   same_changes_are_open(baseline, in_flight, view, other)
   if versions.open_changes(baseline, in_flight, view) returns changes {
     same_changes_are_blocked(baseline, in_flight, view, other, changes)
+    same_levels(changes, view, other, priorities, priorities)
   }
 }
 

@@ -37,6 +37,21 @@ pub proof fn send_ignores_unknown_priorities(
       and after_sending(sender, world, those, budget, hidden) returns two {
     identical(one, two)
   }
+
+  if View.new(world, hidden) returns view
+      and agree_where_known(sender.baseline, sender.in_flight, view, these, those) {
+    prove every room: Room {
+      every lead: Lead {
+        if can_pack(sender, view, room)
+            and sender.pack(view, these, room, lead) returns first
+            and sender.pack(view, those, room, lead) returns second {
+          first == second
+        }
+      }
+    } by {
+      same_levels_give_same_packets(sender, view, these, those, room, lead)
+    }
+  }
 }
 
 pub proof fn encode_ignores_unknown_priorities(
@@ -52,5 +67,68 @@ pub proof fn encode_ignores_unknown_priorities(
       and encode(baseline, waiting, world, these, budget) returns one
       and encode(baseline, waiting, world, those, budget) returns two {
     identical(one, two)
+  }
+
+  unfold encode
+  if View.new(world) returns view
+      and agree_where_known(baseline, [], view, these, those)
+      and baseline.schema == world.schema
+      and baseline.changes_to(world) returns changes {
+    same_levels(changes, view, view, these, those)
+  }
+}
+
+proof fn same_levels_give_same_packets(
+  sender: Sender,
+  view: View,
+  these: [Priority],
+  those: [Priority],
+  room: Room,
+  lead: Lead,
+) {
+  require can_pack(sender, view, room)
+  require agree_where_known(sender.baseline, sender.in_flight, view, these, those)
+  claim if sender.pack(view, these, room, lead) returns first
+      and sender.pack(view, those, room, lead) returns second {
+    first == second
+  }
+
+  if versions.open_changes(sender.baseline, sender.in_flight, view) returns changes {
+    same_levels(changes, view, view, these, those)
+  }
+}
+
+spec fn counts(changes: [Change], current: View, id: Int) -> Bool {
+  current.get(id) is not none or has_change(changes, id)
+}
+
+// The level is none for an id that isn't listed.
+spec fn is_highest_for(id: Int, priorities: [Priority], level: u16?) -> Bool {
+  highest = level else return every each in priorities { each.id != id }
+  priorities.has(Priority { id, level: highest })
+    and every each in priorities { each.id != id or each.level <= highest }
+}
+
+spec fn is_level_of(change: Change, priorities: [Priority], highest: u16, level: u16) -> Bool {
+  default = if change.action == :remove { highest } else { 0 }
+  is_highest_for(change.object.id, priorities, level)
+    or (is_highest_for(change.object.id, priorities, none) and level == default)
+}
+
+proof fn same_levels(
+  changes: [Change],
+  view: View,
+  other: View,
+  these: [Priority],
+  those: [Priority],
+) {
+  require in_id_order(changes), view.looks_like(other)
+  require every each: Priority {
+    if counts(changes, view, each.id) { these.has(each) == those.has(each) }
+  }
+
+  claim if levels_of(changes, view, these) returns first
+      and levels_of(changes, other, those) returns second {
+    first == second
   }
 }
