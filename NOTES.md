@@ -1,7 +1,7 @@
 # Notes
 
 ## Open questions
-- **What should happen when a visible object refers to a hidden one,** as a missile does to a cloaked ship? The ticket doesn't say, and rules 2 and 3 come first. So a change that would give the player such a reference waits as `blocked`. If the player already has the reference, the missile goes on being updated, and it's the ship's removal that's `blocked`. The player then keeps their last copy of the ship, and can tell that it hasn't died. Hiding the missile too removes both. The alternatives are to send the reference as 0, which breaks rule 2, to hide whatever refers to a hidden object, which breaks rule 10 and could take the player's own ship, or to refuse the call, which stops everything else.
+None.
 
 ## Rules that must always hold
 With a sender, "the world" leaves out the objects that are hidden from that player in that packet.
@@ -31,6 +31,7 @@ With a sender, "the world" leaves out the objects that are hidden from that play
 13. No packet depends on the kind or the values that an object has while it's hidden.
 14. No acknowledgment takes much longer than a true one, beyond the time to read its bytes once. One that lists a tick twice, or more than 128 ticks, is damaged.
 15. No packet depends on the priority of an id that's hidden or not in the world, if the player can't be holding it.
+16. A reference from a visible object to a hidden one is never altered, and neither hides its holder nor fails the call. A change that would give the player such a reference waits as `blocked`. If they already have it, the holder goes on being updated, and the hidden object's removal waits as `blocked`.
 
 ## Other rules
 - Ticks don't wrap, and a world's tick has to be later than its baseline's. Tick 0 is the empty baseline's, so the first world to send is at tick 1.

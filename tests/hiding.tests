@@ -1,5 +1,6 @@
 // Worked examples of hiding objects from a player.
 
+import random
 import /core/receivers { Receiver }
 import /core/samples { Thing, things_in }
 import /snappack { Deferred, Priority, Sender, encode }
@@ -147,4 +148,42 @@ test "the level of an object that was never seen makes no difference" {
   expect absent.send(world(1, living), listed, 32) == expected
   expect encode(start, [], world(1, living), listed, 32)
     == encode(start, [], world(1, living), unlisted, 32)
+}
+
+test "a ship freezes while it aims at a hidden one from a field of its own" {
+  var session = Session.new(world(0, [small(1, 0), small(2, 0)]))
+  for tick in 1..=30 {
+    current = world(tick, [small(1, 9 * tick, if tick < 10 { 0 } else { 2 }), small(2, 9 * tick)])
+    is_cloaked = 10 <= tick <= 19
+    sent = session.send(current, hidden: if is_cloaked { [2] } else { [] })
+    expect reasons(sent) == if is_cloaked { "1 blocked {tick - 9}" } else { "" }
+    expect session.held.object(0).values[0] == 9 * if is_cloaked { 9 } else { tick }
+  }
+}
+
+test "a ship flies on if its aim is an object of its own" {
+  var session = Session.new(world(0, [small(1, 0), small(2, 0), small(3, 1)]))
+  for tick in 1..=40 {
+    things = [small(1, 9 * tick), small(2, 9 * tick), small(3, 1, if tick < 10 { 0 } else { 2 })]
+    is_cloaked = 10 <= tick <= 19
+    sent = session.send(world(tick, things), hidden: if is_cloaked { [2, 3] } else { [] })
+    expect things_in(session.held) == things.first_items(if is_cloaked { 1 } else { 3 })
+    expect sent.deferred.is_empty()
+  }
+}
+
+test "with such aims, the player has just what's visible, however ships aim and cloak" (seed: Int) {
+  var rng = random.new(seed), session = Session.new(world(0, []))
+  var targets = List.filled(10, 0), cloaked = List<Int>()
+  for tick in 1..=40 {
+    targets[rng.below(10)] = rng.below(11)
+    if rng.chance(0.2) { cloaked = List.filled_by(3, _ => 1 + rng.below(10)) }
+
+    ships = List.filled_by(10, i => small(i + 1, 9 * tick))
+    aims = List.filled_by(10, i => small(i + 101, 1, targets[i]))
+    hidden_aims = aims.filter(aim => cloaked.has(aim.id - 100) or cloaked.has(aim.values[3]))
+    hidden = cloaked + hidden_aims.map(aim => aim.id)
+    expect session.send(world(tick, ships + aims), hidden: hidden).deferred.is_empty()
+    expect things_in(session.held) == (ships + aims).filter(thing => not hidden.has(thing.id))
+  }
 }

@@ -4,6 +4,7 @@
 #include <cstdio>
 #include <map>
 #include <random>
+#include <set>
 
 #include "snappack.hpp"
 
@@ -15,11 +16,14 @@ constexpr size_t budget = 500;
 constexpr Tick last_moving_tick = 600;
 constexpr Tick last_tick = 700;
 
-enum Kind { ship, missile };
-enum FieldName { x, y, target };
+// A missile's target is in an aim of its own, which can be hidden while the missile flies on.
+enum Kind { ship, missile, aim };
+enum Position { x, y };
+enum Aim { owner, target };
 static const Schema schema{
     {signed_bits(20), signed_bits(20)},
-    {signed_bits(20), signed_bits(20), reference()},
+    {signed_bits(20), signed_bits(20)},
+    {reference(), reference()},
 };
 
 static int64_t random_below(int64_t limit) {
@@ -42,18 +46,27 @@ struct Game {
   }
 
   void step() {
+    std::set<Id> spent;
     for (auto& object : objects) {
+      if (object.kind == aim) continue;
       object.values[x] += object.id % 7 - 3;
       object.values[y] += 1 + object.id % 3;
+      if (object.kind == missile && !random_below(40)) spent.insert(object.id);
     }
-    std::erase_if(objects, [](auto& each) { return each.kind == missile && !random_below(40); });
-    objects.push_back({next_id++, missile, {0, 0, 1 + random_below(ship_count)}});
+    std::erase_if(objects, [&](auto& each) {
+      return spent.contains(each.kind == aim ? each.values[owner] : each.id);
+    });
+
+    const Id fired = next_id++;
+    objects.push_back({fired, missile, {0, 0}});
+    objects.push_back({next_id++, aim, {fired, 1 + random_below(ship_count)}});
   }
 };
 
-// Every tenth ship is cloaked half the time. The missiles that chase it are hidden too, or else
-// their references would keep its last copy at the player.
+// Every tenth ship is cloaked half the time. An aim is hidden whenever its target is, and would be
+// with its missile too, if those could cloak.
 static bool is_hidden(const Object& object, Tick now) {
+  if (object.kind == missile) return false;
   const Id ship_id = object.kind == ship ? object.id : object.values[target];
   return ship_id % 10 == 0 && now % 300 < 150;
 }
