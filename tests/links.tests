@@ -38,6 +38,19 @@ pub data Link {
   history: List<Snapshot> = [],
 }
 
+// Otherwise both sides start from the empty world.
+pub fn Link.starting_from(start: Snapshot, way: Way, round_trip: Int, budget: Int = 1200) -> Link {
+  link = Link { way, round_trip, budget }
+  match way {
+    :sender => Link { ..link, session: Session.new(start, round_trip) }
+    :encode => Link {
+      ..link,
+      acknowledged: Encoded { packet: [], deferred: [], state: start },
+      history: [start],
+    }
+  }
+}
+
 // How many steps old a packet's baseline can be.
 pub fn Link.longest_lag(self) -> Int { @round_trip + @faults.jitter + @faults.longest_outage }
 
@@ -77,7 +90,7 @@ pub fn Link.send(edit self, world: Snapshot, priorities: [Priority]) -> Snapshot
 
   named = header(encoded.packet).baseline_tick
   @history.retain(snapshot => snapshot.tick() >= named)
-  held = decode(if named == 0 { empty } else { @history[0] }, encoded.packet).snapshot
+  held = decode(if @acknowledged is none { empty } else { @history[0] }, encoded.packet).snapshot
   expect held == encoded.state
 
   if fate != :lost { @history.push(held) }
