@@ -30,3 +30,55 @@ test "a boss's death freezes neither the ship nor the units that referred to it"
     expect tick < 150 or not held.has(boss)
   }
 }
+
+// What has to be sent for the dead to leave.
+type Death = moving_holders | still_holders | dead_holders | unlinked | chain | reversed_chain
+
+type Packets = Int where 10 <= it <= 25
+type Budget = Int where 26 <= it <= 50
+type RoundTrip = Int where 1 <= it <= 8
+type HighLevel = u16 where it >= 1000
+
+// The objects after the boss, before the death or after it.
+fn Death.others(self, count: Size, tick: Int) -> List<Thing> {
+  if tick > 0 and self is not :moving_holders | :still_holders { return [] }
+  List.filled_by(count, i => {
+    id = boss + 1 + i
+    target = match self {
+      :moving_holders | :still_holders | :dead_holders => boss
+      :unlinked => 0
+      :chain => id - 1
+      :reversed_chain => if i + 1 < count { id + 1 } else { 0 }
+    }
+
+    small(id, if self == :moving_holders { tick } else { 0 }, if tick == 0 { target } else { 0 })
+  })
+}
+
+// The smallest budgets have no room for the ship beside a moving holder.
+test "whatever dies, and at whatever level, an important object keeps being updated" (
+  death: Death,
+  packets: Packets,
+  budget: Budget,
+  lag: RoundTrip,
+  level: HighLevel,
+  boss_level: u16?,
+  can_fire: Bool,
+) {
+  per_packet = if death is :moving_holders | :still_holders { budget / 8 } else { 2 * budget }
+  count = packets * per_packet
+  start = world(0, [small(ship, 0), small(boss, 0)] + death.others(count, 0))
+  var priorities: List<Priority> = [Priority { id: ship, level }]
+  if boss_level is some(listed) { priorities.push(Priority { id: boss, level: listed }) }
+
+  (way, round_trip) = each((Way.sender, Int(lag)), (Way.encode, 1))
+  var link = Link.starting_from(start, way, round_trip, budget + if can_fire { 30 } else { 0 })
+  for tick in 1..=1000 {
+    shots: List<Thing> = if can_fire { [small(10_000 + tick, 0)] } else { [] }
+    things = [small(ship, 9 * tick, shots.first()?.id else 0)] + shots + death.others(count, tick)
+    held = link.send(world(tick, things), priorities)
+    expect ticks_behind(held, 0) <= 4
+    if held.count() == things.size and not held.has(boss) { return }
+    expect tick < 1000
+  }
+}
