@@ -32,6 +32,7 @@ With a sender, "the world" leaves out the objects that are hidden from that play
 14. No acknowledgment takes much longer than a true one, beyond the time to read its bytes once. One that lists a tick twice, or more than 128 ticks, is damaged.
 15. No packet depends on the priority of an id that's hidden or not in the world, if the player can't be holding it.
 16. A reference from a visible object to a hidden one is never altered, and neither hides its holder nor fails the call. A change that would give the player such a reference waits as `blocked`. If they already have it, the holder goes on being updated, and the hidden object's removal waits as `blocked`.
+17. An important object keeps being updated while an unrelated removal takes many packets. If it needs other changes, that holds while they fit with it in what the late removals' half leaves.
 
 ## Other rules
 - Ticks don't wrap, and a world's tick has to be later than its baseline's. Tick 0 is the empty baseline's, so the first world to send is at tick 1.
@@ -43,6 +44,7 @@ With a sender, "the world" leaves out the objects that are hidden from that play
 - A large cycle is hurried only if the player holds at least two of its members. Its size is that of a whole packet with nothing else in it, and it lends as its longest-waiting member would.
 - A change that's `too_large` or `blocked` lends no urgency to the changes that it needs.
 - At equal urgency, a change whose urgency is its own goes before one whose urgency is lent. A need that holds several equal urgencies passes that urgency on as far as any of them reaches.
+- The late removals' half is of the room for changes. It counts each change whose urgency is only a late removal's, with the needs that it brings, and the one that crosses the half still goes. A hurried cycle and its needs are outside it, and don't wait for removals in flight.
 - A change's needs cover every copy of an object that the player could hold, whether acknowledged or in flight. So a change can be `too_large` or `blocked` on account of changes in flight, and then that clears once they're acknowledged.
 - A change that's in flight is deferred as `in_flight` even if it no longer fits the budget. It keeps the delay that it has, which is 0 unless it changed again, waited and changed back.
 - Repeats take their turns after all other changes, and in the usual order among themselves. They pass loans on, but their own urgency hurries no other change, and they never jump the queue.

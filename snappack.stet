@@ -137,6 +137,7 @@ export fn encode(
   missed = packets_missed_by(changes, waiting)
   candidates = List.filled_by(changes.size, i => {
     Candidate {
+      action: changes[i].action,
       tally: Tally.of(baseline, changes[i]),
       urgency: selection.urgency(levels[i], missed[i]),
       packets_missed: missed[i],

@@ -21,7 +21,7 @@ fn Packer.offer(edit self, edit groups: [Group], needs: Graph, offered: Int) {
   claim follows(groups, old groups) and groups[offered].is_decided()
   claim if all_can_go(old groups, @room) { all_can_go(groups, @room) }
 
-  if groups[offered].is_packed or groups[offered].left_out is not none { return }
+  if groups[offered].is_decided() { return }
 
   proof if all_can_go(groups, @room) { one_more_fits(groups, @room, offered) }
 

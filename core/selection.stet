@@ -1,12 +1,14 @@
 // Chooses which changes go in a packet, and which wait.
 
-part packing, proofs/selection
+part late_removals, packing, proofs/selection
 
 import graph { Components, Graph }
 import ./dependencies { Needs }
 import ./packets { Tally, Total }
+import ./snapshots { Action }
 
 pub data Candidate {
+  action: Action,
   tally: Tally,
   urgency: Int,
   packets_missed: u32,
@@ -77,11 +79,19 @@ data Group {
   // The longest delay of its members.
   packets_missed: u32 = 0,
   rank: Rank = Rank {},
+  // Its rank once late removals have had their share of the packet.
+  second_rank: Rank = Rank {},
   only_repeats: Bool = true,
+  only_removals: Bool = true,
+  only_updates: Bool = true,
   is_blocked: Bool = false,
   is_packed: Bool = false,
   left_out: Reason? = none,
 }
+
+fn Group.is_decided(self) -> Bool { @is_packed or @left_out is not none }
+
+fn Group.hold_back(edit self) { @left_out = @left_out else Reason.no_room }
 
 // A group's place in the order. It comes from one change, which is a member or else needs the
 // group.
@@ -91,8 +101,8 @@ data Rank { urgency: Int = -top_urgency, packets_missed: u32 = 0, is_lent: Bool 
 fn Rank.sort_key(self) -> Int { -2 * @urgency + Int(@is_lent) }
 
 // Repeats come last whatever they've been lent, so they only get room that nothing else can use.
-fn Group.sort_key(self) -> Int {
-  @rank.sort_key() + if @only_repeats { 4 * top_urgency } else { 0 }
+fn Group.sort_key(self, rank: Rank) -> Int {
+  rank.sort_key() + if @only_repeats { 4 * top_urgency } else { 0 }
 }
 
 // Takes the other rank if it's more urgent. If they tie, the group holds both, so it has the
@@ -137,6 +147,7 @@ pub fn select(candidates: [Candidate], needs: Needs, room: Room, lead: Lead) -> 
   leave_out_impossible(edit groups, group_needs, room)
   hurry_large_cycles(edit groups, room)
   lend_urgency(edit groups, group_needs, between_groups(needs.releases, cycles))
+  if not room.holds(tally_of_all(groups)) { await_removals_in_flight(edit groups, group_needs) }
   fill(edit groups, group_needs, room, lead)
 
   left_out = cycles.labels.map(label => groups[label].left_out)
@@ -180,15 +191,25 @@ fn groups_of(candidates: [Candidate], cycles: Components) -> List<Group> {
     edit group = groups[cycles.labels[node]]
     group.tally = group.tally.plus(candidate.tally)
     if candidate.is_blocked { group.is_blocked = true }
+    if candidate.action != :remove { group.only_removals = false }
+    if candidate.action != :update { group.only_updates = false }
+
+    // This is below the urgency of any other change, so it can't hurry one.
+    unhurried = Rank { urgency: candidate.urgency - top_urgency }
     if candidate.is_repeat {
-      // This is below the urgency of any other change, so it can't hurry one.
-      group.rank.raise(Rank { urgency: candidate.urgency - top_urgency })
+      group.rank.raise(unhurried)
+      group.second_rank.raise(unhurried)
       continue
     }
 
     group.only_repeats = false
     group.packets_missed = max(group.packets_missed, candidate.packets_missed)
-    group.rank.raise(Rank { urgency: candidate.urgency, packets_missed: candidate.packets_missed })
+    own = Rank { urgency: candidate.urgency, packets_missed: candidate.packets_missed }
+    is_late_removal = candidate.action == :remove and candidate.packets_missed > 0
+    group.rank.raise(own)
+    group.second_rank.raise(
+      if is_late_removal { Rank { ..own, urgency: unhurried.urgency } } else { own }
+    )
   }
 
   groups
@@ -218,6 +239,19 @@ fn between_groups(needs: Graph, cycles: Components) -> Graph {
   }
 
   Graph.from_edges(cycles.count, edges) else panic("groups have more edges than their members")
+}
+
+fn tally_of_all(groups: [Group]) -> Tally {
+  claim result.total() == sum_of(all_totals(groups))
+
+  var tally = Tally {}
+  for done, group in groups {
+    invariant tally.total() == sum_of(all_totals(groups)[..done])
+
+    tally = tally.plus(group.tally)
+  }
+
+  tally
 }
 
 fn leave_out_impossible(edit groups: [Group], needs: Graph, room: Room) {
@@ -256,6 +290,7 @@ fn hurry_large_cycles(edit groups: [Group], room: Room) {
     if group.tally.edits < 2 or group.packets_missed == 0 { continue }
     if packets.size_in_bytes(room.frame_bits, group.tally) > room.budget / 2 {
       group.rank = Rank { urgency: top_urgency, packets_missed: group.packets_missed }
+      group.second_rank = group.rank
     }
   }
 }
@@ -276,14 +311,21 @@ fn lend_urgency(edit groups: [Group], needs: Graph, releases: Graph) {
   for i in reverse 0..groups.size {
     if groups[i].left_out is not none { continue }
     loan = Rank { ..groups[i].rank, is_lent: true }
-    for holder in releases.successors(i) { groups[holder].rank.raise(loan) }
+    second_loan = Rank { ..groups[i].second_rank, is_lent: true }
+    for holder in releases.successors(i) {
+      groups[holder].rank.raise(loan)
+      groups[holder].second_rank.raise(second_loan)
+    }
+
     for needed in needs.successors(i) {
       edit group = groups[needed]
-      has_lasted = 2 * Int(group.packets_missed) >= loan.packets_missed
-      if has_lasted { group.rank.raise(loan) }
+      if group.has_earned(loan) { group.rank.raise(loan) }
+      if group.has_earned(second_loan) { group.second_rank.raise(second_loan) }
     }
   }
 }
+
+fn Group.has_earned(self, loan: Rank) -> Bool { 2 * Int(@packets_missed) >= loan.packets_missed }
 
 fn fill(edit groups: [Group], needs: Graph, room: Room, lead: Lead) {
   proved require none_packed(groups) and room.fits(Total {})
@@ -294,8 +336,16 @@ fn fill(edit groups: [Group], needs: Graph, room: Room, lead: Lead) {
 
   claim if all_can_go(old groups, room) { all_can_go(groups, room) }
 
-  var order = List.filled_by(groups.size, i => i)
-  order.sort_by_int(i => groups[i].sort_key())
+  var second_order = List.filled_by(groups.size, i => i)
+  second_order.sort_by_int(i => groups[i].sort_key(groups[i].second_rank))
+
+  // Ties keep that order, or a removal's loan would keep sending the same few of its holders.
+  var order = copy second_order
+  has_late_removals = groups.any(group => group.rank != group.second_rank)
+  if has_late_removals {
+    order.sort_by_int(i => groups[i].sort_key(groups[i].rank))
+    let_an_update_cut_in(edit order, groups, needs, second_order)
+  }
 
   proof nothing_adds_up_to_nothing(packed_totals(groups))
   var packer = Packer { room }
@@ -309,9 +359,11 @@ fn fill(edit groups: [Group], needs: Graph, room: Room, lead: Lead) {
     }
   }
 
-  for done, i in order {
+  if has_late_removals { packer.give_removals_their_share(edit groups, needs, order) }
+
+  for done, i in second_order {
     invariant packer.is_at_rest(groups, needs)
-    invariant every offered in order[..done] {
+    invariant every offered in second_order[..done] {
       0 <= offered < groups.size and groups[offered].is_decided()
     }
 

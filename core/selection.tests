@@ -7,14 +7,16 @@ fn choose(
   releases: [(Int, Int)] = [],
   repeats: [Int] = [],
   blocked: [Int] = [],
+  removals: [Int] = [],
 ) -> Text {
   var candidates = changes.map(((bytes, urgency)) => {
-    Candidate { tally: Tally { own_bits: 8 * bytes }, urgency, packets_missed: 0 }
+    Candidate { action: :update, tally: Tally { own_bits: 8 * bytes }, urgency, packets_missed: 0 }
   })
 
   for i, count in missed { candidates[i].packets_missed = count }
   for i in repeats { candidates[i].is_repeat = true }
   for i in blocked { candidates[i].is_blocked = true }
+  for i in removals { candidates[i].action = :remove }
 
   needs = Needs {
     all: Graph.from_edges(changes.size, edges + releases) else panic("an edge names no change"),
@@ -136,4 +138,31 @@ test "a blocked change holds up its cycle and what needs it, but not its own nee
 test "a blocked change neither lends urgency nor jumps the queue" {
   expect choose([(1, 9), (60, 1), (60, 2)], [(0, 1)], [9, 8, 8], each(Lead.all), blocked: [0])
     == "blocked no_room sent"
+}
+
+test "late removals go first until they have half of the room, and then take what's left" {
+  changes = [(26, 9), (26, 9), (26, 9), (26, 1), (10, 8)]
+  expect choose(changes, removals: [0, 1, 2, 4]) == "sent sent sent no_room sent"
+  expect choose(changes, missed: [2, 2, 2, 0, 2], removals: [0, 1, 2, 4])
+    == "sent sent no_room sent sent"
+}
+
+test "a late removal's loans count toward that half, and go to the most urgent holders" {
+  changes = [(1, 99), (30, 1), (30, 3), (30, 4), (30, 5), (30, 2)]
+  expect choose(changes, missed: [2], releases: [(0, 1), (0, 3), (0, 4), (0, 5)], removals: [0])
+    == "no_room no_room sent sent sent no_room"
+}
+
+test "an update goes before a late removal in every other packet, if it's important enough" {
+  expect choose([(60, 99), (60, 5)], missed: [3], removals: [0]) == "no_room sent"
+  expect choose([(60, 99), (60, 5)], missed: [each(0, 2, 5)], removals: [0]) == "sent no_room"
+}
+
+test "a removal that has missed two packets waits for one in flight, unless everything fits" {
+  (missed, size, expected) =
+    each((1, 90, "sent sent no_room"), (2, 90, "no_room sent sent"), (2, 80, "sent sent sent"))
+
+  changes = [(10, 9), (10, 9), (size, 1)]
+  expect choose(changes, missed: [u32(missed)], releases: [(0, 1)], repeats: [1], removals: [0, 1])
+    == expected
 }

@@ -192,6 +192,7 @@ fn Sender.pack(self, current: View, priorities: [Priority], room: Room, lead: Le
   missed = packets_missed_by(changes, waiting)
   candidates = List.filled_by(changes.size, i => {
     Candidate {
+      action: changes[i].action,
       tally: Tally.in_session(@baseline, changes[i]),
       urgency: selection.urgency(levels[i], missed[i]),
       packets_missed: missed[i],

@@ -73,12 +73,15 @@ test "whatever dies, and at whatever level, an important object keeps being upda
 
   (way, round_trip) = each((Way.sender, Int(lag)), (Way.encode, 1))
   var link = Link.starting_from(start, way, round_trip, budget + if can_fire { 30 } else { 0 })
-  for tick in 1..=1000 {
+
+  // A chain advances once in each round trip, and the ship can take every other packet.
+  last_tick = (count + 10) * (round_trip + 1)
+  for tick in 1..=last_tick {
     shots: List<Thing> = if can_fire { [small(10_000 + tick, 0)] } else { [] }
     things = [small(ship, 9 * tick, shots.first()?.id else 0)] + shots + death.others(count, tick)
     held = link.send(world(tick, things), priorities)
     expect ticks_behind(held, 0) <= 4
     if held.count() == things.size and not held.has(boss) { return }
-    expect tick < 1000
+    expect tick < last_tick
   }
 }

@@ -160,6 +160,8 @@ pub fn Worlds.changed(self) -> List<Int> {
 
 // What the plain encoder knows of one change. The lists hold ids.
 data Plan {
+  is_removal: Bool,
+  is_update: Bool,
   is_repeat: Bool,
   missed: Int,
   urgency: Int,
@@ -174,9 +176,16 @@ data Plan {
   reason: Reason = :no_room,
   // The changes whose urgency it has. There are several if they tie.
   lenders: List<Int> = [],
+  // Its turn once late removals have had their share.
+  second_turn: Turn = (false, 0, false),
+  // Whether it waits even if there's room for it.
+  is_held_back: Bool = false,
 }
 
 type Plans = Map<Int, Plan>
+
+// Whether it's only repeats, its urgency negated, and whether that's lent. Lower turns come first.
+type Turn = (Bool, Int, Bool)
 
 // Whether the player sees an object, or could be holding it.
 pub fn Worlds.could_know(self, id: Int) -> Bool {
@@ -190,6 +199,23 @@ fn Worlds.level(self, id: Int, priorities: [Priority]) -> Int {
 }
 
 fn Worlds.plans(self, request: Request) -> Plans {
+  var plans = @ranked(request, has_shared: false)
+  second = @ranked(request, has_shared: true)
+  for id, _ in second { plans[id].second_turn = turn(second, id) }
+  if @fits(plans.keys(), request.budget) { return plans }
+  for id, _ in second { plans[id].is_held_back = awaits_removal(plans, id) }
+  plans
+}
+
+fn awaits_removal(plans: Plans, id: Int) -> Bool {
+  is_hurried = plans[plans[id].lenders[0]].urgency == Int.max_value()
+  only_removals(plans, id)
+    and delay(plans, id) >= 2
+    and not is_hurried
+    and plans[id].direct_needs.any(it => only_removals(plans, it) and only_repeats(plans, it))
+}
+
+fn Worlds.ranked(self, request: Request, has_shared: Bool) -> Plans {
   ids = @changed()
   var plans = Map.of(ids, id => {
     is_repeat = @in_flight.last_where(it => it.id == id) == Update { id, thing: @becomes(id) }
@@ -197,9 +223,12 @@ fn Worlds.plans(self, request: Request) -> Plans {
 
     // A repeat's urgency and delay only count against other repeats.
     if is_repeat { (missed, urgency) = (0, urgency - (1 << 60)) }
+    is_removal = @becomes(id) is none
+    is_update = not is_removal and @was(id)?.kind == @becomes(id)?.kind
+    if has_shared and is_removal and missed > 0 { urgency -= 1 << 60 }
     direct_needs = ids.filter(other => @needs(id, other))
     releases = ids.filter(other => @needs_release(id, other))
-    (id, Plan { is_repeat, missed, urgency, direct_needs, releases })
+    (id, Plan { is_removal, is_update, is_repeat, missed, urgency, direct_needs, releases })
   })
 
   for id in ids { plans[id].needs = closure(plans, id) }
@@ -251,29 +280,114 @@ fn lenders(plans: Plans, id: Int) -> List<Int> {
 
 fn only_repeats(plans: Plans, id: Int) -> Bool { plans[id].cycle.all(it => plans[it].is_repeat) }
 
-// Lower turns come first.
-fn turn(plans: Plans, id: Int) -> (Bool, Int, Bool) {
+fn only_removals(plans: Plans, id: Int) -> Bool { plans[id].cycle.all(it => plans[it].is_removal) }
+
+fn turn(plans: Plans, id: Int) -> Turn {
   plan = plans[id]
   is_lent = not plan.lenders.any(it => plan.cycle.has(it))
   (only_repeats(plans, id), -plans[plan.lenders[0]].urgency, is_lent)
 }
 
-// The changes that may jump the queue. There are several if they tie.
-fn Worlds.leaders(self, plans: Plans, budget: Int) -> List<Int> {
-  possible = plans.keys().filter(id => plans[id].reason != :blocked)
-  fitting = possible.filter(id => not only_repeats(plans, id) and @fits(plans[id].needs, budget))
-  oldest = fitting.filter(id => fitting.all(other => delay(plans, id) >= delay(plans, other)))
-  oldest.filter(id => oldest.all(other => turn(plans, id) <= turn(plans, other)))
+// A change's place in the order until late removals have had their share.
+data Offer { id: Int, turns: (Turn, Turn, Int), serves_removal: Bool }
+
+// There's an order for each update that may cut in, since several can tie.
+fn orders(plans: Plans) -> List<List<Offer>> {
+  order = plans
+    .map((id, plan) => {
+      first = turn(plans, id)
+      Offer {
+        id,
+        turns: (first, plan.second_turn, 0),
+        serves_removal: first.1 < plan.second_turn.1,
+      }
+    })
+    .sorted_by(offer => offer.turns)
+
+  removal = order.first_where(offer => offer.serves_removal) else return [order]
+  possible = order.filter(it => plans[it.id].reason == :no_room)
+  removals = possible.filter(it => only_removals(plans, it.id))
+  longest = removals.map(it => delay(plans, it.id)).max() else 0
+  updates = possible.filter(it => plans[it.id].is_update and plans[it.id].needs.size == 1)
+  cutting_in = updates.filter(it => {
+    second = plans[it.id].second_turn
+    -second.1 > longest + 1 and updates.all(other => second <= plans[other.id].second_turn)
+  })
+
+  if longest % 2 == 0 or cutting_in.is_empty() { return [order] }
+  turns = (removal.turns.0, removal.turns.1, -1)
+  cutting_in.map(it => (order + [Offer { ..it, turns }]).sorted_by(offer => offer.turns))
 }
 
-fn Worlds.fill(self, plans: Plans, order: [Int], budget: Int) -> List<Int> {
-  var packed = Set<Int>()
-  for id in order {
-    if plans[id].reason == :blocked { continue }
-    if @fits(packed.keys() + plans[id].needs, budget) { packed.extend(plans[id].needs) }
+// A search for some way to break ties that gives the encoder's choice.
+data Search { plans: Plans, budget: Int, sent: List<Int>, tried: Set<List<Int>> = Set() }
+
+fn Search.with_needs(self, packed: [Int], id: Int) -> List<Int> {
+  Set.of(packed + @plans[id].needs).keys().sorted()
+}
+
+fn Search.can_add(self, worlds: Worlds, packed: [Int], id: Int) -> Bool {
+  @plans[id].reason != :blocked
+    and not @plans[id].needs.any(it => @plans[it].is_held_back)
+    and not packed.has(id)
+    and worlds.fits(@with_needs(packed, id), @budget)
+}
+
+// The changes that may jump the queue. There are several if they tie.
+fn Search.leaders(self, worlds: Worlds, order: [Offer]) -> List<Offer> {
+  fitting = order.filter(it => not only_repeats(@plans, it.id) and @can_add(worlds, [], it.id))
+  oldest =
+    fitting.filter(it => fitting.all(other => delay(@plans, it.id) >= delay(@plans, other.id)))
+  oldest.filter(it => oldest.all(other => it.turns <= other.turns))
+}
+
+fn Search.start(edit self, worlds: Worlds, may_jump: Bool) -> Bool {
+  for order in orders(@plans) {
+    leaders = if may_jump { @leaders(worlds, order) } else { List<Offer>() }
+    starts = if leaders.is_empty() {
+      [List<Int>()]
+    } else {
+      leaders.map(it => @with_needs([], it.id))
+    }
+
+    for packed in starts {
+      @tried.clear()
+      if @share(worlds, order, packed, 0) { return true }
+    }
   }
 
-  packed.keys().sorted()
+  false
+}
+
+// Late removals have taken so many bits of what's packed.
+fn Search.share(edit self, worlds: Worlds, order: [Offer], packed: List<Int>, taken: Int) -> Bool {
+  if @tried.has(packed) or not packed.all(id => @sent.has(id)) { return false }
+  @tried.add(packed)
+  if 2 * taken > 8 * (@budget - 4) - worlds.packet([]).size { return @finish(worlds, packed) }
+
+  at = order.find_where(it => @can_add(worlds, packed, it.id)) else return packed == @sent
+  for offer in order[at..] {
+    if offer.turns != order[at].turns or not @can_add(worlds, packed, offer.id) { continue }
+    more = @with_needs(packed, offer.id)
+    added = if offer.serves_removal {
+      worlds.packet(more).size - worlds.packet(packed).size
+    } else {
+      0
+    }
+
+    if @share(worlds, order[at..], more, taken + added) { return true }
+  }
+
+  false
+}
+
+// From here on, if some order gives the encoder's choice, so does the one with its choices first.
+fn Search.finish(self, worlds: Worlds, take packed: List<Int>) -> Bool {
+  for id in @plans.keys().sorted_by(it => (@plans[it].second_turn, not @sent.has(it))) {
+    if @can_add(worlds, packed, id) { packed = @with_needs(packed, id) }
+  }
+
+  packed == @sent
 }
 
 // ---- The comparison ----
@@ -297,16 +411,8 @@ pub fn Worlds.check(
   plans = @plans(request)
   sent = plans.keys().filter(id => not encoded.deferred.any(it => it.id == id))
 
-  // Changes that share a turn may go in any order. If some order gives the encoder's choice, then
-  // so does the one that has its choices first.
-  order = plans.keys().sorted_by(id => (turn(plans, id), not sent.has(id)))
-  leaders = if may_jump { @leaders(plans, request.budget) } else { List<Int>() }
-  orders = if leaders.is_empty() { [order] } else { leaders.map(id => [id] + order) }
-  if is_full {
-    expect sent.is_empty()
-  } else {
-    expect orders.any(ids => @fill(plans, ids, request.budget) == sent)
-  }
+  var search = Search { plans, budget: request.budget, sent }
+  if is_full { expect sent.is_empty() } else { expect search.start(self, may_jump) }
 
   left_out = plans.keys().filter(id => not sent.has(id))
   expect encoded.deferred == left_out.map(id => {

@@ -4,8 +4,6 @@ part of selection
 
 // ---- Groups ----
 
-spec fn Group.is_decided(self) -> Bool { @is_packed or @left_out is not none }
-
 spec fn has_packed(groups: [Group], i: Int) -> Bool { 0 <= i < groups.size and groups[i].is_packed }
 
 spec fn packed_totals(groups: [Group]) -> [Total] {
