@@ -1,7 +1,9 @@
 // Plays queues that are linked from old to new, and that die faster than one chain can be removed.
 
-import /core/samples { Thing }
+import random
+import /core/samples { Thing, ship, world }
 import /core/snapshots { Snapshot }
+import /snappack { Priority }
 import ./games { Game }
 import ./sessions { Session }
 
@@ -43,5 +45,99 @@ test "on a faster link, the player has just that queue after every packet" {
     current = queue_world(5000, tick)
     _ = session.send(current)
     expect session.held == current
+  }
+}
+
+// Each piece refers to the next, and these are the ways that a queue may differ from that.
+type Shape =
+  | plain
+  // A piece also refers to the one after the next.
+  | skipping
+  // A piece only gets its reference halfway through its life.
+  | linked_late
+  // Every other piece refers back, which makes small cycles.
+  | paired
+  // There are two queues, whose ids alternate.
+  | twin
+  // A piece also refers to the player's ship.
+  | owned
+  // The last piece refers to the ship.
+  | trailing
+  // A keeper refers to the last piece.
+  | kept
+
+type Pace = Int where 1 <= it <= 2
+type Life = Int where 5 <= it <= 30
+type Budget = Int where 48 <= it <= 56
+type RoundTrip = Int where 1 <= it <= 100
+
+// It gains `pace` pieces a tick, which last for `life` ticks.
+data Queue { shape: Shape, pace: Pace, life: Life }
+
+const own_ship = 1
+const first_piece = 100
+
+fn Queue.ends(self, tick: Int) -> (Int, Int) {
+  (first_piece + @pace * max(0, tick - @life), first_piece + @pace * tick)
+}
+
+// The ship aims at another object on every tick.
+fn Queue.at(self, tick: Int) -> Snapshot {
+  (first, last) = @ends(tick)
+  var things: List<Thing> = [
+    ship(own_ship, target: 3 + tick % 90, heading: tick % 256),
+    ship(2, target: if @shape == :kept { last } else { 0 }),
+  ]
+
+  for id in 3..93 { things.push(ship(id)) }
+  for id in first..=last {
+    next = match @shape {
+      :linked_late if 2 * (last - id) < @pace * @life => 0
+      :twin => id + 2
+      :trailing if id == last => own_ship
+      else => id + 1
+    }
+
+    other = match @shape {
+      :skipping => id + 2
+      :paired if id % 2 == 1 and id > first => id - 1
+      :owned => own_ship
+      else => 0
+    }
+
+    things.push(
+      ship(id, if next <= last { next } else { 0 }, if other <= last { other } else { 0 })
+    )
+  }
+
+  world(tick, things)
+}
+
+test "however a queue is linked, and whatever the round trip, its dead stay few" (
+  queue: Queue,
+  round_trip: RoundTrip,
+  budget: Budget,
+  level: u8,
+  loss_seed: Int?,
+) {
+  var session = Session.new(queue.at(0), round_trip, budget), rng = random.new(loss_seed else 0)
+  var last_arrival = 0, last_update = 0
+  for tick in 1..=700 {
+    (first, last) = queue.ends(tick)
+    priorities = List.filled_by(last - first + 1, i => Priority { id: first + i, level })
+      + [Priority { id: own_ship, level: 65_535 }]
+    is_lost = loss_seed is not none and rng.chance(0.1)
+    current = queue.at(tick)
+    _ = session.send(current, priorities, if is_lost { :lost } else { :acknowledged })
+
+    held = session.held
+    expect held.position_for(first) - held.position_for(first_piece) <= 300
+    if held.position_for(first) < held.count() { last_arrival = tick }
+    if held.find(own_ship) == current.find(own_ship) { last_update = tick }
+
+    // Nothing can be sent while 64 packets are in flight.
+    pause = max(0, round_trip - 64)
+    expect tick - last_update <= pause + 20
+    expect tick - last_arrival <= pause + 200
   }
 }
