@@ -17,7 +17,7 @@ With a sender, "the world" leaves out the objects that are hidden from that play
    - Linked objects that change kind. They go together, so they're `too_large` if one packet can't hold them all, even where neither world has a cycle.
    - A change that a sender has no spare room to repeat, while losses keep exactly in step with the round trip. They may take it every time.
 6. A damaged packet, or one for another baseline, is refused. So is a damaged acknowledgment, or one of a tick later than the last one sent. No bytes crash either side, and whatever is refused or ignored changes nothing.
-7. While the world's size stays bounded and the budget can carry its removals, dead objects don't pile up without limit at the player, except behind a change that rule 5 lets wait for good. Rules 2 and 3 come first, so these dead objects stay, and may grow in number:
+7. While the world's size stays bounded and the budget can carry its removals, dead objects don't pile up without limit at the player, whatever the round trip, except behind a change that rule 5 lets wait for good. Rules 2 and 3 come first, so these dead objects stay, and may grow in number:
    - Those that an object's old copy leads to, while that object's needs keep being replaced or added to.
    - Those whose cycle is larger than a packet, and all that they lead to.
    - Those that the old copy of any other `too_large` or `blocked` object leads to. It may need a cycle of new objects that has outgrown a packet, or be one of too many linked objects that change kind.
@@ -50,6 +50,10 @@ With a sender, "the world" leaves out the objects that are hidden from that play
 - Repeats take their turns after all other changes, and in the usual order among themselves. They pass loans on, but their own urgency hurries no other change, and they never jump the queue.
 - With a sender, one packet in each period of 128 ticks lets a change jump the queue, and another does if that one is known to be lost. A packet that's empty because 64 are in flight doesn't use up the jump.
 - With a sender, the members of a cycle that "the player holds" are those that they've acknowledged.
+- A pile is a set of removals that are linked and don't fit in one packet. It leaves out any that needs something other than removals and repeats, or a change that the last packet deferred as `too_large` or `blocked`.
+- A pile leads along the references in the world and in every copy that the player could hold. It leads from a dead object to a living one only if that removal isn't in flight, and has waited under half as long as the longest in any pile. Once it has led to a new object, that object counts as a start too, for as long as it's new and there's any pile.
+- An object is new if its creation was unacknowledged while there was a pile. Its age counts the packets sent since it was acknowledged. It gains a reference if no copy that the player could hold has that target, so its first copy is never held back.
+- A change that's held back still lends its urgency, and those that need it wait as `no_room` too.
 - A packet that only repeats changes is in flight like any other.
 - A packet with no changes counts toward delays like any other, unless 64 such packets are already unsettled. Then it neither adds to a later delay nor resets one, even if it's taken.
 - While 64 packets are in flight, a change that they already carry stays `in_flight`. `too_large` and `blocked` keep their reasons too.

@@ -8,10 +8,11 @@ part core/sending, core/proofs/encoding, core/proofs/hiding, core/proofs/levels,
 import ./core/acknowledgments {
   Acknowledgment, BadAcknowledgment, max_in_flight, max_tracked_empty,
 }
-import ./core/dependencies
+import ./core/dependencies { Needs }
 import ./core/packets {
   BadPacket, Header, SessionFrame, Tally, Total, decode, header, total_of, total_of_all,
 }
+import ./core/piles { Cuts, Newcomer }
 import ./core/receivers
 import ./core/schemas { BadWidth }
 import ./core/seals

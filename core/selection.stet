@@ -20,8 +20,9 @@ pub data Candidate {
 
 // Why a change was left out of a packet.
 pub type Reason =
-  // There was no room left for it, with all that it needs. It will go in a later packet, unless it
-  // needs more than a packet's worth and those needs keep being replaced or added to.
+  // There was no room left for it with all that it needs, or it's waiting for dead objects to
+  // leave. It will go in a later packet, unless it needs more than a packet's worth and those needs
+  // keep being replaced or added to.
   | no_room
   // It wouldn't fit even in an empty packet, together with any changes that are in a cycle of
   // references with it. Only a larger budget helps.
@@ -117,8 +118,15 @@ fn Rank.raise(edit self, other: Rank) {
 }
 
 // Returns why each candidate is left out, or none if it's sent. Groups are tried most urgent first,
-// each with all that it needs, and one that doesn't fit leaves its room to smaller ones.
-pub fn select(candidates: [Candidate], needs: Needs, room: Room, lead: Lead) -> List<Reason?> {
+// each with all that it needs, and one that doesn't fit leaves its room to smaller ones. Those that
+// are held back wait, unless everything fits.
+pub fn select(
+  candidates: [Candidate],
+  needs: Needs,
+  room: Room,
+  lead: Lead,
+  held_back: [Int] = [],
+) -> List<Reason?> {
   require needs.all.node_count == candidates.size, needs.releases.node_count == candidates.size
   proved require room.fits(Total {})
   claim result.size == candidates.size
@@ -147,7 +155,11 @@ pub fn select(candidates: [Candidate], needs: Needs, room: Room, lead: Lead) -> 
   leave_out_impossible(edit groups, group_needs, room)
   hurry_large_cycles(edit groups, room)
   lend_urgency(edit groups, group_needs, between_groups(needs.releases, cycles))
-  if not room.holds(tally_of_all(groups)) { await_removals_in_flight(edit groups, group_needs) }
+  if not room.holds(tally_of_all(groups)) {
+    await_removals_in_flight(edit groups, group_needs)
+    hold_back_each(edit groups, held_back.map(node => cycles.labels[node]))
+  }
+
   fill(edit groups, group_needs, room, lead)
 
   left_out = cycles.labels.map(label => groups[label].left_out)
@@ -326,6 +338,13 @@ fn lend_urgency(edit groups: [Group], needs: Graph, releases: Graph) {
 }
 
 fn Group.has_earned(self, loan: Rank) -> Bool { 2 * Int(@packets_missed) >= loan.packets_missed }
+
+fn hold_back_each(edit groups: [Group], labels: [u32]) {
+  proved require none_packed(groups)
+  claim follows(groups, old groups) and none_packed(groups)
+
+  for label in labels { groups[label].hold_back() }
+}
 
 fn fill(edit groups: [Group], needs: Graph, room: Room, lead: Lead) {
   proved require none_packed(groups) and room.fits(Total {})

@@ -8,6 +8,7 @@ fn choose(
   repeats: [Int] = [],
   blocked: [Int] = [],
   removals: [Int] = [],
+  held_back: [Int] = [],
 ) -> Text {
   var candidates = changes.map(((bytes, urgency)) => {
     Candidate { action: :update, tally: Tally { own_bits: 8 * bytes }, urgency, packets_missed: 0 }
@@ -24,7 +25,7 @@ fn choose(
   }
 
   room = Room { frame_bits: 16 - Tally {}.bits(), budget: 102 }
-  select(candidates, needs, room, lead).map(reason => reason?.name else "sent").join(" ")
+  select(candidates, needs, room, lead, held_back).map(reason => reason?.name else "sent").join(" ")
 }
 
 test "the most urgent changes go first, and the earlier wins a tie" {
@@ -164,5 +165,11 @@ test "a removal that has missed two packets waits for one in flight, unless ever
 
   changes = [(10, 9), (10, 9), (size, 1)]
   expect choose(changes, missed: [u32(missed)], releases: [(0, 1)], repeats: [1], removals: [0, 1])
+    == expected
+}
+
+test "a change that's held back waits with what needs it, even to jump, unless everything fits" {
+  (size, expected) = each((99, "no_room no_room sent"), (98, "sent sent sent"))
+  expect choose([(1, 9), (1, 9), (size, 1)], [(0, 1)], [9, 9], each(Lead.all), held_back: [1])
     == expected
 }

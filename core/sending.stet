@@ -14,6 +14,8 @@ pub type Sender {
   // What those packets carry.
   in_flight: List<Version> = [],
   last_sent: Int,
+  // It's empty unless dead objects have piled up.
+  newcomers: List<Newcomer> = [],
 }
   claim @baseline.tick() <= @last_sent
 
@@ -131,7 +133,8 @@ export fn Sender.send_hiding(
   if budget < empty_size { fail :budget_too_small(empty_size) }
 
   lead = @lead_at(tick)
-  Packed { packet, carried, deferred } = @pack(View.new(current, hidden), priorities, room, lead)
+  Packed { packet, carried, deferred, newcomers } =
+    @pack(View.new(current, hidden), priorities, room, lead)
   has_changes = not carried.is_empty()
   if @tracks(has_changes) {
     @unsettled.push(Tracked { tick, has_changes, lead, deferred })
@@ -139,6 +142,7 @@ export fn Sender.send_hiding(
 
   @in_flight.append(carried)
   @last_sent = tick
+  @newcomers = newcomers
 
   state = @baseline.after(tick, changes_from(@baseline, @in_flight)) catch _ {
     panic("a change was sent without all that it needs")
@@ -164,7 +168,12 @@ fn last_jump_among(tracked: [Tracked]) -> Int? {
   tracked.last_where(each => each.lead == :longest_waiting)?.tick
 }
 
-data Packed { packet: List<u8>, carried: List<Version>, deferred: List<Deferred> }
+data Packed {
+  packet: List<u8>,
+  carried: List<Version>,
+  deferred: List<Deferred>,
+  newcomers: List<Newcomer>,
+}
 
 fn Sender.pack(self, current: View, priorities: [Priority], room: Room, lead: Lead) -> Packed {
   proved require @baseline.schema == current.schema() and room.fits(Total {})
@@ -202,7 +211,8 @@ fn Sender.pack(self, current: View, priorities: [Priority], room: Room, lead: Le
   })
 
   needs = dependencies.needs(@baseline, changes, @in_flight)
-  selected = selection.select(candidates, needs, room, lead)
+  Cuts { held_back, newcomers } = @cuts(changes, candidates, needs, waiting, room)
+  selected = selection.select(candidates, needs, room, lead, held_back)
   is_full = @is_full()
   left_out = List.filled_by(changes.size, i => reason_to_defer(selected[i], repeats[i], is_full))
   (sent, deferred) = divide(changes, left_out, missed)
@@ -234,7 +244,27 @@ fn Sender.pack(self, current: View, priorities: [Priority], room: Room, lead: Le
     dependencies.needs_cover_any_losses(@baseline, @in_flight, current, changes, carried, held)
   }
 
-  Packed { packet, carried, deferred }
+  Packed { packet, carried, deferred, newcomers }
+}
+
+fn Sender.cuts(
+  self,
+  changes: [Change],
+  candidates: [Candidate],
+  needs: Needs,
+  waiting: [Deferred],
+  room: Room,
+) -> Cuts {
+  proved require in_id_order(changes)
+
+  found = piles.find(candidates, needs, room, i => was_stuck(waiting, changes[i].object.id))
+    else return Cuts {}
+  found.cuts(@baseline, @in_flight, changes, candidates, @newcomers)
+}
+
+fn was_stuck(waiting: [Deferred], id: Int) -> Bool {
+  deferred = waiting.get(waiting.partition_point(each => each.id < id)) else return false
+  deferred.id == id and deferred.reason is :too_large | :blocked
 }
 
 fn reason_to_defer(left_out: Reason?, is_repeat: Bool, is_full: Bool) -> Reason? {

@@ -23,13 +23,15 @@ pub data Worlds {
   unsettled_empty_packets: Int = 0,
   // These are left out of `now`, whose objects may still refer to them.
   hidden: List<Int> = [],
+  // These wait so as to cut a queue.
+  held_back: List<Int> = [],
 }
 
-fn Worlds.was(self, id: Int) -> Thing? { @before.first_where(thing => thing.id == id) }
+pub fn Worlds.was(self, id: Int) -> Thing? { @before.first_where(thing => thing.id == id) }
 pub fn Worlds.becomes(self, id: Int) -> Thing? { @now.first_where(thing => thing.id == id) }
 
 // All that the player could hold under an id, oldest first.
-fn Worlds.copies(self, id: Int) -> List<Thing?> {
+pub fn Worlds.copies(self, id: Int) -> List<Thing?> {
   [@was(id)] + @in_flight.filter(it => it.id == id).map(it => it.thing)
 }
 
@@ -118,7 +120,7 @@ fn Worlds.references(self, thing: Thing?, target: Int) -> List<Int> {
   fields.filter(i => @game.kinds[kind][i] == :reference and values[i] == target)
 }
 
-fn Worlds.refers(self, thing: Thing?, target: Int) -> Bool {
+pub fn Worlds.refers(self, thing: Thing?, target: Int) -> Bool {
   not @references(thing, target).is_empty()
 }
 
@@ -203,7 +205,10 @@ fn Worlds.plans(self, request: Request) -> Plans {
   second = @ranked(request, has_shared: true)
   for id, _ in second { plans[id].second_turn = turn(second, id) }
   if @fits(plans.keys(), request.budget) { return plans }
-  for id, _ in second { plans[id].is_held_back = awaits_removal(plans, id) }
+  for id, _ in second {
+    plans[id].is_held_back = @held_back.has(id) or awaits_removal(plans, id)
+  }
+
   plans
 }
 
@@ -255,6 +260,26 @@ fn Worlds.ranked(self, request: Request, has_shared: Bool) -> Plans {
   plans
 }
 
+// Returns the ids that are in any pile.
+pub fn Worlds.piled(self, request: Request) -> List<Int> {
+  if @fits(@changed().filter(id => @becomes(id) is none), request.budget) { return [] }
+  plans = @ranked(request, has_shared: false)
+  stuck = request.waiting.filter(it => it.reason is :too_large | :blocked).map(it => it.id)
+  free = plans.keys().filter(id => {
+    plans[id].is_removal
+      and plans[id].needs.all(
+        it => (plans[it].is_removal or plans[it].is_repeat) and not stuck.has(it)
+      )
+  })
+
+  var links = copy plans
+  for id in free {
+    links[id].direct_needs = free.filter(it => @needs(id, it) or @needs(it, id))
+  }
+
+  free.filter(id => not @fits(closure(links, id), request.budget))
+}
+
 fn closure(plans: Plans, id: Int) -> List<Int> {
   var found: List<Int> = [id], done = 0
   while found.get(done) is some(next) {
@@ -274,7 +299,7 @@ fn lenders(plans: Plans, id: Int) -> List<Int> {
   offered = needy.flat_map(it => it.lenders)
   earned = offered.filter(it => 2 * delay(plans, id) >= plans[it].missed)
   leaving = possible.filter(plan => plan.releases.any(it => cycle.has(it)))
-  held = cycle + earned + leaving.flat_map(it => it.lenders)
+  held = Set.of(cycle + earned + leaving.flat_map(it => it.lenders)).keys()
   held.filter(it => held.all(other => plans[it].urgency >= plans[other].urgency))
 }
 
@@ -394,7 +419,7 @@ fn Search.finish(self, worlds: Worlds, take packed: List<Int>) -> Bool {
 
 pub data Request { priorities: List<Priority>, waiting: List<Deferred>, budget: Int }
 
-fn Request.missed(self, id: Int) -> Int {
+pub fn Request.missed(self, id: Int) -> Int {
   @waiting.first_where(it => it.id == id)?.packets_missed else 0
 }
 

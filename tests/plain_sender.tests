@@ -22,6 +22,8 @@ data Record {
 
 data Reply { tick: Int, bytes: List<u8>, held: List<Thing> }
 
+data Newcomer { id: Int, age: Int, is_behind_pile: Bool }
+
 data Play {
   game: Game,
   ids: List<Int>,
@@ -32,6 +34,9 @@ data Play {
   // How likely each step is to hide other ids.
   hiding_chance: F64 = 0.0,
   hidden: List<Int> = [],
+  // How many bytes each packet has for changes. Otherwise that's drawn.
+  spare_bytes: Int? = none,
+  newcomers: List<Newcomer> = [],
   records: List<Record> = [],
   // One for each packet that was taken.
   replies: List<Reply> = [],
@@ -68,7 +73,7 @@ fn Play.send(edit self, edit rng: Rng) {
   counted = @records.filter(it => it.is_tracked and (it.tick > settled or it.is_taken))
   unsettled = counted.filter(it => it.tick > settled)
   visible = @world.filter(it => not @hidden.has(it.id))
-  worlds = Worlds {
+  var worlds = Worlds {
     game: @game,
     before: @acknowledged.held,
     now: visible,
@@ -82,20 +87,23 @@ fn Play.send(edit self, edit rng: Rng) {
 
   listed = @ids.filter(_ => rng.chance(0.5))
   (least, most) = (worlds.packet_size([]), worlds.packet_size(worlds.changed()))
+  latest = counted.last()?.deferred else List<Deferred>()
+  drawn_spare = if rng.chance(0.2) { most - least } else { rng.below(most - least + 1) }
   request = Request {
     priorities: listed.map(id => Priority { id, level: u16(draw_number(edit rng, 5)) }),
     waiting: @ids.map(id => Deferred {
       id,
       packets_missed: delay_of(id, counted),
-      reason: :no_room,
+      reason: latest.first_where(it => it.id == id)?.reason else :no_room,
     }),
-    budget: if rng.chance(0.2) { most } else { least + rng.below(most - least + 1) },
+    budget: least + (@spare_bytes else drawn_spare),
   }
 
   is_full = unsettled.count(it => not it.updates.is_empty()) == 64
   jumps = [@start_tick] + counted.filter(it => it.may_jump).map(it => it.tick)
   may_jump = not is_full and jumps.all(it => it / 128 != tick / 128)
 
+  worlds.held_back = @cut_queues(worlds, request)
   sent = @send_without_leaks(edit rng, worlds, request)
   ids = worlds.check(request, may_jump, sent, is_full)
   updates = ids.map(id => Update { id, thing: worlds.becomes(id) })
@@ -114,6 +122,44 @@ fn Play.send(edit self, edit rng: Rng) {
     deferred,
     is_tracked,
     may_jump,
+  })
+}
+
+// Brings the newcomers up to date, and returns those that have to wait.
+fn Play.cut_queues(edit self, worlds: Worlds, request: Request) -> List<Int> {
+  earlier = replace(edit @newcomers, [])
+  piled = worlds.piled(request)
+  delay = piled.map(id => request.missed(id)).max() else return []
+
+  var behind = piled + earlier.filter(it => it.is_behind_pile).map(it => it.id), done = 0
+  while behind.get(done) is some(holder) {
+    things = worlds.copies(holder) + [worlds.becomes(holder)]
+    is_sent = worlds.in_flight.last_where(it => it.id == holder)
+      == Update { id: holder, thing: none }
+    is_long_dead =
+      worlds.becomes(holder) is none and (is_sent or 2 * request.missed(holder) >= delay)
+    for id in @ids {
+      if is_long_dead and worlds.becomes(id) is not none { continue }
+      if things.any(thing => worlds.refers(thing, id)) { behind.push_unique(id) }
+    }
+
+    done += 1
+  }
+
+  for id in @ids {
+    was = earlier.first_where(it => it.id == id)
+    age = if worlds.was(id) is none { 0 } else { 1 + (was?.age else continue) }
+    is_gone = worlds.was(id) is none and worlds.becomes(id) is none
+    if age <= delay + 128 and not is_gone {
+      @newcomers.push(Newcomer { id, age, is_behind_pile: behind.has(id) })
+    }
+  }
+
+  @newcomers.filter(it => it.is_behind_pile).map(it => it.id).filter(id => {
+    held = worlds.copies(id).filter(thing => thing is not none)
+    not held.is_empty() and @ids.any(target => {
+      worlds.refers(worlds.becomes(id), target) and not held.any(it => worlds.refers(it, target))
+    })
   })
 }
 
@@ -180,7 +226,10 @@ fn draw_play(edit rng: Rng, id_count: Size) -> Play {
   game = draw_game(edit rng)
   ids = Set.of(List.filled_by(id_count, _ => max(1, draw_number(edit rng, 63)))).keys().sorted()
   world = game.draw_things(edit rng, ids.filter(_ => rng.chance(0.5)), [])
-  tick = draw_number(edit rng, 62)
+  Play.new(game, ids, draw_number(edit rng, 62), world)
+}
+
+fn Play.new(game: Game, ids: List<Int>, tick: Int, world: List<Thing>) -> Play {
   (start, reply) = (game.world(tick, world), Reply { tick, bytes: [], held: world })
   (sender, receiver) = (Sender.new(start), Receiver.new(start))
   Play { game, ids, sender, receiver, start_tick: tick, world, newest: reply, acknowledged: reply }
@@ -191,11 +240,15 @@ fn Play.run(edit self, edit rng: Rng, steps: Int, packet_chance: F64, reply_chan
   for _ in 0..steps {
     @change_world(edit rng)
     if rng.chance(@hiding_chance) { @hidden = @ids.filter(_ => rng.chance(0.3)) }
-    @send(edit rng)
-    while rng.chance(packet_chance) { @deliver(draw_recent(edit rng, @records.size)) }
-    while rng.chance(reply_chance) and not @replies.is_empty() {
-      @answer(draw_recent(edit rng, @replies.size))
-    }
+    @exchange(edit rng, packet_chance, reply_chance)
+  }
+}
+
+fn Play.exchange(edit self, edit rng: Rng, packet_chance: F64, reply_chance: F64) {
+  @send(edit rng)
+  while rng.chance(packet_chance) { @deliver(draw_recent(edit rng, @records.size)) }
+  while rng.chance(reply_chance) and not @replies.is_empty() {
+    @answer(draw_recent(edit rng, @replies.size))
   }
 }
 
@@ -219,4 +272,24 @@ test "they agree while objects are hidden and shown, which leaks nothing" (seed:
   play.hiding_chance = 0.1 + 0.5 * rng.float()
   if rng.chance(0.1) { play.run(edit rng, 100, 0.7, 0.0) }
   play.run(edit rng, 40, 0.3 + 0.5 * rng.float(), 0.6 * rng.float())
+}
+
+// Each piece refers to the next.
+fn queue(first: Int, last: Int) -> List<Thing> {
+  List.filled_by(last - first + 1, i => {
+    Thing { id: first + i, kind: 0, values: [if first + i < last { first + i + 1 } else { 0 }] }
+  })
+}
+
+test "they agree on where to cut a queue whose dead pieces have piled up" (seed: Int) {
+  var rng = random.new(seed), first = 15, last = 16
+  var play =
+    Play.new(Game { kinds: [[:reference]] }, List.filled_by(50, i => i + 1), 0, queue(1, last))
+  play.spare_bytes = 4 + rng.below(3)
+  for _ in 0..25 {
+    if rng.chance(0.6) { last += 1 }
+    if rng.chance(0.5) and first < last { first += 1 }
+    play.world = queue(first, last)
+    play.exchange(edit rng, 0.7, 0.2)
+  }
 }

@@ -141,3 +141,38 @@ test "however a queue is linked, and whatever the round trip, its dead stay few"
     expect tick - last_arrival <= pause + 200
   }
 }
+
+// A long chain leads to ship 1, and dies at tick 1, except that its last piece lives until
+// `last_death`. Ships 2 and 3 come at tick 2, and ship 1 refers to ship 2. From tick 30, all three
+// aim at ship 4. Returns the last ticks at which each was stale, and at which the chain was held.
+fn stale_until(last_death: Int, is_cycle: Bool = false) -> ([Int; 3], Int) {
+  chain =
+    List.filled_by(1000, i => ship(11 + i, 10 + i, if is_cycle and i == 0 { 1010 } else { 0 }))
+  var session = Session.new(world(0, [ship(1), ship(4), ship(10, 1)] + chain), budget: 60)
+  var ships_stale = [0; 3], chain_held = 0
+  for tick in 1..=150 {
+    aim = if tick < 30 { 0 } else { 4 }
+    ships = [ship(1, aim, escort: 2), ship(2, aim), ship(3, aim), ship(4)]
+    var things: List<Thing> = if tick == 1 { [ship(1), ship(4)] } else { copy ships }
+    if tick < last_death { things.push(ship(10, 1)) }
+
+    _ = session.send(world(tick, things))
+    if session.held.has(11) { chain_held = tick }
+    for i in 0..3 {
+      if aim != 0 and session.held.find(i + 1) != ships[i].object() { ships_stale[i] = tick }
+    }
+  }
+
+  (ships_stale, chain_held)
+}
+
+test "a growing pile holds back just the new objects that it leads to, and only while it lasts" {
+  ([elder, led_to, unrelated], chain_held) = stale_until(20)
+  expect elder == 0 and unrelated == 0
+  expect 30 < led_to <= chain_held < 150
+}
+
+test "dead objects hold nothing back if they died all at once, or are stuck" {
+  expect stale_until(1).0 == [0, 0, 0]
+  expect stale_until(20, is_cycle: true) == ([0, 0, 0], 150)
+}
