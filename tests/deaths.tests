@@ -3,7 +3,7 @@
 import /core/samples { Thing }
 import /core/snapshots { Snapshot }
 import /snappack { Priority }
-import ./in_flight { small, world }
+import ./in_flight { large, small, world }
 import ./links { Link, Way }
 
 const ship = 1
@@ -28,6 +28,20 @@ test "a boss's death freezes neither the ship nor the units that referred to it"
     expect ticks_behind(held, 0) <= 4
     for unit in held.count() - 2000..held.count() { expect ticks_behind(held, unit) <= 40 }
     expect tick < 150 or not held.has(boss)
+  }
+}
+
+test "nor does a boss whose id goes to an important wreck" {
+  units = List.filled_by(2000, i => small(i + 3, 0, boss))
+  (way, round_trip) = each((Way.sender, 6), (Way.encode, 1))
+  var link = Link.starting_from(world(0, [small(ship, 0), small(boss, 0)] + units), way, round_trip)
+  for tick in 1..=50 {
+    moving = [small(ship, 9 * tick)] + units.map(unit => small(unit.id, 9 * tick))
+    priorities = [ship, boss].map(id => Priority { id, level: 65_535 })
+    held = link.send(world(tick, moving + [large(boss)]), priorities)
+    expect ticks_behind(held, 0) <= 4
+    for unit in 2..held.count() { expect ticks_behind(held, unit) <= 40 }
+    expect tick < 50 or held.find(boss)?.kind == large(boss).kind
   }
 }
 
