@@ -6,6 +6,16 @@ part of selection
 // Whether it owes its urgency to a late removal.
 fn Group.serves_removal(self) -> Bool { @rank.urgency > @second_rank.urgency }
 
+// An object that's replaced leaves too. Once that's late, its loans count as a late removal's,
+// though the new object keeps its own urgency.
+fn Group.second_loan(self, has_holders: Bool) -> Rank {
+  is_late_replacement = has_holders and not @only_removals and @packets_missed > 0
+  if is_late_replacement and not @is_hurried() { return Rank {} }
+  Rank { ..@second_rank, is_lent: true }
+}
+
+fn Group.is_hurried(self) -> Bool { @rank.urgency == top_urgency }
+
 // Offers groups in order, until those that serve late removals have taken half of the room. That
 // keeps up with any creations in the other half, since a removal takes fewer bits than a creation.
 fn Packer.give_removals_their_share(edit self, edit groups: [Group], needs: Graph, order: [Int]) {
@@ -50,8 +60,7 @@ fn await_removals_in_flight(edit groups: [Group], needs: Graph) {
 
   for i in 0..groups.size {
     group = groups[i]
-    is_hurried = group.rank.urgency == top_urgency
-    if not group.only_removals or group.packets_missed < 2 or is_hurried { continue }
+    if not group.only_removals or group.packets_missed < 2 or group.is_hurried() { continue }
     if needs.successors(i).any(j => groups[j].only_removals and groups[j].only_repeats) {
       groups[i].hold_back()
     }

@@ -323,7 +323,7 @@ fn lend_urgency(edit groups: [Group], needs: Graph, releases: Graph) {
   for i in reverse 0..groups.size {
     if groups[i].left_out is not none { continue }
     loan = Rank { ..groups[i].rank, is_lent: true }
-    second_loan = Rank { ..groups[i].second_rank, is_lent: true }
+    second_loan = groups[i].second_loan(has_holders: not releases.successors(i).is_empty())
     for holder in releases.successors(i) {
       groups[holder].rank.raise(loan)
       groups[holder].second_rank.raise(second_loan)

@@ -213,10 +213,9 @@ fn Worlds.plans(self, request: Request) -> Plans {
 }
 
 fn awaits_removal(plans: Plans, id: Int) -> Bool {
-  is_hurried = plans[plans[id].lenders[0]].urgency == Int.max_value()
   only_removals(plans, id)
     and delay(plans, id) >= 2
-    and not is_hurried
+    and not is_hurried(plans, id)
     and plans[id].direct_needs.any(it => only_removals(plans, it) and only_repeats(plans, it))
 }
 
@@ -256,7 +255,10 @@ fn Worlds.ranked(self, request: Request, has_shared: Bool) -> Plans {
   }
 
   // A change has more needs than any that it needs outside its cycle, so it comes before them.
-  for id in ids.sorted_by(it => -plans[it].needs.size) { plans[id].lenders = lenders(plans, id) }
+  for id in ids.sorted_by(it => -plans[it].needs.size) {
+    plans[id].lenders = lenders(plans, id, has_shared)
+  }
+
   plans
 }
 
@@ -292,15 +294,32 @@ fn closure(plans: Plans, id: Int) -> List<Int> {
 
 fn delay(plans: Plans, id: Int) -> Int { plans[id].cycle.map(it => plans[it].missed).max() else 0 }
 
-fn lenders(plans: Plans, id: Int) -> List<Int> {
+fn lenders(plans: Plans, id: Int, has_shared: Bool) -> List<Int> {
   cycle = plans[id].cycle
-  possible = plans.values().filter(plan => plan.reason == :no_room)
-  needy = possible.filter(plan => plan.direct_needs.any(it => cycle.has(it)))
+  needy = plans.keys()
+    .filter(
+      it => plans[it].reason == :no_room and plans[it].direct_needs.any(need => cycle.has(need))
+    )
+    .filter(it => not (has_shared and is_late_replacement(plans, it)))
+    .map(it => plans[it])
   offered = needy.flat_map(it => it.lenders)
   earned = offered.filter(it => 2 * delay(plans, id) >= plans[it].missed)
-  leaving = possible.filter(plan => plan.releases.any(it => cycle.has(it)))
+  leaving = needy.filter(plan => plan.releases.any(it => cycle.has(it)))
   held = Set.of(cycle + earned + leaving.flat_map(it => it.lenders)).keys()
   held.filter(it => held.all(other => plans[it].urgency >= plans[other].urgency))
+}
+
+fn is_hurried(plans: Plans, id: Int) -> Bool {
+  plans[id].lenders.any(it => plans[it].urgency == Int.max_value())
+}
+
+fn is_late_replacement(plans: Plans, id: Int) -> Bool {
+  cycle = plans[id].cycle
+  has_holders = cycle.any(member => plans[member].releases.any(it => not cycle.has(it)))
+  has_holders
+    and not only_removals(plans, id)
+    and delay(plans, id) > 0
+    and not is_hurried(plans, id)
 }
 
 fn only_repeats(plans: Plans, id: Int) -> Bool { plans[id].cycle.all(it => plans[it].is_repeat) }
