@@ -152,6 +152,8 @@ export fn encode(
   proof tallies_add_up(baseline, changes, candidates, left_out)
   proof everything_adds_up(baseline, changes, candidates)
   proof dependencies.needs_are_enough(baseline, current, changes, sent)
+
+  // An object that's sent ends up as its change has it.
   proof snapshots.each_change_is_made(baseline, sent)
 
   packet = packets.write(baseline, current.tick(), sent)
@@ -200,14 +202,9 @@ fn levels_of(changes: [Change], current: View, priorities: [Priority]) -> List<u
   listed.sort_by_int(priority => priority.id)
 
   var next = 0
-  List.filled_by(changes.size, i => {
-    invariant 0 <= next <= listed.size
-    invariant every passed in listed[..next] { i > 0 and passed.id <= changes[i - 1].object.id }
-
-    change = changes[i]
+  changes.map(change => {
     var level: u16? = none
     while next < listed.size and listed[next].id <= change.object.id {
-      invariant 0 <= next <= listed.size
       invariant every passed in listed[..next] { passed.id <= change.object.id }
       invariant is_highest_for(change.object.id, listed[..next], level)
 
@@ -215,7 +212,6 @@ fn levels_of(changes: [Change], current: View, priorities: [Priority]) -> List<u
       next += 1
     }
 
-    prove is_highest_for(change.object.id, listed, level)
     prove is_highest_for(change.object.id, priorities, level)
     level else if change.action == :remove { highest } else { 0 }
   })

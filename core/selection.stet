@@ -257,12 +257,7 @@ fn tally_of_all(groups: [Group]) -> Tally {
   claim result.total() == sum_of(all_totals(groups))
 
   var tally = Tally {}
-  for done, group in groups {
-    invariant tally.total() == sum_of(all_totals(groups)[..done])
-
-    tally = tally.plus(group.tally)
-  }
-
+  for group in groups { tally = tally.plus(group.tally) }
   tally
 }
 
