@@ -1,7 +1,7 @@
 # Notes
 
 ## Open questions
-None.
+- **Should a high level exempt a new object from a queue's cut?** Today it doesn't, since the pieces themselves may have any level, and rule 7 has to hold. So a ship that spawns while a queue is piled up, and that the queue leads to, stands still for a while if it takes a new target. Ships that were there before, and those that the queue doesn't lead to, never do.
 
 ## Rules that must always hold
 With a sender, "the world" leaves out the objects that are hidden from that player in that packet.
