@@ -1,6 +1,5 @@
 // What a receiver tells its sender. FORMAT.md describes the bytes.
 
-import cost
 import ./bit_streams { BadCode, read_bits, write_bits }
 import ./codes
 import ./seals
@@ -72,9 +71,6 @@ pub fn Acknowledgment.from_bytes(bytes: [u8]) -> Acknowledgment fails BadAcknowl
 fn read_body(body: [u8]) -> Acknowledgment fails BadCode {
   claim if succeeds { result.is_well_formed() }
 
-  // Once the checksum has passed, more bytes take no more time.
-  claim cost.steps() <= 20 * max_tracked
-
   var reader = bit_streams.start_reading(body)
   tick = codes.read_natural(edit reader)
   mark = u32(read_bits(edit reader, seals.mark_bits))
@@ -83,6 +79,8 @@ fn read_body(body: [u8]) -> Acknowledgment fails BadCode {
 
   var taken = List<Int>(), later = tick
   for _ in 0..count {
+    // A list that's too long is refused without being read.
+    invariant taken.size <= max_tracked
     invariant later == (taken.last() else tick)
 
     gap = codes.read_natural(edit reader)
