@@ -1,38 +1,23 @@
 # Notes
 
-## Open questions
-- **Should a high level exempt a new object from a queue's cut?** Today it doesn't, since the pieces themselves may have any level, and rule 7 has to hold. So a ship that spawns while a queue is piled up, and that the queue leads to, stands still for a while if it takes a new target. Ships that were there before, and those that the queue doesn't lead to, never do.
-
 ## Rules that must always hold
 With a sender, "the world" leaves out the objects that are hidden from that player in that packet.
 
 1. A player who decodes a packet against the baseline that it names holds exactly the state that the server predicted. So does a receiver that has taken every packet in flight. Whichever packets arrive, a sender's account of an acknowledged tick is exactly what the player held.
-2. An object's update arrives whole or not at all, and each one that's left out is reported as deferred. A deferred object keeps its acknowledged state with `decode`, and its latest state with a receiver, so a player never holds a state of an object that the world never had.
-3. A player never holds a reference to an object that they don't have.
-4. No packet is larger than its budget.
-5. Important and long-delayed objects go first. No change that fits in a packet with all that it needs waits forever, whatever the other objects do, and nor does one that needs several packets, if its needs stay the same. The exceptions are a change that's `too_large`, alone or with its cycle, one that needs more than a packet while those needs keep being replaced or added to, one that's lost every time, one that a reference to a hidden object blocks, and any change that needs one of these. So each of the following may wait for good:
-   - The removal of what an object's old copy refers to, while that object's needs keep being replaced.
-   - The removal of dead objects whose cycle is larger than a packet, and of all that they lead to.
-   - A growing cycle of new objects. It isn't hurried, so it may become `too_large` though it once fitted.
-   - Linked objects that change kind. They go together, so they're `too_large` if one packet can't hold them all, even where neither world has a cycle.
-   - A change that a sender has no spare room to repeat, while losses keep exactly in step with the round trip. They may take it every time.
-6. A damaged packet, or one for another baseline, is refused. So is a damaged acknowledgment, or one of a tick later than the last one sent. No bytes crash either side, and whatever is refused or ignored changes nothing.
-7. While the world's size stays bounded and the budget can carry its removals, dead objects don't pile up without limit at the player, whatever the round trip, except behind a change that rule 5 lets wait for good. Rules 2 and 3 come first, so these dead objects stay, and may grow in number:
-   - Those that an object's old copy leads to, while that object's needs keep being replaced or added to.
-   - Those whose cycle is larger than a packet, and all that they lead to.
-   - Those that the old copy of any other `too_large` or `blocked` object leads to. It may need a cycle of new objects that has outgrown a packet, or be one of too many linked objects that change kind.
-   - Those whose removal, or a change that it needs, is taken every time by losses that keep in step with the round trip.
-   - A hidden object that a visible one still refers to, and all that the player's copy of it leads to.
-8. Whatever the library makes is freed once the caller has let go of it, whether the call succeeded or threw.
-9. A server or a player that keeps a bounded history uses bounded memory for a bounded state, however many calls it makes, and however many of them are refused. Neither a sender's memory nor a receiver's grows, however long the silence.
-10. Nothing goes back in time for a player who has a receiver: no object returns to an older state, and none vanishes or reappears unless it did so in the world.
-11. A receiver takes any sound packet that's newer than the last one taken, whichever others were lost.
-12. A sender defers an object exactly when, after this packet and any losses, the player's copy could differ from the world's. If everything fits, fewer than 64 packets are in flight, and no visible object refers to a hidden one, nothing is deferred.
-13. No packet depends on the kind or the values that an object has while it's hidden.
-14. No acknowledgment takes much longer than a true one, beyond the time to read its bytes once. One that lists a tick twice, or more than 128 ticks, is damaged.
-15. No packet depends on the priority of an id that's hidden or not in the world, if the player can't be holding it.
-16. A reference from a visible object to a hidden one is never altered, and neither hides its holder nor fails the call. A change that would give the player such a reference waits as `blocked`. If they already have it, the holder goes on being updated, and the hidden object's removal waits as `blocked`.
-17. An important object keeps being updated while an unrelated removal takes many packets. If it needs other changes, that holds while they fit with it in what the late removals' half leaves.
+2. An object's update arrives whole, or else is reported as deferred. A deferred object keeps its acknowledged state with `decode`, and its latest state with a receiver, so a player never holds a state of an object that the world never had. A sender defers an object exactly when, after this packet and any losses, the player's copy could differ from the world's.
+3. A player never holds a reference to an object that they don't have. A reference from a visible object to a hidden one is never altered, and neither hides its holder nor fails the call. A change that would give the player such a reference waits as `blocked`. If they already have it, the holder goes on being updated, and the hidden object's removal waits as `blocked`.
+4. No packet is larger than its budget. Nothing is deferred if everything fits, fewer than 64 packets are in flight, and no visible object refers to a hidden one.
+5. Important and long-delayed objects go first. An important object keeps being updated while an unrelated removal takes many packets. If it needs other changes, that holds while they fit with it in what the late removals' half leaves.
+6. Nothing starves, and dead objects don't pile up. No change that fits in a packet with all that it needs waits forever, whatever the other objects do, and nor does one that needs several packets, if its needs stay the same. While the world's size stays bounded and the budget can carry its removals, so does the number of dead objects at the player, whatever the round trip. Rules 2 to 4 come first, so these changes may wait for good:
+   - A change that's `too_large`, alone or with its cycle. Such a cycle may be of dead objects, or of new ones that once fitted and have grown. It may also be of linked objects that change kind, even where neither world has a cycle.
+   - A change that needs more than a packet, while those needs keep being replaced or added to.
+   - A change that's lost every time. Losses that keep exactly in step with the round trip can do that, while a sender has no spare room for repeats.
+   - A change that a reference to a hidden object blocks.
+   - Any change that needs one of these. That includes the removal of all that the player's old copy of such an object leads to, so those dead objects stay, and may grow in number.
+7. A receiver takes any sound packet that's newer than the last one taken, whichever others were lost. Nothing goes back in time for its player: no object returns to an older state, and none vanishes or reappears unless it did so in the world.
+8. A damaged packet, or one for another baseline, is refused. So is an acknowledgment that's damaged, lists a tick twice, lists more than 128 ticks, or is of a tick later than the last one sent. No bytes crash either side, and whatever is refused or ignored changes nothing. No acknowledgment takes much longer than a true one, beyond the time to read its bytes once.
+9. No packet depends on the kind or the values that an object has while it's hidden. Nor does any depend on the priority of an id that's hidden or not in the world, if the player can't be holding it.
+10. Whatever the library makes is freed once the caller has let go of it, whether the call succeeded or threw. A server or a player that keeps a bounded history uses bounded memory for a bounded state, however many calls it makes, and however many of them are refused. Neither a sender's memory nor a receiver's grows, however long the silence.
 
 ## Other rules
 - Ticks don't wrap, and a world's tick has to be later than its baseline's. Tick 0 is the empty baseline's, so the first world to send is at tick 1.
