@@ -4,7 +4,8 @@ import /core/samples { Thing }
 import /core/snapshots { Snapshot }
 import /snappack { Priority }
 import ./in_flight { large, small, world }
-import ./links { Link, Way }
+import ./link_ends { Way }
+import ./links { Link }
 
 const ship = 1
 const boss = 2
@@ -22,9 +23,10 @@ fn boss_fight(tick: Int) -> Snapshot {
 test "a boss's death freezes neither the ship nor the units that referred to it" {
   (way, round_trip) = each((Way.sender, 6), (Way.sender, 12), (Way.encode, 1))
   priorities = [Priority { id: ship, level: each(65_535, 9) }]
-  var link = Link.starting_from(boss_fight(0), way, round_trip)
+  var link = Link.new(boss_fight(0), way, round_trip)
   for tick in 1..=300 {
-    held = link.send(boss_fight(tick), priorities)
+    _ = link.send(boss_fight(tick), priorities)
+    held = link.held
     expect ticks_behind(held, 0) <= 4
     for unit in held.count() - 2000..held.count() { expect ticks_behind(held, unit) <= 40 }
     expect tick < 150 or not held.has(boss)
@@ -34,11 +36,12 @@ test "a boss's death freezes neither the ship nor the units that referred to it"
 test "nor does a boss whose id goes to an important wreck" {
   units = List.filled_by(2000, i => small(i + 3, 0, boss))
   (way, round_trip) = each((Way.sender, 6), (Way.encode, 1))
-  var link = Link.starting_from(world(0, [small(ship, 0), small(boss, 0)] + units), way, round_trip)
+  var link = Link.new(world(0, [small(ship, 0), small(boss, 0)] + units), way, round_trip)
   for tick in 1..=50 {
     moving = [small(ship, 9 * tick)] + units.map(unit => small(unit.id, 9 * tick))
     priorities = [ship, boss].map(id => Priority { id, level: 65_535 })
-    held = link.send(world(tick, moving + [large(boss)]), priorities)
+    _ = link.send(world(tick, moving + [large(boss)]), priorities)
+    held = link.held
     expect ticks_behind(held, 0) <= 4
     for unit in 2..held.count() { expect ticks_behind(held, unit) <= 40 }
     expect tick < 50 or held.find(boss)?.kind == large(boss).kind
@@ -86,14 +89,15 @@ test "whatever dies, and at whatever level, an important object keeps being upda
   if boss_level is some(listed) { priorities.push(Priority { id: boss, level: listed }) }
 
   (way, round_trip) = each((Way.sender, Int(lag)), (Way.encode, 1))
-  var link = Link.starting_from(start, way, round_trip, budget + if can_fire { 30 } else { 0 })
+  var link = Link.new(start, way, round_trip, budget + if can_fire { 30 } else { 0 })
 
   // A chain advances once in each round trip, and the ship can take every other packet.
   last_tick = (count + 10) * (round_trip + 1)
   for tick in 1..=last_tick {
     shots: List<Thing> = if can_fire { [small(10_000 + tick, 0)] } else { [] }
     things = [small(ship, 9 * tick, shots.first()?.id else 0)] + shots + death.others(count, tick)
-    held = link.send(world(tick, things), priorities)
+    _ = link.send(world(tick, things), priorities)
+    held = link.held
     expect ticks_behind(held, 0) <= 4
     if held.count() == things.size and not held.has(boss) { return }
     expect tick < last_tick

@@ -3,9 +3,11 @@
 import /core/acknowledgments { Acknowledgment }
 import /core/bit_streams
 import /core/codes
+import /core/receivers { Receiver, Taken }
 import /core/seals
+import /snappack { Sender }
 import ./in_flight { small, world }
-import ./sessions { Session }
+import ./link_ends { take_packet }
 
 // Returns the same acknowledgment with another list, which needn't be one that a receiver gives.
 fn forged(bytes: [u8], listed: [Int]) -> List<u8> {
@@ -22,31 +24,36 @@ fn forged(bytes: [u8], listed: [Int]) -> List<u8> {
   seals.seal(:acknowledgment, bit_streams.finish_writing(writer))
 }
 
-// The player takes every packet, and no acknowledgment arrives. Returns the last one too.
-fn silence(packets: Int) -> (Session, List<u8>) {
-  var session = Session.new(world(0, List.filled_by(2000, i => small(i + 1, 0))), round_trip: 1000)
-  for tick in 1..=packets {
-    _ = session.send(world(tick, List.filled_by(2000, i => small(i + 1, 9 * tick))))
+// The player takes every packet, and no acknowledgment arrives. Returns the last that's taken too.
+fn silence(packets: Int) -> (Sender, Taken) {
+  start = world(0, List.filled_by(2000, i => small(i + 1, 0)))
+  var sender = Sender.new(start), receiver = Receiver.new(start), tick = 0
+  loop {
+    tick += 1
+    sent = sender.send(world(tick, List.filled_by(2000, i => small(i + 1, 9 * tick))), [], 1200)
+    expect sent.packet.size <= 1200
+    taken = take_packet(edit receiver, sent.packet)
+    if tick == packets { return (sender, taken) }
   }
-
-  (session, session.replies[packets - 1].taken.acknowledgment)
 }
 
 fn down_from(tick: Size) -> List<Int> { List.filled_by(tick, i => tick - i) }
 
 test "an acknowledgment that lists a tick twice is damaged, even if it's late" {
-  var (session, honest) = silence(64)
+  var (sender, last) = silence(64)
+  honest = last.acknowledgment
   forgeries = [forged(honest, [64] + down_from(64)), forged(honest, List.filled(1_000_000, 64))]
-  for forgery in forgeries { expect session.sender.acknowledge(forgery) fails :damaged }
+  for forgery in forgeries { expect sender.acknowledge(forgery) fails :damaged }
 
-  expect session.sender.acknowledge(honest)
-  expect session.sender.acknowledged() == session.held
-  for forgery in forgeries { expect session.sender.acknowledge(forgery) fails :damaged }
+  expect sender.acknowledge(honest)
+  expect sender.acknowledged() == last.world
+  for forgery in forgeries { expect sender.acknowledge(forgery) fails :damaged }
 }
 
 test "an acknowledgment may list 128 ticks, and no more" {
-  var (session, honest) = silence(200)
+  var (sender, last) = silence(200)
+  honest = last.acknowledgment
   expect honest == forged(honest, down_from(128))
-  expect session.sender.acknowledge(forged(honest, down_from(129))) fails :damaged
-  expect session.sender.acknowledge(honest)
+  expect sender.acknowledge(forged(honest, down_from(129))) fails :damaged
+  expect sender.acknowledge(honest)
 }

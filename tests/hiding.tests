@@ -5,7 +5,8 @@ import /core/receivers { Receiver }
 import /core/samples { Thing, things_in }
 import /snappack { Deferred, Priority, Sender, encode }
 import ./in_flight { large, reasons, small, world }
-import ./sessions { Fate, Session, take_packet }
+import ./link_ends { take_packet }
+import ./links { Fate, Link }
 
 fn lossy(tick: Int) -> Fate {
   if tick % 10 == 0 { :lost } else { :acknowledged }
@@ -16,10 +17,10 @@ test "an object that was never seen is neither carried nor deferred" {
   hidden: List<Int> = each([2, 3], [3, 99, 2, 0, 3, -1], [])
   seen = if hidden.is_empty() { shared_world } else { world(1, [small(1, 5)]) }
 
-  var session = Session.new(world(0, [])), other = Sender.new(world(0, []))
-  sent = session.send(shared_world, hidden: hidden)
+  var link = Link.new(world(0, [])), other = Sender.new(world(0, []))
+  sent = link.send(shared_world, hidden: hidden)
   expect sent.packet == other.send(seen, [], 1200).packet
-  expect session.held == seen and sent.deferred.is_empty()
+  expect link.held == seen and sent.deferred.is_empty()
 }
 
 test "an object goes out of sight, and comes back as it is then" {
@@ -55,42 +56,42 @@ test "an object can be hidden and shown while it's in flight" {
 test "fog falls over several packets" {
   things = List.filled_by(3000, i => small(i + 1, 5))
   hidden = things[10..].map(thing => thing.id)
-  var session = Session.new(world(0, things), budget: 100)
+  var link = Link.new(world(0, things), budget: 100)
   for tick in 1..=45 {
-    sent = session.send(world(tick, things), [], lossy(tick), hidden: hidden)
-    expect things_in(session.held).first_items(10) == things[..10]
+    sent = link.send(world(tick, things), [], lossy(tick), hidden: hidden)
+    expect things_in(link.held).first_items(10) == things[..10]
     if tick == 1 {
-      left = hidden.filter(id => session.held.has(id))
+      left = hidden.filter(id => link.held.has(id))
       expect 0 < left.size < hidden.size
       expect sent.deferred == left.map(id => Deferred { id, packets_missed: 1, reason: :no_room })
     }
 
-    expect tick < 45 or (session.held.count() == 10 and sent.deferred.is_empty())
+    expect tick < 45 or (link.held.count() == 10 and sent.deferred.is_empty())
   }
 }
 
 test "nothing leaks about a hidden object's kind or values, or that it exists" {
   hidden = List.filled_by(500, i => 2 * i + 2)
-  var sessions = List.filled(3, Session.new(world(0, [])))
+  var links = List.filled(3, Link.new(world(0, [])))
   for tick in 1..=300 {
     odd = hidden.map(id => small(id - 1, 9 * tick))
-    expected = sessions[2].send(world(tick, odd), [], lossy(tick))
+    expected = links[2].send(world(tick, odd), [], lossy(tick))
     for i, even in [hidden.map(id => small(id, tick)), hidden.map(large)] {
-      expect sessions[i].send(world(tick, odd + even), [], lossy(tick), hidden: hidden) == expected
+      expect links[i].send(world(tick, odd + even), [], lossy(tick), hidden: hidden) == expected
     }
   }
 }
 
 test "an object that's hidden in a silence leaves once that ends" {
-  var session = Session.new(world(0, []), round_trip: 1)
+  var link = Link.new(world(0, []), round_trip: 1)
   for tick in 1..=64 {
-    _ = session.send(world(tick, [small(1, tick)]), [], :unanswered)
+    _ = link.send(world(tick, [small(1, tick)]), [], :unanswered)
   }
 
-  expect reasons(session.send(world(65, [small(1, 65)]), hidden: [1])) == "1 no_room 1"
-  expect session.held == world(65, [small(1, 64)])
-  expect session.send(world(66, [small(1, 66)]), hidden: [1]).deferred.is_empty()
-  expect session.held == world(66, [])
+  expect reasons(link.send(world(65, [small(1, 65)]), hidden: [1])) == "1 no_room 1"
+  expect link.held == world(65, [small(1, 64)])
+  expect link.send(world(66, [small(1, 66)]), hidden: [1]).deferred.is_empty()
+  expect link.held == world(66, [])
 }
 
 test "hiding gives the packets that a death would, whether or not it has a level" {
@@ -98,7 +99,7 @@ test "hiding gives the packets that a death would, whether or not it has a level
   if each(false, true) { priorities.push(Priority { id: 30, level: 0 }) }
 
   doomed = List.filled_by(40, i => small(21 + i, 5, if i % 2 == 0 { 1 } else { 20 + i }))
-  var hiding = Session.new(world(0, doomed + [small(1, 0)]), budget: 24)
+  var hiding = Link.new(world(0, doomed + [small(1, 0)]), budget: 24)
   var dying = copy hiding
   for tick in 1..=30 {
     living = List.filled_by(20, i => small(i + 1, tick))
@@ -111,29 +112,29 @@ test "hiding gives the packets that a death would, whether or not it has a level
 test "a new reference to a hidden object waits until that's shown, and other changes go on" {
   start: List<Thing> = each([], [small(1, 5), small(2, 5)])
   things = [small(1, 6), small(2, 7, 1), small(3, 8, 2), small(4, 9)]
-  var session = Session.new(world(0, start), round_trip: 1)
-  sent = session.send(world(1, things), hidden: [1])
+  var link = Link.new(world(0, start), round_trip: 1)
+  sent = link.send(world(1, things), hidden: [1])
   expect reasons(sent) == if start.is_empty() { "2 blocked 1, 3 blocked 1" } else { "2 blocked 1" }
-  expect session.held.has(4) and not session.held.has(1)
+  expect link.held.has(4) and not link.held.has(1)
 
-  expect session.send(world(2, things)).deferred.is_empty()
-  expect session.held == world(2, things)
+  expect link.send(world(2, things)).deferred.is_empty()
+  expect link.held == world(2, things)
 }
 
 test "a hidden object stays as it was last seen, until the objects that refer to it let go" {
-  var session = Session.new(world(0, [small(1, 0), small(2, 0, 1)]), round_trip: each(1, 6))
+  var link = Link.new(world(0, [small(1, 0), small(2, 0, 1)]), round_trip: each(1, 6))
   for tick in 1..=3 {
-    sent = session.send(world(tick, [small(1, tick), small(2, tick, 1)]), hidden: [1])
+    sent = link.send(world(tick, [small(1, tick), small(2, tick, 1)]), hidden: [1])
     expect reasons(sent) == "1 blocked {tick}"
-    expect session.held == world(tick, [small(1, 0), small(2, tick, 1)])
+    expect link.held == world(tick, [small(1, 0), small(2, tick, 1)])
   }
 
-  var both_hidden = copy session
+  var both_hidden = copy link
   _ = both_hidden.send(world(4, [small(1, 4), small(2, 4, 1)]), hidden: [1, 2])
   expect both_hidden.held == world(4, [])
 
-  _ = session.send(world(4, [small(1, 4), small(2, 4)]), hidden: [1])
-  expect session.held == world(4, [small(2, 4)])
+  _ = link.send(world(4, [small(1, 4), small(2, 4)]), hidden: [1])
+  expect link.held == world(4, [small(2, 4)])
 }
 
 test "the level of an object that was never seen makes no difference" {
@@ -151,29 +152,29 @@ test "the level of an object that was never seen makes no difference" {
 }
 
 test "a ship freezes while it aims at a hidden one from a field of its own" {
-  var session = Session.new(world(0, [small(1, 0), small(2, 0)]))
+  var link = Link.new(world(0, [small(1, 0), small(2, 0)]))
   for tick in 1..=30 {
     current = world(tick, [small(1, 9 * tick, if tick < 10 { 0 } else { 2 }), small(2, 9 * tick)])
     is_cloaked = 10 <= tick <= 19
-    sent = session.send(current, hidden: if is_cloaked { [2] } else { [] })
+    sent = link.send(current, hidden: if is_cloaked { [2] } else { [] })
     expect reasons(sent) == if is_cloaked { "1 blocked {tick - 9}" } else { "" }
-    expect session.held.object(0).values[0] == 9 * if is_cloaked { 9 } else { tick }
+    expect link.held.object(0).values[0] == 9 * if is_cloaked { 9 } else { tick }
   }
 }
 
 test "a ship flies on if its aim is an object of its own" {
-  var session = Session.new(world(0, [small(1, 0), small(2, 0), small(3, 1)]))
+  var link = Link.new(world(0, [small(1, 0), small(2, 0), small(3, 1)]))
   for tick in 1..=40 {
     things = [small(1, 9 * tick), small(2, 9 * tick), small(3, 1, if tick < 10 { 0 } else { 2 })]
     is_cloaked = 10 <= tick <= 19
-    sent = session.send(world(tick, things), hidden: if is_cloaked { [2, 3] } else { [] })
-    expect things_in(session.held) == things.first_items(if is_cloaked { 1 } else { 3 })
+    sent = link.send(world(tick, things), hidden: if is_cloaked { [2, 3] } else { [] })
+    expect things_in(link.held) == things.first_items(if is_cloaked { 1 } else { 3 })
     expect sent.deferred.is_empty()
   }
 }
 
 test "with such aims, the player has just what's visible, however ships aim and cloak" (seed: Int) {
-  var rng = random.new(seed), session = Session.new(world(0, []))
+  var rng = random.new(seed), link = Link.new(world(0, []))
   var targets = List.filled(10, 0), cloaked = List<Int>()
   for tick in 1..=40 {
     targets[rng.below(10)] = rng.below(11)
@@ -183,7 +184,7 @@ test "with such aims, the player has just what's visible, however ships aim and 
     aims = List.filled_by(10, i => small(i + 101, 1, targets[i]))
     hidden_aims = aims.filter(aim => cloaked.has(aim.id - 100) or cloaked.has(aim.values[3]))
     hidden = cloaked + hidden_aims.map(aim => aim.id)
-    expect session.send(world(tick, ships + aims), hidden: hidden).deferred.is_empty()
-    expect things_in(session.held) == (ships + aims).filter(thing => not hidden.has(thing.id))
+    expect link.send(world(tick, ships + aims), hidden: hidden).deferred.is_empty()
+    expect things_in(link.held) == (ships + aims).filter(thing => not hidden.has(thing.id))
   }
 }

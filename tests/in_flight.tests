@@ -6,7 +6,8 @@ import /core/schemas { FieldType }
 import /core/snapshots { Snapshot }
 import /snappack { Deferred, Encoded, Priority, Sender }
 import ./games { Game }
-import ./sessions { Fate, Session, take_packet }
+import ./link_ends { take_packet }
+import ./links { Fate, Link }
 
 const kinds: List<List<FieldType>> = [
   [:signed_bits(20), :signed_bits(20), :signed_bits(20), :reference],
@@ -37,13 +38,13 @@ pub fn reasons(sent: Encoded) -> Text {
 test "joining takes about as many packets as it would with no lag" {
   is_lossy = each(false, true)
   things = List.filled_by(3000, i => small(i + 1, 100_000))
-  var session = Session.new(world(0, []))
+  var link = Link.new(world(0, []))
   for tick in 1..=(if is_lossy { 45 } else { 34 }) {
-    sent = session.send(world(tick, things), [], fate(tick, is_lossy))
-    expect is_lossy or session.held == sent.state
+    sent = link.send(world(tick, things), [], fate(tick, is_lossy))
+    expect is_lossy or link.held == sent.state
   }
 
-  expect things_in(session.held) == things
+  expect things_in(link.held) == things
 }
 
 fn match_at(tick: Int) -> Snapshot {
@@ -53,14 +54,14 @@ fn match_at(tick: Int) -> Snapshot {
 test "in a match, nothing steps back or falls far behind" {
   (is_lossy, most_behind) = each((false, 4), (true, 10))
   priorities = List.filled_by(20, i => Priority { id: i + 1, level: 9 })
-  var session = Session.new(match_at(0))
+  var link = Link.new(match_at(0))
   for tick in 1..=600 {
-    before = session.held
-    _ = session.send(match_at(tick), priorities, fate(tick, is_lossy))
-    if session.held.tick() < tick { continue }
+    before = link.held
+    _ = link.send(match_at(tick), priorities, fate(tick, is_lossy))
+    if link.held.tick() < tick { continue }
 
     for i in 0..500 {
-      value = session.held.object(i).values[0]
+      value = link.held.object(i).values[0]
       expect value >= before.object(i).values[0]
       expect value >= 9 * (tick - if i < 20 { 0 } else { most_behind })
     }
@@ -143,27 +144,27 @@ fn chain(first: Int) -> List<Thing> {
 }
 
 test "a long chain arrives on a lossy link, and so does its replacement" {
-  var session = Session.new(world(0, []))
+  var link = Link.new(world(0, []))
   for tick in 1..=299 {
     current = world(tick, chain(if tick <= 150 { 1000 } else { 3000 }))
-    _ = session.send(current, [], fate(tick, true))
-    expect nothing_dangles(session.held)
-    expect tick % 150 != 149 or session.held == current
+    _ = link.send(current, [], fate(tick, true))
+    expect nothing_dangles(link.held)
+    expect tick % 150 != 149 or link.held == current
   }
 }
 
 test "a link recovers from a long silence" {
   is_lossy = each(false, true)
-  var session = Session.new(world(0, []), round_trip: 1)
+  var link = Link.new(world(0, []), round_trip: 1)
   for tick in 1..10_000 {
-    _ = session.send(world(tick, [small(1, tick)]), [], if is_lossy { :lost } else { :unanswered })
+    _ = link.send(world(tick, [small(1, tick)]), [], if is_lossy { :lost } else { :unanswered })
   }
 
-  expect reasons(session.send(world(10_000, [small(1, 10_000)]))) == "1 no_room 65"
-  expect session.held == world(10_000, if is_lossy { [] } else { [small(1, 64)] })
+  expect reasons(link.send(world(10_000, [small(1, 10_000)]))) == "1 no_room 65"
+  expect link.held == world(10_000, if is_lossy { [] } else { [small(1, 64)] })
 
-  _ = session.send(world(10_001, [small(1, 10_001)]))
-  expect session.held == world(10_001, [small(1, 10_001)])
+  _ = link.send(world(10_001, [small(1, 10_001)]))
+  expect link.held == world(10_001, [small(1, 10_001)])
 }
 
 test "while 64 packets are in flight, only what could have gone is no_room" {
@@ -215,25 +216,25 @@ test "whatever is refused or ignored changes nothing" {
 }
 
 test "another player's acknowledgment is refused, if its packets or its world differ" {
-  var sender = Sender.new(world(0, [])), other = Session.new(world(0, []))
+  var sender = Sender.new(world(0, [])), other = Link.new(world(0, []))
   _ = sender.send(world(2, [small(1, 5)]), [], 100)
   _ = other.send(each(world(1, []), world(2, [small(1, 6)])))
-  expect sender.acknowledge(other.replies[0].taken.acknowledgment) fails :mismatched
+  expect sender.acknowledge(other.returning[0].reply.bytes) fails :mismatched
 }
 
 test "32 bytes are enough at any ticks" {
-  var session = Session.new(world(each(0, 1 << 62, Int.max_value() - 1), []), budget: 32)
-  _ = session.send(world(Int.max_value(), [large(1)]))
-  expect session.held.tick() == Int.max_value()
+  var link = Link.new(world(each(0, 1 << 62, Int.max_value() - 1), []), budget: 32)
+  _ = link.send(world(Int.max_value(), [large(1)]))
+  expect link.held.tick() == Int.max_value()
 }
 
 // Object 1 changes on every tick, at the highest level, so the others only go by jumping the queue.
 fn ticks_of_jumps(fate_at: fn(Int) -> Fate) -> List<Int> {
-  var session = Session.new(world(0, []), budget: 250), ticks = List<Int>()
+  var link = Link.new(world(0, []), budget: 250), ticks = List<Int>()
   for tick in 1..=300 {
     var things = List.filled_by(20, i => large(i + 1))
     things[0].values = List.filled(20, tick << 50)
-    sent = session.send(world(tick, things), [Priority { id: 1, level: 65_535 }], fate_at(tick))
+    sent = link.send(world(tick, things), [Priority { id: 1, level: 65_535 }], fate_at(tick))
     if sent.packet.size > 32 and sent.deferred[0].id == 1 { ticks.push(tick) }
   }
 

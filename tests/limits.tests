@@ -5,8 +5,8 @@ import /core/schemas { FieldType }
 import /core/selection { Reason }
 import /snappack { Priority }
 import ./games { Game }
-import ./links { Link, Way }
-import ./sessions { Session }
+import ./link_ends { Way }
+import ./links { Link }
 
 const fields: List<FieldType> = [
   :signed_bits(20),
@@ -40,10 +40,10 @@ fn play(
   way: Way? = none,
 ) -> Outcome {
   game = Game { kinds: [fields, fields] }
-  var link = Link { way: way else each(Way.all), round_trip, budget: 1200 }
-  for tick in 1..=ticks { _ = link.send(game.world(tick, things_at(tick)), priorities) }
+  var link = Link.new(game.world(0, []), way else each(Way.all), round_trip)
+  for tick in 1..ticks { _ = link.send(game.world(tick, things_at(tick)), priorities) }
 
-  last = link.newest_in_flight()
+  last = link.send(game.world(ticks, things_at(ticks)), priorities)
   Outcome { held: things_in(last.state), deferred: last.deferred.map(it => (it.id, it.reason)) }
 }
 
@@ -147,19 +147,19 @@ test "an object whose needs keep being replaced holds up all that its old copy l
 fn door_arrives(loss_period: Int) -> Bool {
   game = Game { kinds: [List.filled(20, :signed_bits(64))] }
   door = Thing { id: 2, kind: 0, values: List.filled(20, 1 << 61) }
-  var session = Session.new(game.world(0, []), round_trip: 6, budget: 250)
+  var link = Link.new(game.world(0, []), round_trip: 6, budget: 250)
   for tick in 1..=300 {
     current =
       game.world(tick, [Thing { id: 1, kind: 0, values: List.filled(20, tick << 50) }, door])
     is_lost = tick % loss_period == 1
-    _ = session.send(
+    _ = link.send(
       current,
       [Priority { id: 2, level: 1 }],
       if is_lost { :lost } else { :acknowledged },
     )
   }
 
-  session.held.has(2)
+  link.held.has(2)
 }
 
 test "losses that keep in step with the round trip can take the same change every time" {

@@ -1,12 +1,12 @@
 // A server and a player, on a link that may lose packets and acknowledgments, and delay the latter.
 
 import random
-import /core/packets { decode, header }
 import /core/snapshots { Snapshot }
-import /snappack { Encoded, Priority, encode }
-import ./sessions { Fate, Session }
+import /snappack { Encoded, Priority }
+import ./link_ends { Ends, Reply, Way }
 
-pub type Way = encode | sender
+// What becomes of a packet. One that's unanswered arrives, but its acknowledgment doesn't.
+pub type Fate = acknowledged | unanswered | lost
 
 pub type Steps = Int where 0 <= it <= 2
 
@@ -18,87 +18,69 @@ pub data Faults {
   jitter: Steps = 0,
 }
 
-// The server's record of a packet that arrived, and the step at which it learns that.
-data Acknowledgment { due: Int, encoded: Encoded }
+// A reply, and the step at which it reaches the server.
+pub data Returning { due: Int, reply: Reply }
 
 // Time is counted in steps, and the server sends one packet in each.
 pub data Link {
-  way: Way = :encode,
-  round_trip: Int = 1,
-  budget: Int = 1200,
-  faults: Faults = Faults {},
+  ends: Ends,
+  // Packet t's acknowledgment arrives just before packet t + `round_trip` is sent.
+  round_trip: Int,
+  budget: Int,
+  faults: Faults,
+  // What the player holds. With `encode`, it's what the last packet decodes to, even if it's lost.
+  held: Snapshot,
+  // What they held at the latest tick that's acknowledged.
+  baseline: Snapshot,
   step: Int = 0,
   outage: Int = 0,
-  // A sender has this in place of the fields below.
-  session: Session? = none,
   // In the order that their packets were sent.
-  in_flight: List<Acknowledgment> = [],
-  acknowledged: Encoded? = none,
-  // What the player has decoded, and may still need as a baseline.
-  history: List<Snapshot> = [],
+  returning: List<Returning> = [],
 }
 
-// Otherwise both sides start from the empty world.
-pub fn Link.starting_from(start: Snapshot, way: Way, round_trip: Int, budget: Int = 1200) -> Link {
-  link = Link { way, round_trip, budget }
-  match way {
-    :sender => Link { ..link, session: Session.new(start, round_trip) }
-    :encode => Link {
-      ..link,
-      acknowledged: Encoded { packet: [], deferred: [], state: start },
-      history: [start],
-    }
-  }
+pub fn Link.new(
+  start: Snapshot,
+  way: Way = :sender,
+  round_trip: Int = 6,
+  budget: Int = 1200,
+  faults: Faults = Faults {},
+) -> Link {
+  Link { ends: Ends.new(start, way), round_trip, budget, faults, held: start, baseline: start }
 }
 
 // How many steps old a packet's baseline can be.
 pub fn Link.longest_lag(self) -> Int { @round_trip + @faults.jitter + @faults.longest_outage }
 
-// The last packet whose acknowledgment is on its way.
-pub fn Link.newest_in_flight(self) -> Encoded {
-  if @session is some(session) { return session.replies[session.replies.size - 1].sent }
-  @in_flight[@in_flight.size - 1].encoded
-}
-
-pub fn Link.baseline(self) -> Snapshot? {
-  if @session is some(session) { session.sender.acknowledged() } else { @acknowledged?.state }
-}
-
-// Returns what a receiver holds, or else what the player decodes, or would if the packet weren't
-// lost.
-pub fn Link.send(edit self, world: Snapshot, priorities: [Priority]) -> Snapshot {
+// Sends one packet, and checks its size. Unless its fate is given, that's drawn from the faults.
+pub fn Link.send(
+  edit self,
+  world: Snapshot,
+  priorities: [Priority] = [],
+  given_fate: Fate? = none,
+  hidden: [Int] = [],
+) -> Encoded {
   @step += 1
-  (fate, extra_delay) = @draw_fault()
-  if @way == :sender {
-    var session = @session.take() else Session.new(Snapshot.empty(world.schema), @round_trip)
-    session.budget = @budget
-    _ = session.send(world, priorities, fate, extra_delay)
-    shown = copy session.held
-    @session = session
-    return shown
-  }
+  @deliver_newest_reply()
+  (fate, extra_delay) = if given_fate is some(given) { (given, 0) } else { @draw_fault() }
 
-  if @in_flight.find_last_where(each => each.due <= @step) is some(newest) {
-    @acknowledged = @in_flight[newest].encoded
-    @in_flight.remove_range(0, newest + 1)
-  }
+  (sent, answer) = @ends.exchange(world, priorities, @budget, hidden, is_lost: fate == :lost)
+  expect sent.packet.size <= @budget
 
-  empty = Snapshot.empty(world.schema)
-  acked = @acknowledged else Encoded { packet: [], deferred: [], state: empty }
-  encoded = encode(acked.state, acked.deferred, world, priorities, @budget)
-  expect encoded.packet.size <= @budget
-
-  named = header(encoded.packet).baseline_tick
-  @history.retain(snapshot => snapshot.tick() >= named)
-  held = decode(if @acknowledged is none { empty } else { @history[0] }, encoded.packet).snapshot
-  expect held == encoded.state
-
-  if fate != :lost { @history.push(held) }
+  reply = answer else return sent
+  @held = reply.held
   if fate == :acknowledged {
-    @in_flight.push(Acknowledgment { due: @step + @round_trip + extra_delay, encoded })
+    @returning.push(Returning { due: @step + @round_trip + extra_delay, reply })
   }
 
-  held
+  sent
+}
+
+fn Link.deliver_newest_reply(edit self) {
+  newest = @returning.find_last_where(each => each.due <= @step) else return
+  reply = @returning[newest].reply
+  @ends.acknowledge(reply)
+  @baseline = reply.held
+  @returning.remove_range(0, newest + 1)
 }
 
 fn Link.draw_fault(edit self) -> (Fate, Int) {

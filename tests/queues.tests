@@ -5,7 +5,7 @@ import /core/samples { Thing, ship, world }
 import /core/snapshots { Snapshot }
 import /snappack { Priority }
 import ./games { Game }
-import ./sessions { Session }
+import ./links { Link }
 
 // The ids up to `still` never change. Ten pieces join the queue on each tick, and last for 100.
 fn queue_world(still: Int, tick: Int) -> Snapshot {
@@ -25,14 +25,14 @@ test "a queue's dead pieces don't pile up on a slow link, and its new ones keep 
   set_time_limit(300s)
   (still, round_trip) = each((5000, 24), (2000, 40))
   is_lossy = each(false, true)
-  var session = Session.new(queue_world(still, 0), round_trip, budget: 200), living = 0
+  var link = Link.new(queue_world(still, 0), :sender, round_trip, budget: 200), living = 0
   for tick in 1..=2000 {
     is_lost = is_lossy and tick % 10 == 0
-    _ = session.send(queue_world(still, tick), [], if is_lost { :lost } else { :acknowledged })
+    _ = link.send(queue_world(still, tick), [], if is_lost { :lost } else { :acknowledged })
 
-    front = session.held.position_for(first_living(still, tick))
+    front = link.held.position_for(first_living(still, tick))
     expect front - still <= 2000
-    if tick > 1000 { living += session.held.count() - front }
+    if tick > 1000 { living += link.held.count() - front }
   }
 
   expect living >= 400 * 1000
@@ -40,11 +40,11 @@ test "a queue's dead pieces don't pile up on a slow link, and its new ones keep 
 
 test "on a faster link, the player has just that queue after every packet" {
   set_time_limit(300s)
-  var session = Session.new(queue_world(5000, 0), round_trip: 6, budget: 200)
+  var link = Link.new(queue_world(5000, 0), round_trip: 6, budget: 200)
   for tick in 1..=2000 {
     current = queue_world(5000, tick)
-    _ = session.send(current)
-    expect session.held == current
+    _ = link.send(current)
+    expect link.held == current
   }
 }
 
@@ -120,7 +120,7 @@ test "however a queue is linked, and whatever the round trip, its dead stay few"
   level: u8,
   loss_seed: Int?,
 ) {
-  var session = Session.new(queue.at(0), round_trip, budget), rng = random.new(loss_seed else 0)
+  var link = Link.new(queue.at(0), :sender, round_trip, budget), rng = random.new(loss_seed else 0)
   var last_arrival = 0, last_update = 0
   for tick in 1..=700 {
     (first, last) = queue.ends(tick)
@@ -128,9 +128,9 @@ test "however a queue is linked, and whatever the round trip, its dead stay few"
       + [Priority { id: own_ship, level: 65_535 }]
     is_lost = loss_seed is not none and rng.chance(0.1)
     current = queue.at(tick)
-    _ = session.send(current, priorities, if is_lost { :lost } else { :acknowledged })
+    _ = link.send(current, priorities, if is_lost { :lost } else { :acknowledged })
 
-    held = session.held
+    held = link.held
     expect held.position_for(first) - held.position_for(first_piece) <= 300
     if held.position_for(first) < held.count() { last_arrival = tick }
     if held.find(own_ship) == current.find(own_ship) { last_update = tick }
@@ -148,7 +148,7 @@ test "however a queue is linked, and whatever the round trip, its dead stay few"
 fn stale_until(last_death: Int, is_cycle: Bool = false) -> ([Int; 3], Int) {
   chain =
     List.filled_by(1000, i => ship(11 + i, 10 + i, if is_cycle and i == 0 { 1010 } else { 0 }))
-  var session = Session.new(world(0, [ship(1), ship(4), ship(10, 1)] + chain), budget: 60)
+  var link = Link.new(world(0, [ship(1), ship(4), ship(10, 1)] + chain), budget: 60)
   var ships_stale = [0; 3], chain_held = 0
   for tick in 1..=150 {
     aim = if tick < 30 { 0 } else { 4 }
@@ -156,10 +156,10 @@ fn stale_until(last_death: Int, is_cycle: Bool = false) -> ([Int; 3], Int) {
     var things: List<Thing> = if tick == 1 { [ship(1), ship(4)] } else { copy ships }
     if tick < last_death { things.push(ship(10, 1)) }
 
-    _ = session.send(world(tick, things))
-    if session.held.has(11) { chain_held = tick }
+    _ = link.send(world(tick, things))
+    if link.held.has(11) { chain_held = tick }
     for i in 0..3 {
-      if aim != 0 and session.held.find(i + 1) != ships[i].object() { ships_stale[i] = tick }
+      if aim != 0 and link.held.find(i + 1) != ships[i].object() { ships_stale[i] = tick }
     }
   }
 

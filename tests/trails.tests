@@ -5,7 +5,8 @@ import /core/samples { Thing, kinds, marker, rock, ship, things_in }
 import /core/snapshots { Snapshot }
 import /snappack { Priority }
 import ./games { Game }
-import ./links { Faults, Link, Way }
+import ./link_ends { Way }
+import ./links { Faults, Link }
 
 // This game adds a kind to the usual ones, which has the same fields as a ship.
 const wreck = kinds.size
@@ -45,33 +46,33 @@ fn wrecked(take things: List<Thing>, count: Int) -> List<Thing> {
 }
 
 test "a trail's dead pieces don't pile up behind a crowd" {
-  var link = Link { way: each(Way.all), budget: 40 }
+  var link = Link.new(world(0, []), each(Way.all), round_trip: 1, budget: 40)
   for tick in 1..=1000 {
     trail = pieces(3 * max(0, tick - 200), 3 * tick, :backward)
-    held = link.send(world(tick, crowd(300, tick) + trail), [])
-    expect held.count() <= 2 * 900
+    _ = link.send(world(tick, crowd(300, tick) + trail))
+    expect link.held.count() <= 2 * 900
   }
 }
 
 test "a rope that burns away behind a crowd is gone in the end" {
-  var link = Link { way: each(Way.all), budget: 40 }
+  var link = Link.new(world(0, []), each(Way.all), round_trip: 1, budget: 40)
   for tick in 1..=600 {
     // It grows to 200 pieces. Then it loses three a tick, and the crowd moves for a while.
     rope = pieces((3 * (tick - 300)).clamp(0, 200), (tick - 50).clamp(0, 200), :both)
     current = world(tick, crowd(300, tick.clamp(300, 400)) + rope)
-    held = link.send(current, [])
-    expect tick < 600 or held.count() == current.count()
+    _ = link.send(current)
+    expect tick < 600 or link.held.count() == current.count()
   }
 }
 
 test "a trail whose pieces turn into wrecks doesn't pile up behind a crowd" {
-  var link = Link { way: each(Way.all), budget: 60 }
+  var link = Link.new(world(0, []), each(Way.all), round_trip: 1, budget: 60)
   for tick in 1..=1000 {
     gone = max(0, tick - 50)
     trail = wrecked(pieces(gone, tick, :backward), max(0, tick - 10) - gone)
     priorities = [Priority { id: first_piece + tick - 1, level: 100 }]
-    held = link.send(world(tick, crowd(300, tick) + trail), priorities)
-    expect held.count() <= 2 * 350
+    _ = link.send(world(tick, crowd(300, tick) + trail), priorities)
+    expect link.held.count() <= 2 * 350
   }
 }
 
@@ -108,18 +109,24 @@ test "however a trail is linked and ends, each dead piece leaves within the usua
   budget: Budget,
   drawn_faults: Faults,
 ) {
-  var link = Link { way: each(Way.all), budget, faults: each(Faults {}, drawn_faults) }
+  var link = Link.new(
+    world(0, []),
+    each(Way.all),
+    round_trip: 1,
+    budget: budget,
+    faults: each(Faults {}, drawn_faults),
+  )
 
   // A packet holds at least three changes, and level 0 has one turn for every `level + 1` others.
   packets_per_turn = (10 + trail.pace * trail.life).ceil_div(3)
   longest_wait = link.longest_lag() * (level + 1) * packets_per_turn
   for tick in 1..=longest_wait + 150 {
     things = crowd(10, tick) + trail.at(tick, trail.pace * tick)
-    acked = things_in(link.baseline() else world(0, []))
-    held = link.send(world(tick, things), priorities_for(things, acked, level))
+    acked = things_in(link.baseline)
+    _ = link.send(world(tick, things), priorities_for(things, acked, level))
 
     oldest_allowed = first_piece + trail.count_gone(tick - longest_wait)
-    expect things_in(held).all(thing => not first_piece <= thing.id < oldest_allowed)
+    expect things_in(link.held).all(thing => not first_piece <= thing.id < oldest_allowed)
   }
 }
 
@@ -130,7 +137,7 @@ test "a long list that dies bit by bit leaves nothing behind, however long other
   drawn_faults: Faults,
 ) {
   // The player gets the whole list, on a link that has no faults yet.
-  var link = Link { way: each(Way.all), budget: 10_000 }
+  var link = Link.new(world(0, []), each(Way.all), round_trip: 1, budget: 10_000)
   _ = link.send(world(1, crowd(40, 1) + trail.at(1, 200)), [])
 
   // A packet is now too small for the whole list, but holds four times what a round trip can add.
@@ -141,7 +148,7 @@ test "a long list that dies bit by bit leaves nothing behind, however long other
     priorities = List.filled_by(200, i => Priority { id: first_piece + i, level: 0 })
       + List.filled_by(36, i => Priority { id: i + 1, level })
 
-    held = link.send(world(tick, things), priorities)
-    expect tick < 300 or things_in(held) == things
+    _ = link.send(world(tick, things), priorities)
+    expect tick < 300 or things_in(link.held) == things
   }
 }

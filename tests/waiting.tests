@@ -4,7 +4,8 @@ import /core/samples { Thing }
 import /core/schemas { Kind, Schema }
 import /core/snapshots { Snapshot }
 import /snappack { Priority }
-import ./links { Faults, Link, Way }
+import ./link_ends { Way }
+import ./links { Faults, Link }
 
 const door = 2
 
@@ -39,56 +40,58 @@ fn Scene.world(self) -> Snapshot {
   Snapshot.new(Schema.new(kinds), @tick, @things.map(thing => thing.object()))
 }
 
+fn empty_world() -> Snapshot { Snapshot.empty(Schema.new(kinds)) }
+
 test "turrets whose shots last one tick all stay fresh, whatever their ids" {
   first_owner = each(10_000_000, 10)
-  var link = Link { way: each(Way.all), round_trip: 6 }
+  var link = Link.new(empty_world(), each(Way.all), round_trip: 6)
   for tick in 1..=900 {
     var scene = Scene { tick }
     for n in 0..200 { scene.add_chain(first_owner + n, 1000 + 200 * tick + n, 1) }
-    held = link.send(scene.world(), scene.priorities)
-    expect held.count() <= 1000
+    _ = link.send(scene.world(), scene.priorities)
+    expect link.held.count() <= 1000
     if tick < 600 { continue }
 
-    expect held.has(door)
+    expect link.held.has(door)
     for n in 0..200 {
-      expect held.find(first_owner + n) is some(owner) and owner.values[0] >= tick - 300
+      expect link.held.find(first_owner + n) is some(owner) and owner.values[0] >= tick - 300
     }
   }
 }
 
 test "a long path that keeps being replaced holds up nothing else" {
-  var link = Link { way: each(Way.all) }
+  var link = Link.new(empty_world(), each(Way.all), round_trip: 1)
   for tick in 1..=300 {
     var scene = Scene { tick }
     scene.add_chain(1, 1000 + 100 * tick, 100)
-    held = link.send(scene.world(), scene.priorities)
-    expect held.count() <= 500
-    expect tick < 30 or held.has(door)
+    _ = link.send(scene.world(), scene.priorities)
+    expect link.held.count() <= 500
+    expect tick < 30 or link.held.has(door)
   }
 }
 
 test "a long path arrives once it stops being replaced" {
-  var link = Link { way: each(Way.all) }
+  var link = Link.new(empty_world(), each(Way.all), round_trip: 1)
   for tick in 1..=100 {
     var scene = Scene { tick }
     scene.add_chain(1, 1000 + 100 * min(tick, 50), 100)
-    held = link.send(scene.world(), scene.priorities)
-    expect tick < 70 or held == scene.world()
+    _ = link.send(scene.world(), scene.priorities)
+    expect tick < 70 or link.held == scene.world()
   }
 }
 
 test "a trail on a slow link doesn't hold up the door" {
-  var link = Link { way: each(Way.all), round_trip: 18, budget: 200 }
+  var link = Link.new(empty_world(), each(Way.all), round_trip: 18, budget: 200)
   for tick in 1..=1200 {
     var scene = Scene { tick }
     scene.add_chain(1, 1000 + tick, 60)
-    held = link.send(scene.world(), scene.priorities)
-    expect tick < 900 or held.has(door)
+    _ = link.send(scene.world(), scene.priorities)
+    expect tick < 900 or link.held.has(door)
   }
 }
 
 test "a long path arrives through a crowd that keeps moving" {
-  var link = Link { way: each(Way.all) }
+  var link = Link.new(empty_world(), each(Way.all), round_trip: 1)
   for tick in 1..=200 {
     var scene = Scene { tick }
     scene.add_chain(1, 1000, 1000)
@@ -96,19 +99,20 @@ test "a long path arrives through a crowd that keeps moving" {
       scene.add_listed(id, [100 * tick, 100 * tick, 100 * tick, 0])
     }
 
-    held = link.send(scene.world(), scene.priorities)
-    expect tick < 150 or held.count() == 1502
+    _ = link.send(scene.world(), scene.priorities)
+    expect tick < 150 or link.held.count() == 1502
   }
 }
 
 test "the door arrives though the world grows faster than packets can carry it" {
   // The door only just fits, and a sender's packets have four more bytes of frame.
-  var link = each(Link { budget: 40 }, Link { way: :sender, budget: 44 })
+  (way, budget) = each((Way.encode, 40), (Way.sender, 44))
+  var link = Link.new(empty_world(), way, round_trip: 1, budget: budget)
   for tick in 1..=300 {
     var scene = Scene { tick }
     for id in 1000..1000 + 4 * tick { scene.add_listed(id, [100_000, 100_000, 100_000, 0]) }
-    held = link.send(scene.world(), scene.priorities)
-    expect tick < 300 or held.has(door)
+    _ = link.send(scene.world(), scene.priorities)
+    expect tick < 300 or link.held.has(door)
   }
 }
 
@@ -135,7 +139,8 @@ test "whatever the others do, all that can arrive stays fresh, and the dead don'
   drawn_faults: Faults,
 ) {
   faults = each(Faults {}, drawn_faults)
-  var link = Link { way: each(Way.all), round_trip: if is_slow { 2 } else { 1 }, budget, faults }
+  round_trip = if is_slow { 2 } else { 1 }
+  var link = Link.new(empty_world(), each(Way.all), round_trip, budget, faults)
   longest_wait = patience * link.longest_lag()
   for tick in 1..=2 * longest_wait {
     var scene = Scene { tick }, owed = List<Int>()
@@ -148,13 +153,13 @@ test "whatever the others do, all that can arrive stays fresh, and the dead don'
       }
     }
 
-    held = link.send(scene.world(), scene.priorities)
-    expect held.count() <= 3 * scene.things.size
+    _ = link.send(scene.world(), scene.priorities)
+    expect link.held.count() <= 3 * scene.things.size
     if tick < longest_wait { continue }
 
-    expect held.has(door)
+    expect link.held.has(door)
     for id in owed {
-      expect held.find(id) is some(owner) and owner.values[0] >= tick - longest_wait
+      expect link.held.find(id) is some(owner) and owner.values[0] >= tick - longest_wait
     }
   }
 }
@@ -167,13 +172,8 @@ test "the longest wait ends, whatever the others' number and level, and however 
   spacing: Few,
   drawn_faults: Faults,
 ) {
-  var link = Link {
-    way: each(Way.all),
-    round_trip,
-    budget: 44,
-    faults: each(Faults {}, drawn_faults),
-  }
-
+  faults = each(Faults {}, drawn_faults)
+  var link = Link.new(empty_world(), each(Way.all), round_trip, budget: 44, faults: faults)
   lag = link.longest_lag()
 
   // The objects that are as old as the door go two to a packet. After that, it has waited longest.
@@ -184,7 +184,7 @@ test "the longest wait ends, whatever the others' number and level, and however 
       scene.add_listed(id, [100_000, 100_000, 100_000, 0], level)
     }
 
-    held = link.send(scene.world(), scene.priorities)
-    expect spacing * (step - steps_to_lead) < 128 or held.has(door)
+    _ = link.send(scene.world(), scene.priorities)
+    expect spacing * (step - steps_to_lead) < 128 or link.held.has(door)
   }
 }
