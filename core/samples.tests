@@ -45,6 +45,8 @@ pub fn things_in(snapshot: Snapshot) -> List<Thing> {
   })
 }
 
+pub fn with_id(things: [Thing], id: Int) -> Thing? { things.first_where(thing => thing.id == id) }
+
 // What a packet in flight has done to an object.
 pub fn sent(thing: Thing) -> Version {
   Version { tick: 1, id: thing.id, state: State { kind: thing.kind, values: thing.values } }

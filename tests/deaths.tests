@@ -3,7 +3,7 @@
 import /core/samples { Thing }
 import /core/snapshots { Snapshot }
 import /snappack { Priority }
-import ./in_flight { large, small, world }
+import ./arena { large, small, world }
 import ./link_ends { Way }
 import ./links { Link }
 

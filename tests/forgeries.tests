@@ -6,7 +6,7 @@ import /core/codes
 import /core/receivers { Receiver, Taken }
 import /core/seals
 import /snappack { Sender }
-import ./in_flight { small, world }
+import ./arena { small, world }
 import ./link_ends { take_packet }
 
 // Returns the same acknowledgment with another list, which needn't be one that a receiver gives.

@@ -4,7 +4,7 @@ import random
 import /core/receivers { Receiver }
 import /core/samples { Thing, things_in }
 import /snappack { Deferred, Priority, Sender, encode }
-import ./in_flight { large, reasons, small, world }
+import ./arena { large, reasons, small, world }
 import ./link_ends { take_packet }
 import ./links { Fate, Link }
 

@@ -5,22 +5,10 @@ import /core/samples { Thing, things_in }
 import /core/schemas { FieldType }
 import /core/snapshots { Snapshot }
 import /snappack { Deferred, Encoded, Priority, Sender }
+import ./arena { large, reasons, small, world }
 import ./games { Game }
 import ./link_ends { take_packet }
 import ./links { Fate, Link }
-
-const kinds: List<List<FieldType>> = [
-  [:signed_bits(20), :signed_bits(20), :signed_bits(20), :reference],
-  List.filled(20, :signed_bits(64)),
-]
-
-pub fn world(tick: Int, things: [Thing]) -> Snapshot { Game { kinds }.world(tick, things) }
-
-pub fn small(id: Int, value: Int, target: Int = 0) -> Thing {
-  Thing { id, kind: 0, values: [value, value, value, target] }
-}
-
-pub fn large(id: Int) -> Thing { Thing { id, kind: 1, values: List.filled(20, 1 << 61) } }
 
 fn nothing_dangles(held: Snapshot) -> Bool {
   things_in(held).all(thing => thing.values[3] == 0 or held.has(thing.values[3]))
@@ -29,10 +17,6 @@ fn nothing_dangles(held: Snapshot) -> Bool {
 fn fate(tick: Int, is_lossy: Bool) -> Fate {
   if is_lossy and tick % 10 == 0 { return :lost }
   if is_lossy and tick % 7 == 0 { :unanswered } else { :acknowledged }
-}
-
-pub fn reasons(sent: Encoded) -> Text {
-  sent.deferred.map(each => "{each.id} {each.reason.name} {each.packets_missed}").join(", ")
 }
 
 test "joining takes about as many packets as it would with no lag" {

@@ -6,6 +6,7 @@ import /core/selection { Reason }
 import /snappack { Priority }
 import ./games { Game }
 import ./link_ends { Way }
+import ./linked_lists { Linking, pieces, queue }
 import ./links { Link }
 
 const fields: List<FieldType> = [
@@ -16,17 +17,8 @@ const fields: List<FieldType> = [
   :reference,
 ]
 
-type Linking = one_way | both_ways
-
-// Each piece refers to the one before, and perhaps to the one after.
-fn pieces(first: Int, count: Size, linking: Linking, kind: Int = 0) -> List<Thing> {
-  List.filled_by(count, i => {
-    id = first + i
-    before = if i > 0 { id - 1 } else { 0 }
-    after = if linking == :both_ways and i + 1 < count { id + 1 } else { 0 }
-    Thing { id, kind, values: [5, 5, 5, before, after] }
-  })
-}
+// A list's first piece, without its references.
+fn first(id: Int, kind: Int = 0) -> Thing { Thing { id, kind, values: [5, 5, 5] } }
 
 // What the player holds after the last tick, and why each deferred id waits.
 data Outcome { held: List<Thing>, deferred: List<(Int, Reason)> = [] }
@@ -60,7 +52,7 @@ fn crowd(tick: Int) -> List<Thing> {
 }
 
 fn growing_list(tick: Int, linking: Linking) -> List<Thing> {
-  pieces(1000, min(tick, last_busy_tick), linking)
+  pieces(first(1000), min(tick, last_busy_tick), linking)
 }
 
 fn grow_behind_crowd(linking: Linking, listed: [Thing], way: Way? = none) -> Outcome {
@@ -69,24 +61,24 @@ fn grow_behind_crowd(linking: Linking, listed: [Thing], way: Way? = none) -> Out
 }
 
 test "a cycle of new objects that grows behind a crowd becomes too large" {
-  outcome = grow_behind_crowd(:both_ways, crowd(400), :encode)
+  outcome = grow_behind_crowd(:both, crowd(400), :encode)
   expect outcome.held == crowd(400)
-  expect outcome.deferred == deferred_as(:too_large, pieces(1000, 300, :both_ways))
+  expect outcome.deferred == deferred_as(:too_large, pieces(first(1000), 300, :both))
 }
 
 test "a sender serves that crowd soon enough for the cycle to arrive" {
-  everything = crowd(400) + pieces(1000, 300, :both_ways)
-  expect grow_behind_crowd(:both_ways, crowd(400), :sender) == Outcome { held: everything }
+  everything = crowd(400) + pieces(first(1000), 300, :both)
+  expect grow_behind_crowd(:both, crowd(400), :sender) == Outcome { held: everything }
 }
 
 test "a growing list arrives if it's listed at the crowd's level" {
-  everything = crowd(400) + pieces(1000, 300, :both_ways)
-  expect grow_behind_crowd(:both_ways, everything) == Outcome { held: everything }
+  everything = crowd(400) + pieces(first(1000), 300, :both)
+  expect grow_behind_crowd(:both, everything) == Outcome { held: everything }
 }
 
 test "a growing list arrives if it's linked one way" {
-  everything = crowd(400) + pieces(1000, 300, :one_way)
-  expect grow_behind_crowd(:one_way, crowd(400)) == Outcome { held: everything }
+  everything = crowd(400) + pieces(first(1000), 300, :backward)
+  expect grow_behind_crowd(:backward, crowd(400)) == Outcome { held: everything }
 }
 
 // The world is `before` for 50 ticks, and `after` for 50 more.
@@ -95,18 +87,18 @@ fn change_at_once(before: List<Thing>, after: List<Thing>) -> Outcome {
 }
 
 test "a long chain whose pieces all change kind is too large" {
-  chain = pieces(1000, 1000, :one_way)
-  outcome = change_at_once(chain, pieces(1000, 1000, :one_way, kind: 1))
+  chain = pieces(first(1000), 1000, :backward)
+  outcome = change_at_once(chain, pieces(first(1000, kind: 1), 1000, :backward))
   expect outcome == Outcome { held: chain, deferred: deferred_as(:too_large, chain) }
 }
 
 test "a long chain can change kind if its pieces get new ids" {
-  renamed = pieces(3000, 1000, :one_way, kind: 1)
-  expect change_at_once(pieces(1000, 1000, :one_way), renamed) == Outcome { held: renamed }
+  renamed = pieces(first(3000, kind: 1), 1000, :backward)
+  expect change_at_once(pieces(first(1000), 1000, :backward), renamed) == Outcome { held: renamed }
 }
 
 test "a dead cycle that's larger than a packet stays, and so does all that it leads to" {
-  tail = pieces(1, 10, :one_way)
+  tail = pieces(first(1), 10, :backward)
   outcome = play(100, tick => if tick <= 50 { tail + rope(70 * tick, tied_to: 10) } else { [] })
   dead = rope(3500, tied_to: 10)
   expect outcome.held == tail + dead
@@ -114,25 +106,22 @@ test "a dead cycle that's larger than a packet stays, and so does all that it le
 }
 
 fn rope(count: Size, tied_to: Int) -> List<Thing> {
-  var things = pieces(1000, count, :both_ways)
+  var things = pieces(first(1000), count, :both)
   things[0].values[3] = tied_to
   things
 }
 
 fn unit(target: Int) -> Thing { Thing { id: 1, kind: 0, values: [5, 5, 5, target, 0] } }
 
-// It loses its front and gains a back on every tick. Each member refers to the one behind it.
-fn queue(tick: Int) -> List<Thing> {
-  List.filled_by(10, i => {
-    id = 100 + tick + i
-    Thing { id, kind: 0, values: [5, 5, 5, 0, if i < 9 { id + 1 } else { 0 }] }
-  })
+// It loses its front and gains a back on every tick, and is linked by the second reference.
+fn moving_queue(tick: Int) -> List<Thing> {
+  queue(Thing { id: 100 + tick, kind: 0, values: [5, 5, 5, 0] }, 10)
 }
 
 // The unit refers to the queue's front at first, and then to a new, long path on every tick.
 fn queue_and_unit(tick: Int) -> List<Thing> {
-  if tick == 1 { return queue(tick) + [unit(101)] }
-  queue(tick) + pieces(1000 * tick, 300, :one_way) + [unit(1000 * tick + 299)]
+  if tick == 1 { return moving_queue(tick) + [unit(101)] }
+  moving_queue(tick) + pieces(first(1000 * tick), 300, :backward) + [unit(1000 * tick + 299)]
 }
 
 test "an object whose needs keep being replaced holds up all that its old copy leads to" {

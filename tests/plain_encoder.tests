@@ -3,7 +3,7 @@
 
 import random { Rng }
 import /core/packets { decode }
-import /core/samples { Sketch, Thing, kinds, ship, things_from }
+import /core/samples { Sketch, Thing, kinds, ship, things_from, with_id }
 import /core/selection { Reason }
 import /snappack { Deferred, Encoded, Priority, encode }
 import ./games { Game, draw_game, draw_number, one_of }
@@ -27,8 +27,8 @@ pub data Worlds {
   held_back: List<Int> = [],
 }
 
-pub fn Worlds.was(self, id: Int) -> Thing? { @before.first_where(thing => thing.id == id) }
-pub fn Worlds.becomes(self, id: Int) -> Thing? { @now.first_where(thing => thing.id == id) }
+pub fn Worlds.was(self, id: Int) -> Thing? { with_id(@before, id) }
+pub fn Worlds.becomes(self, id: Int) -> Thing? { with_id(@now, id) }
 
 // All that the player could hold under an id, oldest first.
 pub fn Worlds.copies(self, id: Int) -> List<Thing?> {

@@ -3,9 +3,10 @@
 
 import random { Rng }
 import /core/receivers { Receiver }
-import /core/samples { Thing }
+import /core/samples { Thing, with_id }
 import /snappack { Deferred, Encoded, Priority, Sender }
 import ./games { Game, draw_game, draw_number, one_of }
+import ./linked_lists { queue }
 import ./plain_encoder { Request, Update, Worlds }
 
 data Record {
@@ -44,8 +45,6 @@ data Play {
   newest: Reply,
   acknowledged: Reply,
 }
-
-fn with_id(things: [Thing], id: Int) -> Thing? { things.first_where(thing => thing.id == id) }
 
 fn updated(take things: List<Thing>, updates: [Update]) -> List<Thing> {
   for update in updates {
@@ -274,22 +273,21 @@ test "they agree while objects are hidden and shown, which leaks nothing" (seed:
   play.run(edit rng, 40, 0.3 + 0.5 * rng.float(), 0.6 * rng.float())
 }
 
-// Each piece refers to the next.
-fn queue(first: Int, last: Int) -> List<Thing> {
-  List.filled_by(last - first + 1, i => {
-    Thing { id: first + i, kind: 0, values: [if first + i < last { first + i + 1 } else { 0 }] }
-  })
-}
+fn piece(id: Int) -> Thing { Thing { id, kind: 0, values: [] } }
 
 test "they agree on where to cut a queue whose dead pieces have piled up" (seed: Int) {
   var rng = random.new(seed), first = 15, last = 16
-  var play =
-    Play.new(Game { kinds: [[:reference]] }, List.filled_by(50, i => i + 1), 0, queue(1, last))
+  var play = Play.new(
+    Game { kinds: [[:reference]] },
+    List.filled_by(50, i => i + 1),
+    0,
+    queue(piece(1), last),
+  )
   play.spare_bytes = 4 + rng.below(3)
   for _ in 0..25 {
     if rng.chance(0.6) { last += 1 }
     if rng.chance(0.5) and first < last { first += 1 }
-    play.world = queue(first, last)
+    play.world = queue(piece(first), last - first + 1)
     play.exchange(edit rng, 0.7, 0.2)
   }
 }

@@ -5,16 +5,14 @@ import /core/samples { Thing, ship, world }
 import /core/snapshots { Snapshot }
 import /snappack { Priority }
 import ./games { Game }
+import ./linked_lists { queue }
 import ./links { Link }
 
 // The ids up to `still` never change. Ten pieces join the queue on each tick, and last for 100.
 fn queue_world(still: Int, tick: Int) -> Snapshot {
   (first, last) = (first_living(still, tick), still + 10 * tick)
   things = List.filled_by(still, i => Thing { id: i + 1, kind: 0, values: [5, 0] })
-    + List.filled_by(last - first + 1, i => {
-      id = first + i
-      Thing { id, kind: 0, values: [5, if id < last { id + 1 } else { 0 }] }
-    })
+    + queue(Thing { id: first, kind: 0, values: [5] }, last - first + 1)
 
   Game { kinds: [[:signed_bits(20), :reference]] }.world(tick, things)
 }
@@ -114,20 +112,20 @@ fn Queue.at(self, tick: Int) -> Snapshot {
 }
 
 test "however a queue is linked, and whatever the round trip, its dead stay few" (
-  queue: Queue,
+  drawn: Queue,
   round_trip: RoundTrip,
   budget: Budget,
   level: u8,
   loss_seed: Int?,
 ) {
-  var link = Link.new(queue.at(0), :sender, round_trip, budget), rng = random.new(loss_seed else 0)
+  var link = Link.new(drawn.at(0), :sender, round_trip, budget), rng = random.new(loss_seed else 0)
   var last_arrival = 0, last_update = 0
   for tick in 1..=700 {
-    (first, last) = queue.ends(tick)
+    (first, last) = drawn.ends(tick)
     priorities = List.filled_by(last - first + 1, i => Priority { id: first + i, level })
       + [Priority { id: own_ship, level: 65_535 }]
     is_lost = loss_seed is not none and rng.chance(0.1)
-    current = queue.at(tick)
+    current = drawn.at(tick)
     _ = link.send(current, priorities, if is_lost { :lost } else { :acknowledged })
 
     held = link.held

@@ -2,12 +2,10 @@
 
 import random
 import /core/packets { decode }
-import /core/samples { Sketch, Thing, planet, things_from, things_in, world }
+import /core/samples { Sketch, Thing, planet, things_from, things_in, with_id, world }
 import /core/schemas { FieldType }
 import /snappack { Encoded, Priority, encode }
 import ./games { Game, draw_game }
-
-fn with_id(things: [Thing], id: Int) -> Thing? { things.first_where(thing => thing.id == id) }
 
 fn has_dangling_reference(things: [Thing]) -> Bool {
   things.any(thing => {

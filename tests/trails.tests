@@ -6,6 +6,7 @@ import /core/snapshots { Snapshot }
 import /snappack { Priority }
 import ./games { Game }
 import ./link_ends { Way }
+import ./linked_lists { Linking, pieces }
 import ./links { Faults, Link }
 
 // This game adds a kind to the usual ones, which has the same fields as a ship.
@@ -22,21 +23,9 @@ fn crowd(count: Size, tick: Int) -> List<Thing> {
 
 const first_piece = 1000
 
-// Which neighbors a piece refers to.
-table Linking | has_older: Bool | has_newer: Bool {
-  backward    | true            | false
-  forward     | false           | true
-  both        | true            | true
-}
-
-// The pieces from `start` up to `end`.
-fn pieces(start: Int, end: Int, linking: Linking) -> List<Thing> {
-  List.filled_by(end - start, i => {
-    id = first_piece + start + i
-    older = if linking.has_older and i > 0 { id - 1 } else { 0 }
-    newer = if linking.has_newer and start + i + 1 < end { id + 1 } else { 0 }
-    ship(id, older, newer)
-  })
+// The pieces from `start` up to `end`. They're ships, whose heading is 0.
+fn stretch(start: Int, end: Int, linking: Linking) -> List<Thing> {
+  pieces(Thing { id: first_piece + start, kind: ship(1).kind, values: [0] }, end - start, linking)
 }
 
 // Turns the first few pieces into wrecks, which keep their references.
@@ -48,7 +37,7 @@ fn wrecked(take things: List<Thing>, count: Int) -> List<Thing> {
 test "a trail's dead pieces don't pile up behind a crowd" {
   var link = Link.new(world(0, []), each(Way.all), round_trip: 1, budget: 40)
   for tick in 1..=1000 {
-    trail = pieces(3 * max(0, tick - 200), 3 * tick, :backward)
+    trail = stretch(3 * max(0, tick - 200), 3 * tick, :backward)
     _ = link.send(world(tick, crowd(300, tick) + trail))
     expect link.held.count() <= 2 * 900
   }
@@ -58,7 +47,7 @@ test "a rope that burns away behind a crowd is gone in the end" {
   var link = Link.new(world(0, []), each(Way.all), round_trip: 1, budget: 40)
   for tick in 1..=600 {
     // It grows to 200 pieces. Then it loses three a tick, and the crowd moves for a while.
-    rope = pieces((3 * (tick - 300)).clamp(0, 200), (tick - 50).clamp(0, 200), :both)
+    rope = stretch((3 * (tick - 300)).clamp(0, 200), (tick - 50).clamp(0, 200), :both)
     current = world(tick, crowd(300, tick.clamp(300, 400)) + rope)
     _ = link.send(current)
     expect tick < 600 or link.held.count() == current.count()
@@ -69,7 +58,7 @@ test "a trail whose pieces turn into wrecks doesn't pile up behind a crowd" {
   var link = Link.new(world(0, []), each(Way.all), round_trip: 1, budget: 60)
   for tick in 1..=1000 {
     gone = max(0, tick - 50)
-    trail = wrecked(pieces(gone, tick, :backward), max(0, tick - 10) - gone)
+    trail = wrecked(stretch(gone, tick, :backward), max(0, tick - 10) - gone)
     priorities = [Priority { id: first_piece + tick - 1, level: 100 }]
     _ = link.send(world(tick, crowd(300, tick) + trail), priorities)
     expect link.held.count() <= 2 * 350
@@ -90,10 +79,12 @@ fn Trail.count_gone(self, tick: Int) -> Int { @pace * max(0, tick - @life - @aft
 // What's left of its first `length` pieces. It may have wrecks in place of markers.
 fn Trail.at(self, tick: Int, length: Int, has_wrecks: Bool = false) -> List<Thing> {
   (gone, ended) = (min(@count_gone(tick), length), (@pace * (tick - @life)).clamp(0, length))
-  if has_wrecks { return wrecked(pieces(gone, length, @linking), ended - gone) }
+  if has_wrecks {
+    return wrecked(stretch(gone, length, @linking), ended - gone)
+  }
 
   List.filled_by(ended - gone, i => marker(first_piece + gone + i))
-    + pieces(ended, length, @linking)
+    + stretch(ended, length, @linking)
 }
 
 // The pieces and most of the crowd have the level. The rest have level 0, and so do the dead.
