@@ -2,9 +2,8 @@
 
 import /core/receivers { Receiver }
 import /core/samples { Thing, things_in }
-import /core/schemas { FieldType }
 import /core/snapshots { Snapshot }
-import /snappack { Deferred, Encoded, Priority, Sender }
+import /snappack { Encoded, Priority, Sender }
 import ./arena { large, reasons, small, world }
 import ./games { Game }
 import ./link_ends { take_packet }

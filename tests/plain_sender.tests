@@ -7,7 +7,10 @@ import /core/samples { Thing, with_id }
 import /snappack { Deferred, Encoded, Priority, Sender }
 import ./games { Game, draw_game, draw_number, one_of }
 import ./linked_lists { queue }
-import ./plain_encoder { Request, Update, Worlds }
+import ./plain_encoder { check_encoded }
+import ./plain_format { packet_size }
+import ./plain_order { piled }
+import ./plain_worlds { Request, Update, Worlds }
 
 data Record {
   tick: Int,
@@ -85,7 +88,7 @@ fn Play.send(edit self, edit rng: Rng) {
   }
 
   listed = @ids.filter(_ => rng.chance(0.5))
-  (least, most) = (worlds.packet_size([]), worlds.packet_size(worlds.changed()))
+  (least, most) = (packet_size(worlds, []), packet_size(worlds, worlds.changed()))
   latest = counted.last()?.deferred else List<Deferred>()
   drawn_spare = if rng.chance(0.2) { most - least } else { rng.below(most - least + 1) }
   request = Request {
@@ -104,7 +107,7 @@ fn Play.send(edit self, edit rng: Rng) {
 
   worlds.held_back = @cut_queues(worlds, request)
   sent = @send_without_leaks(edit rng, worlds, request)
-  ids = worlds.check(request, may_jump, sent, is_full)
+  ids = check_encoded(worlds, request, may_jump, sent, is_full)
   updates = ids.map(id => Update { id, thing: worlds.becomes(id) })
   expect sent.state == @game.world(tick, updated(worlds.before, worlds.in_flight + updates))
   has_blocked = @ids.any(id => worlds.is_blocked(id))
@@ -127,10 +130,10 @@ fn Play.send(edit self, edit rng: Rng) {
 // Brings the newcomers up to date, and returns those that have to wait.
 fn Play.cut_queues(edit self, worlds: Worlds, request: Request) -> List<Int> {
   earlier = replace(edit @newcomers, [])
-  piled = worlds.piled(request)
-  delay = piled.map(id => request.missed(id)).max() else return []
+  in_piles = piled(worlds, request)
+  delay = in_piles.map(id => request.missed(id)).max() else return []
 
-  var behind = piled + earlier.filter(it => it.is_behind_pile).map(it => it.id), done = 0
+  var behind = in_piles + earlier.filter(it => it.is_behind_pile).map(it => it.id), done = 0
   while behind.get(done) is some(holder) {
     things = worlds.copies(holder) + [worlds.becomes(holder)]
     is_sent = worlds.in_flight.last_where(it => it.id == holder)
