@@ -14,6 +14,11 @@ const kinds: List<List<FieldType>> = [
 
 pub fn world(tick: Int, things: [Thing]) -> Snapshot { Game { kinds }.world(tick, things) }
 
+// The same, in a schema that has no large kind.
+pub fn small_world(tick: Int, things: [Thing]) -> Snapshot {
+  Game { kinds: kinds[..1] }.world(tick, things)
+}
+
 pub fn small(id: Int, value: Int, target: Int = 0) -> Thing {
   Thing { id, kind: 0, values: [value, value, value, target] }
 }
@@ -23,4 +28,13 @@ pub fn large(id: Int) -> Thing { Thing { id, kind: 1, values: List.filled(20, 1 
 // Lists each deferred object's id, reason and delay.
 pub fn reasons(sent: Encoded) -> Text {
   sent.deferred.map(each => "{each.id} {each.reason.name} {each.packets_missed}").join(", ")
+}
+
+// Adds up the packets' sizes, and their checksums. That pins every byte, and so the order of ties,
+// which the slow models leave open.
+pub fn size_and_checksum_sums(packets: [List<u8>]) -> (Int, Int) {
+  (
+    packets.sum(packet => packet.size),
+    packets.sum(packet => Int(packet.load_le32(packet.size - 4))),
+  )
 }

@@ -3,7 +3,7 @@
 import /core/samples { Thing }
 import /core/snapshots { Snapshot }
 import /snappack { Priority }
-import ./arena { large, small, world }
+import ./arena { large, size_and_checksum_sums, small, small_world, world }
 import ./link_ends { Way }
 import ./links { Link }
 
@@ -14,18 +14,18 @@ fn ticks_behind(held: Snapshot, position: Int) -> Int {
   held.tick() - held.object(position).values[0] / 9
 }
 
-fn boss_fight(tick: Int) -> Snapshot {
+fn boss_fight(tick: Int) -> List<Thing> {
   is_alive = tick < 100
   units = List.filled_by(2000, i => small(i + 3, 9 * tick, if is_alive { boss } else { 0 }))
-  world(tick, [small(ship, 9 * tick), small(boss, 0)].first_items(1 + Int(is_alive)) + units)
+  [small(ship, 9 * tick), small(boss, 0)].first_items(1 + Int(is_alive)) + units
 }
 
 test "a boss's death freezes neither the ship nor the units that referred to it" {
   (way, round_trip) = each((Way.sender, 6), (Way.sender, 12), (Way.encode, 1))
   priorities = [Priority { id: ship, level: each(65_535, 9) }]
-  var link = Link.new(boss_fight(0), way, round_trip)
+  var link = Link.new(world(0, boss_fight(0)), way, round_trip)
   for tick in 1..=300 {
-    _ = link.send(boss_fight(tick), priorities)
+    _ = link.send(world(tick, boss_fight(tick)), priorities)
     held = link.held
     expect ticks_behind(held, 0) <= 4
     for unit in held.count() - 2000..held.count() { expect ticks_behind(held, unit) <= 40 }
@@ -46,6 +46,19 @@ test "nor does a boss whose id goes to an important wreck" {
     for unit in 2..held.count() { expect ticks_behind(held, unit) <= 40 }
     expect tick < 50 or held.find(boss)?.kind == large(boss).kind
   }
+}
+
+test "a boss fight gives exactly these bytes" {
+  (way, round_trip, sums) =
+    each((Way.sender, 6, (359_468, 638_648_011_494)), (Way.encode, 1, (359_571, 620_458_725_465)))
+
+  var link = Link.new(small_world(0, boss_fight(0)), way, round_trip), packets = List<List<u8>>()
+  for tick in 1..=300 {
+    sent = link.send(small_world(tick, boss_fight(tick)), [Priority { id: ship, level: 9 }])
+    packets.push(sent.packet)
+  }
+
+  expect size_and_checksum_sums(packets) == sums
 }
 
 // What has to be sent for the dead to leave.

@@ -1,11 +1,13 @@
 // Pins the limits that README.md describes, and its advice on how to stay clear of them.
 
+import /core/receivers { Receiver }
 import /core/samples { Thing, things_in }
 import /core/schemas { FieldType }
 import /core/selection { Reason }
-import /snappack { Priority }
+import /snappack { Priority, Sender }
+import ./arena { small, small_world }
 import ./games { Game }
-import ./link_ends { Way }
+import ./link_ends { Way, take_packet }
 import ./linked_lists { Linking, pieces, queue }
 import ./links { Link }
 
@@ -154,4 +156,81 @@ fn door_arrives(loss_period: Int) -> Bool {
 test "losses that keep in step with the round trip can take the same change every time" {
   expect not door_arrives(7)
   expect door_arrives(each(2, 6, 8))
+}
+
+test "a long list that's linked both ways doesn't come back once it has been hidden" {
+  game = Game { kinds: [fields] }
+  whole = pieces(first(1), 150, :both)
+  var link = Link.new(game.world(0, []))
+  for tick in 1..=1250 {
+    hidden: List<Int> = if 201 <= tick <= 250 { whole.map(piece => piece.id) } else { [] }
+    sent = link.send(game.world(tick, pieces(first(1), min(tick, 150), :both)), hidden: hidden)
+    expect tick != 200 or things_in(link.held) == whole
+    expect tick < 250 or link.held.count() == 0
+    expect tick < 1250
+      or sent.deferred.map(it => (it.id, it.reason)) == deferred_as(:too_large, whole)
+  }
+}
+
+// Four of the terrain's fields change on each of the first 1,000 ticks, and packets are lost from
+// tick 101. Returns why it's deferred at tick 2,000, if it is.
+fn terrain_after_outage(last_lost: Int) -> Reason? {
+  game = Game { kinds: [List.filled(1024, :unsigned_bits(16))] }
+  var terrain = Thing { id: 1, kind: 0, values: List.filled(1024, 0) }
+  var link = Link.new(game.world(0, [terrain]))
+  for tick in 1..2000 {
+    if tick <= 1000 {
+      for i in 0..4 { terrain.values[4 * (tick - 1) % 1024 + i] += 1000 }
+    }
+
+    is_lost = 101 <= tick <= last_lost
+    _ = link.send(game.world(tick, [terrain]), [], if is_lost { :lost } else { :acknowledged })
+  }
+
+  link.send(game.world(2000, [terrain])).deferred.first()?.reason
+}
+
+test "a large object's small changes add up to one that's too large, in a long outage" {
+  expect terrain_after_outage(400) == :too_large
+  expect terrain_after_outage(120) is none
+}
+
+// Object 1 is back in its first state on every eighth tick, and the others keep moving.
+fn blinker_and_crowd(tick: Int) -> List<Thing> {
+  List.filled_by(502, i => small(i + 1, if i == 0 { 900 * (tick % 8) } else { 9 * tick }))
+}
+
+test "an object whose state keeps coming round may never be updated" {
+  set_time_limit(300s)
+  priorities = List.filled_by(500, i => Priority { id: i + 3, level: 9 })
+  var link = Link.new(small_world(0, blinker_and_crowd(0))), updates = [0, 0]
+  for tick in 1..=10_000 {
+    before = link.held
+    _ = link.send(small_world(tick, blinker_and_crowd(tick)), priorities)
+    for i in 0..2 {
+      if link.held.object(i) != before.object(i) { updates[i] += 1 }
+    }
+  }
+
+  expect updates == [0, 546]
+}
+
+test "a receiver ignores a server whose ticks have restarted, and then refuses it" {
+  empty = small_world(0, [])
+  var sender = Sender.new(empty), receiver = Receiver.new(empty), replies = List<List<u8>>()
+  for tick in 1..=1000 {
+    if tick > 6 { expect sender.acknowledge(replies[tick - 7]) }
+    sent = sender.send(small_world(tick, [small(1, tick)]), [], 1200)
+    replies.push(take_packet(edit receiver, sent.packet).acknowledgment)
+  }
+
+  var restarted = Sender.new(empty)
+  for tick in 1..=1100 {
+    packet = restarted.send(small_world(tick, [small(1, tick)]), [], 1200).packet
+    if tick <= 1000 {
+      expect receiver.receive(packet) is none
+    } else {
+      expect receiver.receive(packet) fails :wrong_baseline(0)
+    }
+  }
 }

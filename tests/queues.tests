@@ -4,6 +4,7 @@ import random
 import /core/samples { Thing, ship, world }
 import /core/snapshots { Snapshot }
 import /snappack { Priority }
+import ./arena { size_and_checksum_sums }
 import ./games { Game }
 import ./linked_lists { queue }
 import ./links { Link }
@@ -34,6 +35,14 @@ test "a queue's dead pieces don't pile up on a slow link, and its new ones keep 
   }
 
   expect living >= 400 * 1000
+}
+
+test "a cut queue gives exactly these bytes" {
+  set_time_limit(300s)
+  var link = Link.new(queue_world(5000, 0), round_trip: 24, budget: 200), packets = List<List<u8>>()
+  for tick in 1..=2000 { packets.push(link.send(queue_world(5000, tick)).packet) }
+
+  expect size_and_checksum_sums(packets) == (398_861, 4_280_492_837_261)
 }
 
 test "on a faster link, the player has just that queue after every packet" {
@@ -173,4 +182,50 @@ test "a growing pile holds back just the new objects that it leads to, and only 
 test "dead objects hold nothing back if they died all at once, or are stuck" {
   expect stale_until(1).0 == [0, 0, 0]
   expect stale_until(20, is_cycle: true) == ([0, 0, 0], 150)
+}
+
+// It's `queue_world`, with a second reference. The ship comes at tick `spawn`, and takes a new
+// target on every 50th. The pieces after `last_unowned` refer to it.
+fn queue_and_ship(tick: Int, spawn: Int, last_unowned: Int) -> Snapshot {
+  (first, last) = (first_living(5000, tick), 5000 + 10 * tick)
+  var pieces = queue(Thing { id: first, kind: 0, values: [5] }, last - first + 1)
+  for edit piece in pieces {
+    piece.values.push(if piece.id > last_unowned { own_ship } else { 0 })
+  }
+
+  var things = List.filled_by(4999, i => Thing { id: i + 2, kind: 0, values: [5, 0, 0] }) + pieces
+  if tick >= spawn {
+    things.insert(0, Thing { id: own_ship, kind: 0, values: [9 * tick, 2 + tick / 50, 0] })
+  }
+
+  Game { kinds: [[:signed_bits(20), :reference, :reference]] }.world(tick, things)
+}
+
+// Returns how far behind the ship is at worst, and the last tick at which that's over 4.
+fn ship_lag(spawn: Int, last_unowned: Int) -> (Int, Int?) {
+  var link = Link.new(queue_and_ship(0, spawn, last_unowned), round_trip: 40, budget: 320)
+  var worst = 0, last_stale: Int? = none
+  for tick in 1..=3000 {
+    _ = link.send(queue_and_ship(tick, spawn, last_unowned), [
+      Priority { id: own_ship, level: 65_535 },
+    ])
+    if tick < spawn { continue }
+
+    held = link.held.find(own_ship) else panic("the ship didn't arrive at once")
+    behind = tick - held.values[0] / 9
+    worst = max(worst, behind)
+    if behind > 4 { last_stale = tick }
+  }
+
+  (worst, last_stale)
+}
+
+test "a ship that spawns while a queue is being cut stands still, even at the highest level" {
+  set_time_limit(300s)
+  expect ship_lag(spawn: 1200, last_unowned: 17_000) == (78, 1327)
+}
+
+test "a ship that's older than the pile is never behind" {
+  set_time_limit(300s)
+  expect ship_lag(spawn: 1, last_unowned: 5010) == (0, none)
 }
