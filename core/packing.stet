@@ -14,6 +14,17 @@ data Packer {
 // The tally is of the group, and of what has been added for its needs so far.
 data Visit { group: Int, tally: Tally, needs_seen: Size = 0 }
 
+fn Packer.pack_first_that_fits(edit self, edit groups: [Group], needs: Graph, order: [Int]) {
+  proved require @is_at_rest(groups, needs)
+  claim @is_at_rest(groups, needs) and @room == old @room and follows(groups, old groups)
+  claim if all_can_go(old groups, @room) { all_can_go(groups, @room) }
+
+  for i in order {
+    @offer(edit groups, needs, i)
+    if groups[i].is_packed { return }
+  }
+}
+
 // Packs a group together with all that it needs, or else packs nothing and leaves it out.
 fn Packer.offer(edit self, edit groups: [Group], needs: Graph, offered: Int) {
   proved require @is_at_rest(groups, needs)

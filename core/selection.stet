@@ -1,6 +1,10 @@
 // Chooses which changes go in a packet, and which wait.
+//
+// This file gathers the changes into groups, and puts those in order. ranks.stet says how urgent
+// each group is, late_removals.stet shares out a packet that has late removals, and packing.stet
+// fits one group in with all that it needs.
 
-part late_removals, packing, proofs/selection
+part late_removals, packing, ranks, proofs/selection
 
 import graph { Components, Graph }
 import ./dependencies { Needs }
@@ -46,11 +50,11 @@ pub fn Room.holds(self, tally: Tally) -> Bool {
 }
 
 // This is more than any level and delay can give.
-const top_urgency = 1 << 49
+const urgency_limit = 1 << 49
 
 // Both factors are at least 1, so any object that waits long enough overtakes any that doesn't.
 pub fn urgency(priority: u16, packets_missed: u32) -> Int {
-  claim result < top_urgency
+  claim result < urgency_limit
 
   (Int(priority) + 1) * (Int(packets_missed) + 1)
 }
@@ -79,9 +83,7 @@ data Group {
   tally: Tally = Tally {},
   // The longest delay of its members.
   packets_missed: u32 = 0,
-  rank: Rank = Rank {},
-  // Its rank once late removals have had their share of the packet.
-  second_rank: Rank = Rank {},
+  has_late_removal: Bool = false,
   only_repeats: Bool = true,
   only_removals: Bool = true,
   only_updates: Bool = true,
@@ -93,29 +95,6 @@ data Group {
 fn Group.is_decided(self) -> Bool { @is_packed or @left_out is not none }
 
 fn Group.hold_back(edit self) { @left_out = @left_out else Reason.no_room }
-
-// A group's place in the order. It comes from one change, which is a member or else needs the
-// group.
-data Rank { urgency: Int = -top_urgency, packets_missed: u32 = 0, is_lent: Bool = false }
-
-// A lender sorts before its needs, so that they don't go without it when all could go together.
-fn Rank.sort_key(self) -> Int { -2 * @urgency + Int(@is_lent) }
-
-// Repeats come last whatever they've been lent, so they only get room that nothing else can use.
-fn Group.sort_key(self, rank: Rank) -> Int {
-  rank.sort_key() + if @only_repeats { 4 * top_urgency } else { 0 }
-}
-
-// Takes the other rank if it's more urgent. If they tie, the group holds both, so it has the
-// earlier turn of the two, and lends as far as either would.
-fn Rank.raise(edit self, other: Rank) {
-  if other.urgency > @urgency {
-    self = other
-  } else if other.urgency == @urgency {
-    @packets_missed = min(@packets_missed, other.packets_missed)
-    @is_lent = @is_lent and other.is_lent
-  }
-}
 
 // Returns why each candidate is left out, or none if it's sent. Groups are tried most urgent first,
 // each with all that it needs, and one that doesn't fit leaves its room to smaller ones. Those that
@@ -149,18 +128,24 @@ pub fn select(
 
   // A group's number is higher than those of the groups that it needs.
   cycles = needs.all.strongly_connected_components()
-  group_needs = between_groups(needs.all, cycles)
+  group_needs = Needs {
+    all: between_groups(needs.all, cycles),
+    releases: between_groups(needs.releases, cycles),
+  }
+
   var groups = groups_of(candidates, cycles)
   proof groups_add_up(candidates, cycles.labels, groups, room)
-  leave_out_impossible(edit groups, group_needs, room)
-  hurry_large_cycles(edit groups, room)
-  lend_urgency(edit groups, group_needs, between_groups(needs.releases, cycles))
+  leave_out_impossible(edit groups, group_needs.all, room)
+
+  // This comes first, since a group that's held back still lends its urgency.
+  ranks = Ranks.of(candidates, cycles.labels, groups, group_needs, room)
   if not room.holds(tally_of_all(groups)) {
-    await_removals_in_flight(edit groups, group_needs)
+    await_removals_in_flight(edit groups, group_needs.all, ranks.usual)
     hold_back_each(edit groups, held_back.map(node => cycles.labels[node]))
   }
 
-  fill(edit groups, group_needs, room, lead)
+  order = Order.new(groups, group_needs.all, ranks, lead)
+  fill(edit groups, group_needs.all, room, order)
 
   left_out = cycles.labels.map(label => groups[label].left_out)
   prove packed_totals(groups) == packed_shares(candidates, cycles.labels, groups)
@@ -205,23 +190,11 @@ fn groups_of(candidates: [Candidate], cycles: Components) -> List<Group> {
     if candidate.is_blocked { group.is_blocked = true }
     if candidate.action != :remove { group.only_removals = false }
     if candidate.action != :update { group.only_updates = false }
-
-    // This is below the urgency of any other change, so it can't hurry one.
-    unhurried = Rank { urgency: candidate.urgency - top_urgency }
-    if candidate.is_repeat {
-      group.rank.raise(unhurried)
-      group.second_rank.raise(unhurried)
-      continue
-    }
+    if candidate.is_late_removal() { group.has_late_removal = true }
+    if candidate.is_repeat { continue }
 
     group.only_repeats = false
     group.packets_missed = max(group.packets_missed, candidate.packets_missed)
-    own = Rank { urgency: candidate.urgency, packets_missed: candidate.packets_missed }
-    is_late_removal = candidate.action == :remove and candidate.packets_missed > 0
-    group.rank.raise(own)
-    group.second_rank.raise(
-      if is_late_removal { Rank { ..own, urgency: unhurried.urgency } } else { own }
-    )
   }
 
   groups
@@ -283,57 +256,6 @@ fn leave_out_impossible(edit groups: [Group], needs: Graph, room: Room) {
   }
 }
 
-// The dead part of a doubly linked list is a cycle that grows as it waits, and would stay for good
-// if it outgrew a packet. So a cycle among objects that the player holds goes first once it takes
-// over half the budget. It has to miss a packet for that, so that one which recurs on every tick
-// can't take them all.
-fn hurry_large_cycles(edit groups: [Group], room: Room) {
-  proved require none_packed(groups)
-  claim follows(groups, old groups) and none_packed(groups)
-  claim every i, group in groups { group.left_out == (old groups)[i].left_out }
-
-  for i in 0..groups.size {
-    edit group = groups[i]
-    if group.tally.edits < 2 or group.packets_missed == 0 { continue }
-    if packets.size_in_bytes(room.frame_bits, group.tally) > room.budget / 2 {
-      group.rank = Rank { urgency: top_urgency, packets_missed: group.packets_missed }
-      group.second_rank = group.rank
-    }
-  }
-}
-
-// Makes each group as urgent as any that needs it, which hurries needs that take several packets.
-//
-// A change that never goes grows more urgent forever, and its needs mustn't crowd out everything
-// else. So one that's impossible lends nothing, and a loan only reaches needs that have waited half
-// as long as the lender. Needs that stay the same come to that, and those that are replaced don't.
-//
-// A release gets the loan however fresh it is, or else a trail's oldest dead pieces would wait
-// forever behind its newest. Releases run out, since they only cut references in the baseline.
-fn lend_urgency(edit groups: [Group], needs: Graph, releases: Graph) {
-  proved require none_packed(groups)
-  claim follows(groups, old groups) and none_packed(groups)
-  claim every i, group in groups { group.left_out == (old groups)[i].left_out }
-
-  for i in reverse 0..groups.size {
-    if groups[i].left_out is not none { continue }
-    loan = Rank { ..groups[i].rank, is_lent: true }
-    second_loan = groups[i].second_loan(has_holders: not releases.successors(i).is_empty())
-    for holder in releases.successors(i) {
-      groups[holder].rank.raise(loan)
-      groups[holder].second_rank.raise(second_loan)
-    }
-
-    for needed in needs.successors(i) {
-      edit group = groups[needed]
-      if group.has_earned(loan) { group.rank.raise(loan) }
-      if group.has_earned(second_loan) { group.second_rank.raise(second_loan) }
-    }
-  }
-}
-
-fn Group.has_earned(self, loan: Rank) -> Bool { 2 * Int(@packets_missed) >= loan.packets_missed }
-
 fn hold_back_each(edit groups: [Group], labels: [u32]) {
   proved require none_packed(groups)
   claim follows(groups, old groups) and none_packed(groups)
@@ -341,8 +263,38 @@ fn hold_back_each(edit groups: [Group], labels: [u32]) {
   for label in labels { groups[label].hold_back() }
 }
 
-fn fill(edit groups: [Group], needs: Graph, room: Room, lead: Lead) {
+// The groups that are offered in each stage of filling a packet. A stage that it lacks is empty.
+data Order {
+  // The first of these that fits jumps the queue.
+  jumpers: List<Int>,
+  share: Share,
+  usual: List<Int>,
+}
+
+fn Order.new(groups: [Group], needs: Graph, ranks: Ranks, lead: Lead) -> Order {
+  claim every i in 0..groups.size { result.usual.has(i) }
+
+  var usual = List.filled_by(groups.size, i => i)
+  sort_by_rank(edit usual, groups, ranks.usual)
+  share = Share.new(groups, needs, ranks, usual)
+  jumpers = match lead {
+    :most_urgent => List<Int>()
+    :longest_waiting => by_delay(groups, if share.order.is_empty() { usual } else { share.order })
+  }
+
+  Order { jumpers, share, usual }
+}
+
+// Returns the groups that may jump the queue, longest wait first. The given order breaks ties.
+fn by_delay(groups: [Group], order: [Int]) -> List<Int> {
+  var jumpers = order.filter(i => not groups[i].only_repeats)
+  jumpers.sort_by_int(i => -Int(groups[i].packets_missed))
+  jumpers
+}
+
+fn fill(edit groups: [Group], needs: Graph, room: Room, order: Order) {
   proved require none_packed(groups) and room.fits(Total {})
+  proved require every i in 0..groups.size { order.usual.has(i) }
   claim follows(groups, old groups) and room.fits(sum_of(packed_totals(groups)))
   claim every i, group in groups {
     if group.is_packed { can_go(groups, needs, i) } else { group.left_out is not none }
@@ -350,34 +302,13 @@ fn fill(edit groups: [Group], needs: Graph, room: Room, lead: Lead) {
 
   claim if all_can_go(old groups, room) { all_can_go(groups, room) }
 
-  var second_order = List.filled_by(groups.size, i => i)
-  second_order.sort_by_int(i => groups[i].sort_key(groups[i].second_rank))
-
-  // Ties keep that order, or a removal's loan would keep sending the same few of its holders.
-  var order = copy second_order
-  has_late_removals = groups.any(group => group.rank != group.second_rank)
-  if has_late_removals {
-    order.sort_by_int(i => groups[i].sort_key(groups[i].rank))
-    let_an_update_cut_in(edit order, groups, needs, second_order)
-  }
-
   proof nothing_adds_up_to_nothing(packed_totals(groups))
   var packer = Packer { room }
-  if lead == :longest_waiting {
-    var by_delay = copy order
-    by_delay.sort_by_int(i => -Int(groups[i].packets_missed))
-    for i in by_delay {
-      if groups[i].only_repeats { continue }
-      packer.offer(edit groups, needs, i)
-      if groups[i].is_packed { break }
-    }
-  }
-
-  if has_late_removals { packer.give_removals_their_share(edit groups, needs, order) }
-
-  for done, i in second_order {
+  packer.pack_first_that_fits(edit groups, needs, order.jumpers)
+  packer.give_removals_their_share(edit groups, needs, order.share)
+  for done, i in order.usual {
     invariant packer.is_at_rest(groups, needs)
-    invariant every offered in second_order[..done] {
+    invariant every offered in order.usual[..done] {
       0 <= offered < groups.size and groups[offered].is_decided()
     }
 
