@@ -10,7 +10,7 @@ import ./core/acknowledgments {
 }
 import ./core/dependencies { Needs }
 import ./core/packets {
-  BadPacket, Header, SessionFrame, Tally, Total, decode, header, total_of, total_of_all,
+  BadPacket, Header, SenderFrame, Tally, Total, decode, header, total_of, total_of_all,
 }
 import ./core/piles { Cuts, Newcomer }
 import ./core/receivers

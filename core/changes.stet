@@ -65,7 +65,7 @@ pub spec fn Snapshot.admits(self, change: Change) -> Bool {
     and (change.action != :remove or objects[at] == object)
 }
 
-pub spec fn Snapshot.admits_in_session(self, change: Change) -> Bool {
+pub spec fn Snapshot.admits_from_sender(self, change: Change) -> Bool {
   @admits(change) or (@is_withdrawal(change) and @get(change.object.id) is none)
 }
 

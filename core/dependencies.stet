@@ -77,7 +77,7 @@ pub data Needs {
 // versions in flight, or none of them.
 pub fn needs(baseline: Snapshot, changes: [Change], in_flight: [Version] = []) -> Needs {
   proved require in_id_order(changes)
-    and every change in changes { baseline.admits_in_session(change) }
+    and every change in changes { baseline.admits_from_sender(change) }
   claim result.all.node_count == changes.size and result.releases.node_count == changes.size
   claim every i, change in changes {
     every j, other in changes {

@@ -145,10 +145,10 @@ spec fn new_object_code(schema: Schema, object: Object) -> [Int] {
 // ---- A packet from a sender ----
 
 // Whether `packet` is the one that has these changes.
-pub spec fn is_session_packet_of(
+pub spec fn is_sender_packet_of(
   packet: [u8],
   baseline: Snapshot,
-  frame: SessionFrame,
+  frame: SenderFrame,
   changes: [Change],
 ) -> Bool {
   ticks = Header { tick: frame.tick, baseline_tick: baseline.tick() }

@@ -1,7 +1,7 @@
 // The layout of a packet, which FORMAT.md describes, and how to write one.
 
-part packet_format, packet_reading, packet_sizes, session_packets
-part proofs/packets, proofs/packet_sizes, proofs/session_packets
+part packet_format, packet_reading, packet_sizes, sender_packets
+part proofs/packets, proofs/packet_sizes, proofs/sender_packets
 
 import crc
 import cursor/low_bits { Reader, Writer }

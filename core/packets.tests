@@ -178,15 +178,15 @@ test "a forged packet that removes a wide object again and again is refused chea
 // ---- Between a sender and a receiver ----
 
 // These bytes were worked out from FORMAT.md by another program.
-test "a session's packet is the one that the format gives" {
+test "a sender's packet is the one that the format gives" {
   still = rock(7, x: -3, is_lit: 1)
   (baseline, current) = (world(1, [still]), world(3, [still, marker(9)]))
   changes = versions.open_changes(baseline, [sent(rock(2)), sent(rock(7))], View.new(current))
-  packet = write_session_packet(baseline, SessionFrame { tick: 3, is_tracked: true }, changes)
+  packet = write_sender_packet(baseline, SenderFrame { tick: 3, is_tracked: true }, changes)
   expect codec.hex(packet) == "81c08707e8c74101600283040970a908"
 }
 
-test "a session's packet reads back, and its size is predicted to the bit" (
+test "a sender's packet reads back, and its size is predicted to the bit" (
   before: List<Sketch>,
   between: List<Sketch>,
   now: List<Sketch>,
@@ -194,14 +194,14 @@ test "a session's packet reads back, and its size is predicted to the bit" (
   (baseline, current) = (world(0, things_from(before)), world(1, things_from(now)))
   changes = versions.open_changes(baseline, things_from(between).map(sent), View.new(current))
   var tally = Tally {}
-  for change in changes { tally = tally.plus(Tally.in_session(baseline, change)) }
+  for change in changes { tally = tally.plus(Tally.from_sender(baseline, change)) }
 
   for shift in 0..8 {
     tick = 1 << shift
-    packet = write_session_packet(baseline, SessionFrame { tick, is_tracked: true }, changes)
-    expect packet.size == size_in_bytes(session_frame_bits(0, tick), tally)
-    expect session_header(packet) == Header { tick, baseline_tick: 0 }
-    expect read_session_packet(baseline, packet).versions.sorted_by(it => it.id)
+    packet = write_sender_packet(baseline, SenderFrame { tick, is_tracked: true }, changes)
+    expect packet.size == size_in_bytes(sender_frame_bits(0, tick), tally)
+    expect sender_header(packet) == Header { tick, baseline_tick: 0 }
+    expect read_sender_packet(baseline, packet).versions.sorted_by(it => it.id)
       == changes.map(it => Version.of(tick, it))
   }
 }
@@ -209,12 +209,12 @@ test "a session's packet reads back, and its size is predicted to the bit" (
 test "a packet with changes is refused unless it's tracked" {
   baseline = world(0, [])
   changes = baseline.changes_to(world(1, [rock(1)]))
-  packet = write_session_packet(baseline, SessionFrame { tick: 1, is_tracked: false }, changes)
-  expect read_session_packet(baseline, packet) fails :malformed
+  packet = write_sender_packet(baseline, SenderFrame { tick: 1, is_tracked: false }, changes)
+  expect read_sender_packet(baseline, packet) fails :malformed
 }
 
 test "neither format is taken for the other" {
-  packet = write_session_packet(sample_baseline(), SessionFrame { tick: 2, is_tracked: true }, [])
+  packet = write_sender_packet(sample_baseline(), SenderFrame { tick: 2, is_tracked: true }, [])
   expect decode(sample_baseline(), packet) fails :bad_checksum
-  expect session_header(sample_packet()) fails :bad_checksum
+  expect sender_header(sample_packet()) fails :bad_checksum
 }

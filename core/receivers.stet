@@ -51,7 +51,7 @@ export fn Receiver.receive(edit self, packet: [u8]) -> Taken? fails BadPacket {
 
   // The objects that the packet carries become as it has them, and all others stay as they were.
   claim if succeeds and result is some(outcome) {
-    news = packets.read_session_packet(@baseline, packet).versions
+    news = packets.read_sender_packet(@baseline, packet).versions
     every id: Int {
       (before, after) = ((old self).world.get(id), @world.get(id))
       outcome.changed.has(id) == (after != before)
@@ -62,11 +62,11 @@ export fn Receiver.receive(edit self, packet: [u8]) -> Taken? fails BadPacket {
   claim if succeeds { seals.unseal(:packet, packet) is not none }
   claim if succeeds and result is none { packets.header(packet).tick <= @world.tick() }
 
-  ticks = packets.session_header(packet)
+  ticks = packets.sender_header(packet)
   if ticks.tick <= @world.tick() { return none }
 
   baseline = @held_at(ticks.baseline_tick)
-  arrived = packets.read_session_packet(baseline, packet)
+  arrived = packets.read_sender_packet(baseline, packet)
   changes = changes_from(@world, arrived.versions)
   changed = changes.map(change => change.object.id)
   world = @world.after(ticks.tick, changes) catch _ { fail :malformed }

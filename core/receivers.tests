@@ -1,10 +1,10 @@
-import ./packets { SessionFrame }
+import ./packets { SenderFrame }
 import ./samples { Thing, rock, ship, things_in, world }
 
 fn packet(baseline: Snapshot, tick: Int, things: [Thing]) -> List<u8> {
   current = world(tick, things)
-  frame = SessionFrame { tick, is_tracked: true }
-  packets.write_session_packet(baseline, frame, baseline.changes_to(current))
+  frame = SenderFrame { tick, is_tracked: true }
+  packets.write_sender_packet(baseline, frame, baseline.changes_to(current))
 }
 
 test "a packet is read against its baseline, and leaves the other objects as they last were" {

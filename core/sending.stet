@@ -54,10 +54,10 @@ export fn Sender.new(start: Snapshot) -> Sender {
 
 // Whether a packet is sound and names this baseline, against which it gives just these versions.
 spec fn reads_as(packet: [u8], baseline: Snapshot, tick: Int, carried: [Version]) -> Bool {
-  packets.session_header(packet) returns ticks
+  packets.sender_header(packet) returns ticks
     and ticks.tick == tick
     and ticks.baseline_tick == baseline.tick()
-    and packets.read_session_packet(baseline, packet) returns arrived
+    and packets.read_sender_packet(baseline, packet) returns arrived
     and are_same_versions(arrived.versions, carried)
 }
 
@@ -128,7 +128,7 @@ export fn Sender.send_hiding(
   if @baseline.schema != current.schema { fail :different_schemas }
   if tick <= @last_sent { fail :tick_not_later }
 
-  room = Room { frame_bits: packets.session_frame_bits(@baseline.tick(), tick), budget }
+  room = Room { frame_bits: packets.sender_frame_bits(@baseline.tick(), tick), budget }
   empty_size = packets.size_in_bytes(room.frame_bits, Tally {})
   if budget < empty_size { fail :budget_too_small(empty_size) }
 
@@ -178,7 +178,7 @@ data Packed {
 fn Sender.pack(self, current: View, priorities: [Priority], room: Room, lead: Lead) -> Packed {
   proved require @baseline.schema == current.schema() and room.fits(Total {})
   proved require current.tick() > @baseline.tick()
-    and room.frame_bits == packets.session_frame_bits(@baseline.tick(), current.tick())
+    and room.frame_bits == packets.sender_frame_bits(@baseline.tick(), current.tick())
   claim result.packet.size <= room.budget
   claim reads_as(result.packet, @baseline, current.tick(), result.carried)
   claim every version in result.carried { version.tick == current.tick() }
@@ -202,7 +202,7 @@ fn Sender.pack(self, current: View, priorities: [Priority], room: Room, lead: Le
   candidates = List.filled_by(changes.size, i => {
     Candidate {
       action: changes[i].action,
-      tally: Tally.in_session(@baseline, changes[i]),
+      tally: Tally.from_sender(@baseline, changes[i]),
       urgency: selection.urgency(levels[i], missed[i]),
       packets_missed: missed[i],
       is_repeat: repeats[i],
@@ -216,16 +216,16 @@ fn Sender.pack(self, current: View, priorities: [Priority], room: Room, lead: Le
   is_full = @is_full()
   left_out = List.filled_by(changes.size, i => reason_to_defer(selected[i], repeats[i], is_full))
   (sent, deferred) = divide(changes, left_out, missed)
-  proof session_tallies_add_up(@baseline, changes, candidates, left_out)
+  proof sender_tallies_add_up(@baseline, changes, candidates, left_out)
   proof if not is_full {
-    session_tallies_add_up(@baseline, changes, candidates, selected)
+    sender_tallies_add_up(@baseline, changes, candidates, selected)
     same_changes_are_sent(changes, left_out, selected)
   }
 
   prove if is_full { sent.is_empty() }
 
-  frame = SessionFrame { tick: current.tick(), is_tracked: @tracks(not sent.is_empty()) }
-  packet = packets.write_session_packet(@baseline, frame, sent)
+  frame = SenderFrame { tick: current.tick(), is_tracked: @tracks(not sent.is_empty()) }
+  packet = packets.write_sender_packet(@baseline, frame, sent)
   carried = sent.map(change => Version.of(frame.tick, change))
   prove every arrived: List<Version> {
     if packets.are_versions_of(arrived, frame.tick, sent) { are_same_versions(arrived, carried) }

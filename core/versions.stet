@@ -72,7 +72,7 @@ pub spec fn is_open(
   current: View,
   change: Change,
 ) -> Bool {
-  baseline.admits_in_session(change)
+  baseline.admits_from_sender(change)
     and change.outcome() == current.get(change.object.id)
     and could_differ(baseline, in_flight, current, change.object.id)
 }
@@ -157,7 +157,7 @@ pub fn repeats_among(changes: [Change], in_flight: [Version]) -> List<Bool> {
 // Returns the change that leaves `outcome` under an id, even if that's there already.
 fn change_to(held: Snapshot, id: Int, outcome: Object?) -> Change {
   claim result.object.id == (outcome?.id else id) and result.outcome() == outcome
-  claim if outcome == held.get(id) { held.admits_in_session(result) }
+  claim if outcome == held.get(id) { held.admits_from_sender(result) }
 
   (position, before) = (held.position_for(id), held.find(id))
   object = outcome else {

@@ -49,7 +49,7 @@ spec fn can_pack(sender: Sender, view: View, room: Room) -> Bool {
   sender.baseline.schema == view.schema()
     and room.fits(Total {})
     and view.tick() > sender.baseline.tick()
-    and room.frame_bits == packets.session_frame_bits(sender.baseline.tick(), view.tick())
+    and room.frame_bits == packets.sender_frame_bits(sender.baseline.tick(), view.tick())
 }
 
 proof fn same_packets(

@@ -2,7 +2,7 @@
 
 part of snappack
 
-proof fn session_tallies_add_up(
+proof fn sender_tallies_add_up(
   baseline: Snapshot,
   changes: [Change],
   candidates: [Candidate],
@@ -10,16 +10,16 @@ proof fn session_tallies_add_up(
 ) {
   require candidates.size == changes.size
   require every i, change in changes {
-    candidates[i].tally.total() == packets.session_total_of(baseline, change)
+    candidates[i].tally.total() == packets.sender_total_of(baseline, change)
   }
 
   decreases changes.size
-  claim packets.session_total(baseline, sent_among(changes, left_out))
+  claim packets.sender_total(baseline, sent_among(changes, left_out))
     == sent_total(candidates, left_out)
 
   last = changes.size - 1
   if last >= 0 {
-    session_tallies_add_up(baseline, changes[..last], candidates[..last], left_out)
+    sender_tallies_add_up(baseline, changes[..last], candidates[..last], left_out)
   }
 }
 

@@ -40,8 +40,8 @@ struct Stopwatch {
 };
 
 // A quarter of the objects keep moving, and acknowledgments take six ticks.
-static void measure_session(const Schema& schema, std::vector<Object> objects,
-                            const std::vector<Priority>& priorities, auto below) {
+static void measure_sender(const Schema& schema, std::vector<Object> objects,
+                           const std::vector<Priority>& priorities, auto below) {
   const Snapshot start(schema, 0, objects);
   Sender sender(start);
   Receiver receiver(start);
@@ -95,7 +95,7 @@ static void measure(Id count) {
               microseconds([&] { encode(playing, world, priorities, 1200); }),
               microseconds([&] { encode(joining, world, priorities, 1200); }),
               microseconds([&] { decode(playing.snapshot, packet); }));
-  measure_session(schema, objects, priorities, below);
+  measure_sender(schema, objects, priorities, below);
 }
 
 int main() {

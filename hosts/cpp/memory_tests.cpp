@@ -54,7 +54,7 @@ static void a_long_game() {
 }
 
 // Objects keep coming and going, and some packets and acknowledgments are lost.
-static void a_long_session() {
+static void a_long_game_with_a_sender() {
   Schema schema = one_field();
   Sender sender{Snapshot(schema)};
   Receiver receiver{Snapshot(schema)};
@@ -98,7 +98,7 @@ static void long_silences() {
 }
 
 // Other ids are hidden on every tick, and an object that's visible refers to one of them.
-static void a_long_session_with_hiding() {
+static void a_long_game_with_hiding() {
   Schema schema{{reference()}};
   Sender sender{Snapshot(schema)};
   Receiver receiver{Snapshot(schema)};
@@ -206,7 +206,7 @@ static void forged_packets() {
   CHECK(refusals > 0);
 }
 
-static void forged_messages_in_a_session() {
+static void forged_messages_to_a_sender_and_a_receiver() {
   auto [schema, before, now] = Battle();
   auto packet = Sender(before).send(now, {}, 1200).packet;
   int malformed = 0, mismatched = 0;
@@ -259,16 +259,16 @@ int main() {
   snappack_use_allocator(&counted_memory::allocator);
   RUN(library_memory_is_counted);
   RUN(a_long_game);
-  RUN(a_long_session);
+  RUN(a_long_game_with_a_sender);
   RUN(long_silences);
-  RUN(a_long_session_with_hiding);
+  RUN(a_long_game_with_hiding);
   RUN(damaged_packets);
   RUN(refused_calls);
   RUN(new_schemas);
   RUN(every_bad_world);
   RUN(every_refusal_to_encode);
   RUN(forged_packets);
-  RUN(forged_messages_in_a_session);
+  RUN(forged_messages_to_a_sender_and_a_receiver);
   RUN(calls_whose_new_throws);
   std::puts("The memory tests passed.");
 }

@@ -4,16 +4,16 @@
 part of packets
 
 // A tracked packet is one that both sides remember until it's settled.
-pub data SessionFrame { tick: Int, is_tracked: Bool }
+pub data SenderFrame { tick: Int, is_tracked: Bool }
 
 // The size of all but the changes, including the flag and the bit that ends the withdrawals.
-pub fn session_frame_bits(baseline_tick: Int, tick: Int) -> Int {
+pub fn sender_frame_bits(baseline_tick: Int, tick: Int) -> Int {
   frame_bits(baseline_tick, tick) + seals.mark_bits + 2
 }
 
-pub fn Tally.in_session(baseline: Snapshot, change: Change) -> Tally {
-  proved require baseline.admits_in_session(change)
-  claim result.total() == session_total_of(baseline, change)
+pub fn Tally.from_sender(baseline: Snapshot, change: Change) -> Tally {
+  proved require baseline.admits_from_sender(change)
+  claim result.total() == sender_total_of(baseline, change)
 
   if baseline.is_withdrawal(change) {
     Tally { own_bits: 1 + codes.natural_size(change.object.id) }
@@ -23,20 +23,16 @@ pub fn Tally.in_session(baseline: Snapshot, change: Change) -> Tally {
 }
 
 // Writes a packet that has all of the changes, which have to be in order of id.
-pub fn write_session_packet(
-  baseline: Snapshot,
-  frame: SessionFrame,
-  changes: [Change],
-) -> List<u8> {
+pub fn write_sender_packet(baseline: Snapshot, frame: SenderFrame, changes: [Change]) -> List<u8> {
   require frame.tick > baseline.tick()
   proved require in_id_order(changes)
-    and every change in changes { baseline.admits_in_session(change) }
+    and every change in changes { baseline.admits_from_sender(change) }
   claim if frame.is_tracked or changes.is_empty() {
-    is_session_packet_of(result, baseline, frame, changes)
+    is_sender_packet_of(result, baseline, frame, changes)
   }
 
-  claim result.size == session_total(baseline, changes)
-    .size_in_bytes(session_frame_bits(baseline.tick(), frame.tick))
+  claim result.size
+    == sender_total(baseline, changes).size_in_bytes(sender_frame_bits(baseline.tick(), frame.tick))
 
   var writer = bit_streams.start_writing()
   codes.write_natural(edit writer, baseline.tick())
@@ -48,7 +44,7 @@ pub fn write_session_packet(
   proof {
     changes_divide(baseline, others)
     total_gives_size(baseline, others)
-    session_total_has_parts(baseline, changes)
+    sender_total_has_parts(baseline, changes)
   }
 
   write_withdrawals(edit writer, changes.filter(change => baseline.is_withdrawal(change)))
@@ -73,7 +69,7 @@ fn write_withdrawals(edit writer: Writer, withdrawals: [Change]) {
 }
 
 // Checks a packet for damage, which takes no baseline, and says which one it needs.
-pub fn session_header(packet: [u8]) -> Header fails BadPacket {
+pub fn sender_header(packet: [u8]) -> Header fails BadPacket {
   if seals.unseal(:packet, packet) is none { fail :bad_checksum }
   header(packet)
 }
@@ -90,16 +86,16 @@ pub spec fn are_versions_of(versions: [Version], tick: Int, changes: [Change]) -
     }
 }
 
-// Reads a packet that `session_header` has passed, against the baseline that it names.
-pub fn read_session_packet(baseline: Snapshot, packet: [u8]) -> Carried fails BadPacket {
+// Reads a packet that `sender_header` has passed, against the baseline that it names.
+pub fn read_sender_packet(baseline: Snapshot, packet: [u8]) -> Carried fails BadPacket {
   claim if succeeds {
     every version in result.versions { version.tick == header(packet).tick }
   }
 
   // Whatever was written is read back.
-  claim every frame: SessionFrame {
+  claim every frame: SenderFrame {
     every sent: List<Change> {
-      if is_session_packet_of(packet, baseline, frame, sent) {
+      if is_sender_packet_of(packet, baseline, frame, sent) {
         succeeds
           and result.is_tracked == frame.is_tracked
           and are_versions_of(result.versions, frame.tick, sent)
