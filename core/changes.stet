@@ -65,6 +65,7 @@ pub spec fn Snapshot.admits(self, change: Change) -> Bool {
     and (change.action != :remove or objects[at] == object)
 }
 
+// A sender's packet can also have withdrawals.
 pub spec fn Snapshot.admits_from_sender(self, change: Change) -> Bool {
   @admits(change) or (@is_withdrawal(change) and @get(change.object.id) is none)
 }

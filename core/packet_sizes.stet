@@ -35,13 +35,20 @@ pub spec fn Total.plus(self, other: Total) -> Total {
 pub spec fn total_of(baseline: Snapshot, change: Change) -> Total {
   opaque
 
+  if baseline.is_withdrawal(change) {
+    return Total { own_bits: 1 + natural_code(change.object.id).size }
+  }
+
   own_bits = change_code(baseline, change).size
   if change.action == :create { return Total { own_bits, creations: 1 } }
   Total { own_bits, edits: 1, last_position: change.position }
 }
 
 pub spec fn total_of_all(baseline: Snapshot, changes: [Change]) -> Total {
-  claim result.edits + result.creations == changes.size
+  claim result.edits + result.creations <= changes.size
+  claim if (every change in changes { baseline.admits(change) }) {
+    result.edits + result.creations == changes.size
+  }
 
   last = changes.last() else return Total {}
   total_of_all(baseline, changes[..changes.size - 1]).plus(total_of(baseline, last))
@@ -62,10 +69,12 @@ spec fn positions_size(count: Int, last_position: Size, split: Split) -> Int {
 pub spec fn Total.size_in_bytes(self, frame: Int) -> Int { (frame + @bits() + 7) / 8 }
 
 pub inline fn Tally.of(baseline: Snapshot, change: Change) -> Tally {
-  proved require baseline.admits(change)
+  proved require baseline.admits_from_sender(change)
   claim result.total() == total_of(baseline, change)
 
   object = change.object
+  if baseline.is_withdrawal(change) { return Tally { own_bits: 1 + codes.natural_size(object.id) } }
+
   own_bits = match change.action {
     :create => codes.natural_size(object.id) + new_object_bits(baseline.schema, object)
     :update => {

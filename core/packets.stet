@@ -1,4 +1,7 @@
 // The layout of a packet, which FORMAT.md describes, and how to write one.
+//
+// `write` makes the packets of `encode`. A sender's packets, in sender_packets.stet, have the same
+// header and changes, with more between them and another checksum.
 
 part packet_format, packet_reading, packet_sizes, sender_packets
 part proofs/packets, proofs/packet_sizes, proofs/sender_packets
@@ -12,17 +15,15 @@ import ./bit_streams {
 import ./codes { natural_code, values_code }
 import ./objects { Object }
 import ./schemas { Schema }
-import ./seals
+import ./seals { checksum_bytes }
 import ./snapshots { Action, Change, Snapshot, in_id_order }
 import ./versions { Version }
-
-const checksum_bytes = 4
 
 // How many low bits of each position are written plainly.
 type Split = Int where 0 <= it < 64
 const split_bits = 6
 
-// Writes a packet that has all of the changes, which have to be in order of id.
+// Writes a packet for `decode` that has all of the changes, which have to be in order of id.
 pub fn write(baseline: Snapshot, tick: Int, changes: [Change]) -> List<u8> {
   require tick > baseline.tick()
   proved require can_send(baseline, changes)
@@ -30,17 +31,33 @@ pub fn write(baseline: Snapshot, tick: Int, changes: [Change]) -> List<u8> {
   claim result.size
     == total_of_all(baseline, changes).size_in_bytes(frame_bits(baseline.tick(), tick))
 
-  proof total_gives_size(baseline, changes)
-
   var writer = bit_streams.start_writing()
-  codes.write_natural(edit writer, baseline.tick())
-  codes.write_natural(edit writer, tick - baseline.tick() - 1)
-  write_edits(edit writer, baseline, changes.filter(change => change.action != :create))
-  write_creations(edit writer, baseline, changes.filter(change => change.action == :create))
+  write_header(edit writer, Header { tick, baseline_tick: baseline.tick() })
+  write_changes(edit writer, baseline, changes)
 
   var packet = bit_streams.finish_writing(writer)
   packet.put_le32(checksum(baseline, packet))
   packet
+}
+
+fn write_header(edit writer: Writer, ticks: Header) {
+  proved require ticks.is_possible()
+  claim written(writer) == written(old writer) + header_code(ticks)
+
+  codes.write_natural(edit writer, ticks.baseline_tick)
+  codes.write_natural(edit writer, ticks.tick - ticks.baseline_tick - 1)
+}
+
+// Writes the rest of a packet, which has its edits and then its creations.
+fn write_changes(edit writer: Writer, baseline: Snapshot, changes: [Change]) {
+  proved require can_send(baseline, changes)
+  claim written(writer) == written(old writer) + changes_code(baseline, changes)
+  claim written(writer).size == written(old writer).size + total_of_all(baseline, changes).bits()
+
+  proof changes_divide(baseline, changes)
+  proof total_gives_size(baseline, changes)
+  write_edits(edit writer, baseline, changes.filter(change => change.action != :create))
+  write_creations(edit writer, baseline, changes.filter(change => change.action == :create))
 }
 
 // An edit is a change to an object of the baseline, which it names by position.

@@ -194,7 +194,7 @@ test "a sender's packet reads back, and its size is predicted to the bit" (
   (baseline, current) = (world(0, things_from(before)), world(1, things_from(now)))
   changes = versions.open_changes(baseline, things_from(between).map(sent), View.new(current))
   var tally = Tally {}
-  for change in changes { tally = tally.plus(Tally.from_sender(baseline, change)) }
+  for change in changes { tally = tally.plus(Tally.of(baseline, change)) }
 
   for shift in 0..8 {
     tick = 1 << shift

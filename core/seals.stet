@@ -6,7 +6,8 @@ import ./snapshots { Snapshot }
 
 pub type Message = packet | acknowledgment
 
-const checksum_bytes = 4
+// Every message ends with a checksum of this size, and so does a packet from `encode`.
+pub const checksum_bytes = 4
 
 pub fn seal(message: Message, take body: List<u8>) -> List<u8> {
   body.put_le32(checksum(message, body))

@@ -11,18 +11,7 @@ pub fn sender_frame_bits(baseline_tick: Int, tick: Int) -> Int {
   frame_bits(baseline_tick, tick) + seals.mark_bits + 2
 }
 
-pub fn Tally.from_sender(baseline: Snapshot, change: Change) -> Tally {
-  proved require baseline.admits_from_sender(change)
-  claim result.total() == sender_total_of(baseline, change)
-
-  if baseline.is_withdrawal(change) {
-    Tally { own_bits: 1 + codes.natural_size(change.object.id) }
-  } else {
-    Tally.of(baseline, change)
-  }
-}
-
-// Writes a packet that has all of the changes, which have to be in order of id.
+// Writes a packet for a receiver that has all of the changes, which have to be in order of id.
 pub fn write_sender_packet(baseline: Snapshot, frame: SenderFrame, changes: [Change]) -> List<u8> {
   require frame.tick > baseline.tick()
   proved require in_id_order(changes)
@@ -32,24 +21,16 @@ pub fn write_sender_packet(baseline: Snapshot, frame: SenderFrame, changes: [Cha
   }
 
   claim result.size
-    == sender_total(baseline, changes).size_in_bytes(sender_frame_bits(baseline.tick(), frame.tick))
+    == total_of_all(baseline, changes).size_in_bytes(sender_frame_bits(baseline.tick(), frame.tick))
+
+  proof withdrawals_add_their_bits(baseline, changes)
 
   var writer = bit_streams.start_writing()
-  codes.write_natural(edit writer, baseline.tick())
-  codes.write_natural(edit writer, frame.tick - baseline.tick() - 1)
+  write_header(edit writer, Header { tick: frame.tick, baseline_tick: baseline.tick() })
   write_bits(edit writer, u64(seals.mark_of(baseline)), seals.mark_bits)
   write_flag(edit writer, frame.is_tracked)
-
-  others = changes.filter(change => not baseline.is_withdrawal(change))
-  proof {
-    changes_divide(baseline, others)
-    total_gives_size(baseline, others)
-    sender_total_has_parts(baseline, changes)
-  }
-
   write_withdrawals(edit writer, changes.filter(change => baseline.is_withdrawal(change)))
-  write_edits(edit writer, baseline, others.filter(change => change.action != :create))
-  write_creations(edit writer, baseline, others.filter(change => change.action == :create))
+  write_changes(edit writer, baseline, changes.filter(change => not baseline.is_withdrawal(change)))
   seals.seal(:packet, bit_streams.finish_writing(writer))
 }
 

@@ -202,7 +202,7 @@ fn Sender.pack(self, current: View, priorities: [Priority], room: Room, lead: Le
   candidates = List.filled_by(changes.size, i => {
     Candidate {
       action: changes[i].action,
-      tally: Tally.from_sender(@baseline, changes[i]),
+      tally: Tally.of(@baseline, changes[i]),
       urgency: selection.urgency(levels[i], missed[i]),
       packets_missed: missed[i],
       is_repeat: repeats[i],
@@ -216,9 +216,9 @@ fn Sender.pack(self, current: View, priorities: [Priority], room: Room, lead: Le
   is_full = @is_full()
   left_out = List.filled_by(changes.size, i => reason_to_defer(selected[i], repeats[i], is_full))
   (sent, deferred) = divide(changes, left_out, missed)
-  proof sender_tallies_add_up(@baseline, changes, candidates, left_out)
+  proof tallies_add_up(@baseline, changes, candidates, left_out)
   proof if not is_full {
-    sender_tallies_add_up(@baseline, changes, candidates, selected)
+    tallies_add_up(@baseline, changes, candidates, selected)
     same_changes_are_sent(changes, left_out, selected)
   }
 

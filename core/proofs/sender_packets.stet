@@ -2,18 +2,6 @@
 
 part of packets
 
-pub spec fn sender_total_of(baseline: Snapshot, change: Change) -> Total {
-  if not baseline.is_withdrawal(change) { return total_of(baseline, change) }
-  Total { own_bits: 1 + natural_code(change.object.id).size }
-}
-
-pub spec fn sender_total(baseline: Snapshot, changes: [Change]) -> Total {
-  claim result.edits + result.creations <= changes.size
-
-  last = changes.last() else return Total {}
-  sender_total(baseline, changes[..changes.size - 1]).plus(sender_total_of(baseline, last))
-}
-
 spec fn withdrawals_among(baseline: Snapshot, changes: [Change]) -> [Change] {
   changes.filter(change => baseline.is_withdrawal(change))
 }
@@ -28,17 +16,17 @@ spec fn withdrawal_bits(withdrawals: [Change]) -> Int {
   withdrawals.sum(change => 1 + natural_code(change.object.id).size)
 }
 
-proof fn sender_total_has_parts(baseline: Snapshot, changes: [Change]) {
+proof fn withdrawals_add_their_bits(baseline: Snapshot, changes: [Change]) {
   spec own_bits = withdrawal_bits(withdrawals_among(baseline, changes))
 
   decreases changes.size
 
-  claim sender_total(baseline, changes)
+  claim total_of_all(baseline, changes)
     == total_of_all(baseline, others_among(baseline, changes)).plus(Total { own_bits })
 
   if changes.last() is some(last) {
     earlier = changes[..changes.size - 1]
-    sender_total_has_parts(baseline, earlier)
+    withdrawals_add_their_bits(baseline, earlier)
     if not baseline.is_withdrawal(last) {
       prove withdrawals_among(baseline, changes) == withdrawals_among(baseline, earlier)
         and others_among(baseline, changes) == others_among(baseline, earlier) + [last]
