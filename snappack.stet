@@ -3,7 +3,8 @@
 // `Sender` is in core/sending.stet, and `Receiver` in core/receivers.stet. For a caller that keeps
 // its own history, this file has `encode`, and core/packet_reading.stet has `header` and `decode`.
 
-part core/sending, core/proofs/encoding, core/proofs/hiding, core/proofs/levels, core/proofs/sending
+part core/candidates, core/delays, core/sending
+part core/proofs/encoding, core/proofs/hiding, core/proofs/levels, core/proofs/sending
 
 import ./core/acknowledgments {
   Acknowledgment, BadAcknowledgment, max_in_flight, max_tracked_empty,
@@ -135,20 +136,11 @@ export fn encode(
 
   changes = baseline.changes_to(current)
   levels = levels_of(changes, View.new(current), priorities)
-  missed = packets_missed_by(changes, waiting)
-  candidates = List.filled_by(changes.size, i => {
-    Candidate {
-      action: changes[i].action,
-      tally: Tally.of(baseline, changes[i]),
-      urgency: selection.urgency(levels[i], missed[i]),
-      packets_missed: missed[i],
-    }
-  })
-
+  candidates = candidates_for(baseline, changes, levels, waiting)
   needs = dependencies.needs(baseline, changes)
   lead = selection.lead_between(baseline.tick(), current.tick())
   left_out = selection.select(candidates, needs, room, lead)
-  (sent, deferred) = divide(changes, left_out, missed)
+  (sent, deferred) = divide(changes, candidates, left_out)
   proof tallies_add_up(baseline, changes, candidates, left_out)
   proof everything_adds_up(baseline, changes, candidates)
   proof dependencies.needs_are_enough(baseline, current, changes, sent)
@@ -159,101 +151,6 @@ export fn encode(
   packet = packets.write(baseline, current.tick(), sent)
   state = baseline.after(current.tick(), sent) catch _ { never }
   Encoded { packet, deferred, state }
-}
-
-fn has_rising_ids(deferred: [Deferred]) -> Bool {
-  claim result == is_in_order(deferred)
-
-  for i in 1..deferred.size {
-    if deferred[i - 1].id >= deferred[i].id { return false }
-  }
-
-  true
-}
-
-// Returns the changes to send, and a report on each of the others.
-fn divide(changes: [Change], left_out: [Reason?], missed: [u32]) -> (List<Change>, List<Deferred>) {
-  proved require in_id_order(changes)
-  claim result.0 == sent_among(changes, left_out) and reports(result.1, changes, left_out)
-  claim if left_out == nothing_left_out(changes.size) { result.1.is_empty() }
-
-  var sent = List<Change>(), deferred = List<Deferred>()
-  for i, change in changes {
-    if left_out[i] is some(reason) {
-      packets_missed = delay_after(missed[i], reason)
-      deferred.push(Deferred { id: change.object.id, packets_missed, reason })
-    } else {
-      sent.push(change)
-    }
-  }
-
-  (sent, deferred)
-}
-
-// Returns the priority of each change. The changes have to be all of those that are open.
-fn levels_of(changes: [Change], current: View, priorities: [Priority]) -> List<u16> {
-  proved require in_id_order(changes)
-  claim result.size == changes.size and every i, change in changes {
-    is_level_of(change, priorities, highest_level(changes, current, priorities), result[i])
-  }
-
-  highest = highest_level(changes, current, priorities)
-  var listed = copy priorities
-  listed.sort_by_int(priority => priority.id)
-
-  var next = 0
-  changes.map(change => {
-    var level: u16? = none
-    while next < listed.size and listed[next].id <= change.object.id {
-      invariant every passed in listed[..next] { passed.id <= change.object.id }
-      invariant is_highest_for(change.object.id, listed[..next], level)
-
-      if listed[next].id == change.object.id { level = max(level else 0, listed[next].level) }
-      next += 1
-    }
-
-    prove is_highest_for(change.object.id, priorities, level)
-    level else if change.action == :remove { highest } else { 0 }
-  })
-}
-
-// An id that's neither visible nor being removed doesn't count, or its level would show in packets.
-fn highest_level(changes: [Change], current: View, priorities: [Priority]) -> u16 {
-  proved require in_id_order(changes)
-  claim every each in priorities {
-    each.level <= result or not counts(changes, current, each.id)
-  }
-
-  claim result == 0
-    or any each in priorities { each.level == result and counts(changes, current, each.id) }
-
-  var highest = u16(0)
-  for priority in priorities {
-    Priority { id, level } = priority
-    if level <= highest { continue }
-    if current.find(id) is not none or snapshots.find_change(changes, id) is not none {
-      highest = level
-    }
-  }
-
-  highest
-}
-
-// Returns how many packets have left out each change. Both lists are in order of id.
-fn packets_missed_by(changes: [Change], waiting: [Deferred]) -> List<u32> {
-  var next = 0
-  changes.map(change => next_delay(waiting, edit next, change.object.id))
-}
-
-// Returns an object's delay. The search starts at `next` and moves it on, so ask in order of id.
-inline fn next_delay(waiting: [Deferred], edit next: Int, id: Int) -> u32 {
-  while next < waiting.size and waiting[next].id < id { next += 1 }
-  if next < waiting.size and waiting[next].id == id { waiting[next].packets_missed } else { 0 }
-}
-
-// Returns a delay once another packet has left the object out.
-fn delay_after(packets_missed: u32, reason: Reason) -> u32 {
-  if reason == :in_flight { packets_missed } else { packets_missed.saturating_add(1) }
 }
 
 // The message for each failure, since C can't show one by itself.

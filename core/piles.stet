@@ -19,12 +19,7 @@ pub data Piles { members: List<Int>, packets_missed: u32 }
 
 // A pile is of removals that are linked, and too many for one packet. It leaves out those that are
 // stuck, or that need anything but removals and repeats, since they may wait for good.
-pub fn find(
-  candidates: [Candidate],
-  needs: Needs,
-  room: Room,
-  is_stuck: fn(Int) -> Bool,
-) -> Piles? {
+pub fn find(candidates: [Candidate], needs: Needs, room: Room) -> Piles? {
   if needs.releases.targets.is_empty() { return none }
   var all_removals = Tally {}
   for each in candidates {
@@ -34,8 +29,8 @@ pub fn find(
   if room.holds(all_removals) { return none }
 
   nodes = List.filled_by(candidates.size, i => i)
-  is_held_up = needs.all.ancestors(nodes.map(i => {
-    is_stuck(i) or not (candidates[i].action == :remove or candidates[i].is_repeat)
+  is_held_up = needs.all.ancestors(candidates.map(each => {
+    each.was_stuck or not (each.action == :remove or each.is_repeat)
   }))
 
   is_free = nodes.map(i => candidates[i].action == :remove and not is_held_up[i])

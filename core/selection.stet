@@ -16,6 +16,8 @@ pub data Candidate {
   tally: Tally,
   urgency: Int,
   packets_missed: u32,
+  // Whether the packet before left it out as `too_large` or `blocked`.
+  was_stuck: Bool = false,
   // Whether the player will have this change anyway, if everything in flight arrives.
   is_repeat: Bool = false,
   // Whether it has to wait, however much room there is.

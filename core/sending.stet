@@ -197,25 +197,18 @@ fn Sender.pack(self, current: View, priorities: [Priority], room: Room, lead: Le
   repeats = versions.repeats_among(changes, @in_flight)
   blocked = current.blocked_among(changes, @baseline, @in_flight)
   levels = levels_of(changes, current, priorities)
-  waiting: [Deferred] = if @unsettled.last() is some(newest) { newest.deferred } else { @waiting }
-  missed = packets_missed_by(changes, waiting)
-  candidates = List.filled_by(changes.size, i => {
-    Candidate {
-      action: changes[i].action,
-      tally: Tally.of(@baseline, changes[i]),
-      urgency: selection.urgency(levels[i], missed[i]),
-      packets_missed: missed[i],
-      is_repeat: repeats[i],
-      is_blocked: blocked[i],
-    }
-  })
+  var candidates = candidates_for(@baseline, changes, levels, @last_deferred())
+  for i, edit candidate in candidates {
+    candidate.is_repeat = repeats[i]
+    candidate.is_blocked = blocked[i]
+  }
 
   needs = dependencies.needs(@baseline, changes, @in_flight)
-  Cuts { held_back, newcomers } = @cuts(changes, candidates, needs, waiting, room)
+  Cuts { held_back, newcomers } = @cuts(changes, candidates, needs, room)
   selected = selection.select(candidates, needs, room, lead, held_back)
   is_full = @is_full()
   left_out = List.filled_by(changes.size, i => reason_to_defer(selected[i], repeats[i], is_full))
-  (sent, deferred) = divide(changes, left_out, missed)
+  (sent, deferred) = divide(changes, candidates, left_out)
   proof tallies_add_up(@baseline, changes, candidates, left_out)
   proof if not is_full {
     tallies_add_up(@baseline, changes, candidates, selected)
@@ -247,24 +240,16 @@ fn Sender.pack(self, current: View, priorities: [Priority], room: Room, lead: Le
   Packed { packet, carried, deferred, newcomers }
 }
 
-fn Sender.cuts(
-  self,
-  changes: [Change],
-  candidates: [Candidate],
-  needs: Needs,
-  waiting: [Deferred],
-  room: Room,
-) -> Cuts {
-  proved require in_id_order(changes)
-
-  found = piles.find(candidates, needs, room, i => was_stuck(waiting, changes[i].object.id))
-    else return Cuts {}
-  found.cuts(@baseline, @in_flight, changes, candidates, @newcomers)
+// What the newest tracked packet deferred, leaving out any that's known to be lost.
+fn Sender.last_deferred(self) -> [Deferred] {
+  if @unsettled.last() is some(newest) { newest.deferred } else { @waiting }
 }
 
-fn was_stuck(waiting: [Deferred], id: Int) -> Bool {
-  deferred = waiting.get(waiting.partition_point(each => each.id < id)) else return false
-  deferred.id == id and deferred.reason is :too_large | :blocked
+fn Sender.cuts(self, changes: [Change], candidates: [Candidate], needs: Needs, room: Room) -> Cuts {
+  proved require in_id_order(changes)
+
+  found = piles.find(candidates, needs, room) else return Cuts {}
+  found.cuts(@baseline, @in_flight, changes, candidates, @newcomers)
 }
 
 fn reason_to_defer(left_out: Reason?, is_repeat: Bool, is_full: Bool) -> Reason? {
@@ -320,14 +305,6 @@ fn Sender.settle(edit self, tick: Int, arrived: [Int]) {
   @last_jump = last_jump_among(settled) else @last_jump
   if settled.last() is some(newest) { @waiting = newest.deferred }
   @unsettled.retain(each => each.tick > tick)
-}
-
-// Makes a packet's delays follow from those of the packet before it. Both are in order of id.
-fn recount(edit deferred: [Deferred], earlier: [Deferred]) {
-  var next = 0
-  for edit each in deferred {
-    each.packets_missed = delay_after(next_delay(earlier, edit next, each.id), each.reason)
-  }
 }
 
 // Returns exactly what the player held at the latest tick that's acknowledged, or else at the

@@ -27,14 +27,18 @@ spec fn reports(deferred: [Deferred], changes: [Change], left_out: [Reason?]) ->
     and every each in deferred { has_change(changes, each.id) }
 }
 
+spec fn have_totals_of(candidates: [Candidate], baseline: Snapshot, changes: [Change]) -> Bool {
+  candidates.size == changes.size
+    and every i, change in changes { candidates[i].tally.total() == total_of(baseline, change) }
+}
+
 proof fn tallies_add_up(
   baseline: Snapshot,
   changes: [Change],
   candidates: [Candidate],
   left_out: [Reason?],
 ) {
-  require candidates.size == changes.size
-  require every i, change in changes { candidates[i].tally.total() == total_of(baseline, change) }
+  require have_totals_of(candidates, baseline, changes)
   decreases changes.size
   claim total_of_all(baseline, sent_among(changes, left_out)) == sent_total(candidates, left_out)
 
@@ -47,8 +51,7 @@ proof fn tallies_add_up(
 proof fn everything_adds_up(baseline: Snapshot, changes: [Change], candidates: [Candidate]) {
   spec whole = total_of_all(baseline, changes)
 
-  require candidates.size == changes.size <= 1 << 56
-  require every i, change in changes { candidates[i].tally.total() == total_of(baseline, change) }
+  require have_totals_of(candidates, baseline, changes), changes.size <= 1 << 56
 
   claim whole == sent_total(candidates, nothing_left_out(changes.size)) and whole.is_countable()
 
