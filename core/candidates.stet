@@ -82,6 +82,7 @@ fn divide(
   candidates: [Candidate],
   left_out: [Reason?],
 ) -> (List<Change>, List<Deferred>) {
+  from changes
   proved require in_id_order(changes)
   claim result.0 == sent_among(changes, left_out) and reports(result.1, changes, left_out)
   claim if left_out == nothing_left_out(changes.size) { result.1.is_empty() }

@@ -6,7 +6,7 @@ import graph { Graph }
 import ./object_lists { lookup_finds_each }
 import ./objects { Object, references_are_listed }
 import ./schemas { Schema }
-import ./snapshots { Action, Change, Snapshot, in_id_order }
+import ./snapshots { Action, Change, Snapshot, has_change, in_id_order }
 import ./versions { Version, are_open, can_take, carries, copy_after, could_hold }
 import ./views { View, has_reference }
 
@@ -253,11 +253,11 @@ pub spec fn has_all_needs(
   baseline: Snapshot,
   in_flight: [Version],
   changes: [Change],
-  carried: [Version],
+  sent: [Change],
 ) -> Bool {
   every change in changes {
     every other in changes {
-      if carries(carried, change.object.id) and not carries(carried, other.object.id) {
+      if has_change(sent, change.object.id) and not has_change(sent, other.object.id) {
         not dangles_without(baseline, change, other) and every version in in_flight {
           not dangles_with(baseline.schema, version, change, other)
         }
@@ -272,13 +272,14 @@ pub proof fn needs_cover_any_losses(
   in_flight: [Version],
   current: View,
   changes: [Change],
+  sent: [Change],
   carried: [Version],
   held: Snapshot,
 ) {
   require baseline.schema == current.schema(), are_open(baseline, in_flight, current, changes)
-  require has_all_needs(baseline, in_flight, changes, carried),
-    could_hold(baseline, in_flight, held)
-  require every version in carried { snapshots.has_change(changes, version.id) }
+  require has_all_needs(baseline, in_flight, changes, sent), could_hold(baseline, in_flight, held)
+  require every id: Int { carries(carried, id) == has_change(sent, id) }
+  require every version in carried { has_change(changes, version.id) }
   require every version in carried { not current.is_blocked(baseline, in_flight, version.id) }
   claim can_take(held, carried, current)
 

@@ -194,50 +194,77 @@ fn Sender.pack(self, current: View, priorities: [Priority], room: Room, lead: Le
   }
 
   changes = versions.open_changes(@baseline, @in_flight, current)
-  repeats = versions.repeats_among(changes, @in_flight)
-  blocked = current.blocked_among(changes, @baseline, @in_flight)
   levels = levels_of(changes, current, priorities)
+  blocked = current.blocked_among(changes, @baseline, @in_flight)
+  Choice { sent, deferred, newcomers } = @choose(changes, levels, blocked, room, lead)
+
+  frame = SenderFrame { tick: current.tick(), is_tracked: @tracks(not sent.is_empty()) }
+  packet = packets.write_sender_packet(@baseline, frame, sent)
+  carried = sent.map(change => Version.of(frame.tick, change))
+  proof versions_stand_for_changes(carried, frame.tick, sent)
+  proof no_loss_leaves_a_reference_dangling(@baseline, @in_flight, current, changes, sent, carried)
+  Packed { packet, carried, deferred, newcomers }
+}
+
+data Choice { sent: List<Change>, deferred: List<Deferred>, newcomers: List<Newcomer> }
+
+// Chooses among the open changes. It isn't given the world, so nothing that's hidden can sway it.
+fn Sender.choose(
+  self,
+  changes: [Change],
+  levels: [u16],
+  blocked: [Bool],
+  room: Room,
+  lead: Lead,
+) -> Choice {
+  from changes
+  proved require in_id_order(changes) and blocked.size == changes.size and room.fits(Total {})
+  proved require every change in changes { @baseline.admits_from_sender(change) }
+  claim in_id_order(result.sent) and every change in result.sent { changes.has(change) }
+  claim room.fits(total_of_all(@baseline, result.sent))
+  claim if @is_full() { result.sent.is_empty() }
+  claim dependencies.has_all_needs(@baseline, @in_flight, changes, result.sent)
+  claim every i, change in changes {
+    not (blocked[i] and has_change(result.sent, change.object.id))
+  }
+
+  claim every id: Int {
+    is_listed(result.deferred, id) == (has_change(changes, id) and not has_change(result.sent, id))
+  }
+
+  candidates = @candidates_among(changes, levels, blocked)
+  needs = dependencies.needs(@baseline, changes, @in_flight)
+  Cuts { held_back, newcomers } = @cuts(changes, candidates, needs, room)
+  selected = selection.select(candidates, needs, room, lead, held_back)
+  is_full = @is_full()
+  left_out = List.filled_by(changes.size, i => {
+    reason_to_defer(selected[i], candidates[i].is_repeat, is_full)
+  })
+
+  (sent, deferred) = divide(changes, candidates, left_out)
+  proof just_the_selected_are_sent(@baseline, changes, candidates, selected, left_out, is_full)
+  Choice { sent, deferred, newcomers }
+}
+
+fn Sender.candidates_among(
+  self,
+  changes: [Change],
+  levels: [u16],
+  blocked: [Bool],
+) -> List<Candidate> {
+  proved require in_id_order(changes) and blocked.size == changes.size
+  proved require every change in changes { @baseline.admits_from_sender(change) }
+  claim have_totals_of(result, @baseline, changes)
+  claim every i, candidate in result { candidate.is_blocked == blocked[i] }
+
+  repeats = versions.repeats_among(changes, @in_flight)
   var candidates = candidates_for(@baseline, changes, levels, @last_deferred())
   for i, edit candidate in candidates {
     candidate.is_repeat = repeats[i]
     candidate.is_blocked = blocked[i]
   }
 
-  needs = dependencies.needs(@baseline, changes, @in_flight)
-  Cuts { held_back, newcomers } = @cuts(changes, candidates, needs, room)
-  selected = selection.select(candidates, needs, room, lead, held_back)
-  is_full = @is_full()
-  left_out = List.filled_by(changes.size, i => reason_to_defer(selected[i], repeats[i], is_full))
-  (sent, deferred) = divide(changes, candidates, left_out)
-  proof tallies_add_up(@baseline, changes, candidates, left_out)
-  proof if not is_full {
-    tallies_add_up(@baseline, changes, candidates, selected)
-    same_changes_are_sent(changes, left_out, selected)
-  }
-
-  prove if is_full { sent.is_empty() }
-
-  frame = SenderFrame { tick: current.tick(), is_tracked: @tracks(not sent.is_empty()) }
-  packet = packets.write_sender_packet(@baseline, frame, sent)
-  carried = sent.map(change => Version.of(frame.tick, change))
-  prove every arrived: List<Version> {
-    if packets.are_versions_of(arrived, frame.tick, sent) { are_same_versions(arrived, carried) }
-  }
-
-  prove every id: Int { carries(carried, id) == has_change(sent, id) }
-  prove every i, change in changes {
-    carries(carried, change.object.id) == (is_sent(selected, i) and not is_full)
-  }
-
-  prove every version in carried { not current.is_blocked(@baseline, @in_flight, version.id) }
-  prove dependencies.has_all_needs(@baseline, @in_flight, changes, carried)
-  prove every held: Snapshot {
-    if could_hold(@baseline, @in_flight, held) { can_take(held, carried, current) }
-  } by {
-    dependencies.needs_cover_any_losses(@baseline, @in_flight, current, changes, carried, held)
-  }
-
-  Packed { packet, carried, deferred, newcomers }
+  candidates
 }
 
 // What the newest tracked packet deferred, leaving out any that's known to be lost.
