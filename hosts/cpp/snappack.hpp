@@ -207,6 +207,18 @@ struct Sent {
   Snapshot state;
 };
 
+namespace detail {
+
+// Takes over what `send` or `encode` made. Each part has an owner before anything can throw.
+inline Sent unpack(const snappack_Encoded& made) {
+  Owner packet(made.packet);
+  Owner deferred(made.deferred);
+  Snapshot state(Owner(made.state));
+  return {copy<std::vector<uint8_t>>(packet), copy<std::vector<Deferred>>(deferred), state};
+}
+
+}  // namespace detail
+
 // Makes one player's packets, and takes account of those in flight.
 class Sender {
  public:
@@ -229,11 +241,7 @@ class Sender {
     if (result.kind != snappack_EncodedOrCannotSend_ok) {
       throw CannotSend(result.failed, snappack_describe_cannot_send(&result.failed));
     }
-    auto packet = detail::Owner(result.ok.packet);
-    auto deferred = detail::Owner(result.ok.deferred);
-    Snapshot state(detail::Owner(result.ok.state));
-    return {detail::copy<std::vector<uint8_t>>(packet),
-            detail::copy<std::vector<Deferred>>(deferred), state};
+    return detail::unpack(result.ok);
   }
 
   // Settles every packet up to the acknowledgment's tick as taken or lost. Returns false for one
@@ -278,11 +286,8 @@ inline Encoded encode(const PlayerState& acknowledged, const Snapshot& current,
   if (result.kind != snappack_EncodedOrCannotEncode_ok) {
     throw CannotEncode(result.failed, snappack_describe_cannot_encode(&result.failed));
   }
-  auto packet = detail::Owner(result.ok.packet);
-  auto deferred = detail::Owner(result.ok.deferred);
-  Snapshot state(detail::Owner(result.ok.state));
-  return {detail::copy<std::vector<uint8_t>>(packet),
-          {state, detail::copy<std::vector<Deferred>>(deferred)}};
+  auto [packet, deferred, state] = detail::unpack(result.ok);
+  return {std::move(packet), {std::move(state), std::move(deferred)}};
 }
 
 // ---- The player's side ----
