@@ -4,7 +4,7 @@
 // its own history, this file has `encode`, and core/packet_reading.stet has `header` and `decode`.
 
 part core/candidates, core/delays, core/sending
-part core/proofs/encoding, core/proofs/hiding, core/proofs/levels, core/proofs/sending
+part core/proofs/candidates, core/proofs/hiding, core/proofs/levels, core/proofs/sending
 
 import ./core/acknowledgments {
   Acknowledgment, BadAcknowledgment, max_in_flight, max_tracked_empty,

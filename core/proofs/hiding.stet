@@ -33,25 +33,6 @@ pub proof fn hidden_objects_make_no_difference(
   }
 }
 
-// A claim can't make a call that edits its argument.
-fn after_sending(
-  take sender: Sender,
-  world: Snapshot,
-  priorities: [Priority],
-  budget: Int,
-  hidden: [Int],
-) -> (Sender, Encoded) {
-  sent = sender.send_hiding(world, priorities, budget, hidden)
-  (sender, sent)
-}
-
-spec fn can_pack(sender: Sender, view: View, room: Room) -> Bool {
-  sender.baseline.schema == view.schema()
-    and room.fits(Total {})
-    and view.tick() > sender.baseline.tick()
-    and room.frame_bits == packets.sender_frame_bits(sender.baseline.tick(), view.tick())
-}
-
 proof fn same_packets(
   sender: Sender,
   view: View,

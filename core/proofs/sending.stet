@@ -1,4 +1,5 @@
-// Ties what `select` claims of its candidates to the changes that a sender sends.
+// The lemmas that `Sender.pack` and `Sender.choose` rest on, and the terms for claims about two
+// calls.
 
 part of snappack
 
@@ -82,4 +83,26 @@ proof fn no_loss_leaves_a_reference_dangling(
   } by {
     dependencies.needs_cover_any_losses(baseline, in_flight, current, changes, sent, carried, held)
   }
+}
+
+// ---- For the claims that compare two calls ----
+
+// A claim can't make a call that edits its argument.
+fn after_sending(
+  take sender: Sender,
+  world: Snapshot,
+  priorities: [Priority],
+  budget: Int,
+  hidden: [Int],
+) -> (Sender, Encoded) {
+  sent = sender.send_hiding(world, priorities, budget, hidden)
+  (sender, sent)
+}
+
+// What `Sender.pack` requires.
+spec fn can_pack(sender: Sender, view: View, room: Room) -> Bool {
+  sender.baseline.schema == view.schema()
+    and room.fits(Total {})
+    and view.tick() > sender.baseline.tick()
+    and room.frame_bits == packets.sender_frame_bits(sender.baseline.tick(), view.tick())
 }

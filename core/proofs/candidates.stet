@@ -1,6 +1,46 @@
-// Ties what `select` claims of its candidates to the changes that `encode` sends.
+// Says which level each candidate has, and ties what `select` claims of the candidates to the
+// changes that are sent.
 
 part of snappack
+
+// ---- Levels ----
+
+spec fn counts(changes: [Change], current: View, id: Int) -> Bool {
+  current.get(id) is not none or has_change(changes, id)
+}
+
+// The level is none for an id that isn't listed.
+spec fn is_highest_for(id: Int, priorities: [Priority], level: u16?) -> Bool {
+  highest = level else return every each in priorities { each.id != id }
+  priorities.has(Priority { id, level: highest })
+    and every each in priorities { each.id != id or each.level <= highest }
+}
+
+spec fn is_level_of(change: Change, priorities: [Priority], highest: u16, level: u16) -> Bool {
+  default = if change.action == :remove { highest } else { 0 }
+  is_highest_for(change.object.id, priorities, level)
+    or (is_highest_for(change.object.id, priorities, none) and level == default)
+}
+
+proof fn same_levels(
+  changes: [Change],
+  view: View,
+  other: View,
+  these: [Priority],
+  those: [Priority],
+) {
+  require in_id_order(changes), view.looks_like(other)
+  require every each: Priority {
+    if counts(changes, view, each.id) { these.has(each) == those.has(each) }
+  }
+
+  claim if levels_of(changes, view, these) returns first
+      and levels_of(changes, other, those) returns second {
+    first == second
+  }
+}
+
+// ---- What's sent ----
 
 spec fn sent_among(changes: [Change], left_out: [Reason?]) -> [Change] {
   claim every i, change in changes {
