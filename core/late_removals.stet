@@ -19,7 +19,8 @@ fn is_late_replacement(groups: [Group], releases: Graph, ranks: [Rank], i: Int) 
 
 // Whether a packet has a share for late removals. One that's hurried goes first without it.
 fn has_late_removals(groups: [Group], releases: Graph, ranks: [Rank]) -> Bool {
-  for i, group in groups {
+  // Groups that need others have the higher numbers, so this meets a removal before its holders.
+  for i, group in reverse groups {
     if group.has_late_removal and not ranks[i].is_hurried() { return true }
     if is_late_replacement(groups, releases, ranks, i) { return true }
   }

@@ -29,12 +29,14 @@ fn Rank.is_hurried(self) -> Bool { @weight >= weight_of(:hurried, 0) }
 // Takes the other rank if it's higher. If they tie, the group holds both, so it has the earlier
 // turn of the two, and lends as far as either would.
 fn Rank.raise(edit self, other: Rank) {
+  if other.weight < @weight { return }
   if other.weight > @weight {
     self = other
-  } else if other.weight == @weight {
-    @packets_missed = min(@packets_missed, other.packets_missed)
-    @is_lent = @is_lent and other.is_lent
+    return
   }
+
+  @packets_missed = min(@packets_missed, other.packets_missed)
+  @is_lent = @is_lent and other.is_lent
 }
 
 // A change that yields can't hurry any other, apart from those that yield too.
