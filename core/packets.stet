@@ -54,7 +54,6 @@ fn write_changes(edit writer: Writer, baseline: Snapshot, changes: [Change]) {
   claim written(writer) == written(old writer) + changes_code(baseline, changes)
   claim written(writer).size == written(old writer).size + total_of_all(baseline, changes).bits()
 
-  proof changes_divide(baseline, changes)
   proof total_gives_size(baseline, changes)
   write_edits(edit writer, baseline, changes.filter(change => change.action != :create))
   write_creations(edit writer, baseline, changes.filter(change => change.action == :create))

@@ -304,7 +304,6 @@ fn fill(edit groups: [Group], needs: Graph, room: Room, order: Order) {
 
   claim if all_can_go(old groups, room) { all_can_go(groups, room) }
 
-  proof nothing_adds_up_to_nothing(packed_totals(groups))
   var packer = Packer { room }
   packer.pack_first_that_fits(edit groups, needs, order.jumpers)
   packer.give_removals_their_share(edit groups, needs, order.share)

@@ -29,6 +29,7 @@ proof fn just_the_selected_are_sent(
     has_change(sent, change.object.id) == (is_sent(selected, i) and not is_full)
   }
 
+  // The two lists differ only in their reasons, so they send the same changes.
   if not is_full {
     tallies_add_up(baseline, changes, candidates, selected)
     same_changes_are_sent(changes, left_out, selected)
