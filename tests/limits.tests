@@ -215,6 +215,17 @@ test "an object whose state keeps coming round may never be updated" {
   expect updates == [0, 546]
 }
 
+test "such an object is updated if it's listed at the crowd's level" {
+  priorities = List.filled_by(502, i => Priority { id: i + 1, level: 9 })
+  var link = Link.new(small_world(0, blinker_and_crowd(0))), last_right = 0
+  for tick in 1..=200 {
+    current = small_world(tick, blinker_and_crowd(tick))
+    _ = link.send(current, priorities)
+    if tick % 8 != 0 and link.held.object(0) == current.object(0) { last_right = tick }
+    expect tick - last_right <= 8
+  }
+}
+
 test "a receiver ignores a server whose ticks have restarted, and then refuses it" {
   empty = small_world(0, [])
   var sender = Sender.new(empty), receiver = Receiver.new(empty), replies = List<List<u8>>()
